@@ -1,0 +1,72 @@
+// The record of who ate each scoop of the cave, and when.
+import ./grid { Cell }
+import ./herd { Elephant, Herd }
+import ./hollow { Hollow }
+
+// `from` is the scoop that she stood in to reach this one. The entrance, scoop 0, has none.
+pub data Scoop { eater: Int, year: Int, from: Int? }
+
+pub type Record {
+  pub readonly herd: Herd,
+  pub readonly scoops: List<Scoop>,
+  pub readonly cave: Hollow,
+}
+  // The cave is the salt that was eaten, and nothing else.
+  claim @cave.cells.size == @scoops.size
+  claim every id in 0..@scoops.size { could_be_eaten(@scoops[id], @herd.members) }
+  claim every id in 0..@scoops.size {
+    could_be_reached(@scoops[id], @cave.cells[id], id, @scoops, @cave.cells, @herd.members)
+  }
+  claim every later in 0..@scoops.size {
+    every earlier in 0..later { @scoops[earlier].year <= @scoops[later].year }
+  }
+
+fn could_be_eaten(scoop: Scoop, members: [Elephant]) -> Bool {
+  0 <= scoop.eater < members.size and members[scoop.eater].knows_way_in(scoop.year)
+}
+
+// She stood right beside it, in a part of the cave that she or her teacher had already dug. Only
+// the first elephant ever began from outside.
+fn could_be_reached(
+  scoop: Scoop,
+  cell: Cell,
+  id: Int,
+  scoops: [Scoop],
+  cells: [Cell],
+  members: [Elephant],
+) -> Bool {
+  from = scoop.from else return id == 0 and scoop.eater == 0
+  0 <= from < id
+    and cell.touches(cells[from])
+    and (scoops[from].eater == scoop.eater or members[scoop.eater].teacher == scoops[from].eater)
+}
+
+pub type ImpossibleScoop = nobody_there | out_of_reach | out_of_order
+
+pub fn Record.new() -> Record { Record { herd: Herd(), scoops: [], cave: Hollow() } }
+
+pub fn Record.add_elephant(edit self, calf: Elephant) { @herd.add(calf) }
+
+pub fn Record.add_scoop(edit self, scoop: Scoop, cell: Cell) {
+  claim if fails { identical(self, old self) } else { @scoops == old @scoops + [scoop] }
+
+  if not could_be_eaten(scoop, @herd.members) { fail ImpossibleScoop.nobody_there }
+  if not could_be_reached(scoop, cell, @scoops.size, @scoops, @cave.cells, @herd.members) {
+    fail ImpossibleScoop.out_of_reach
+  }
+
+  if @scoops.last() is some(last) and last.year > scoop.year { fail ImpossibleScoop.out_of_order }
+
+  @cave.dig(cell)
+  @scoops.push(scoop)
+}
+
+pub fn Record.eater_of(self, scoop: Int) -> read Elephant { @herd.members[@scoops[scoop].eater] }
+
+// How many scoops had been eaten by the end of the year. They're the first ones in `scoops`.
+pub fn Record.eaten_by(self, year: Int) -> Int {
+  claim 0 <= result <= @scoops.size
+  claim every id in 0..@scoops.size { (id < result) == (@scoops[id].year <= year) }
+
+  @scoops.find_where(scoop => scoop.year > year) else @scoops.size
+}

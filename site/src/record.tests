@@ -1,0 +1,28 @@
+import ./hollow { AlreadyHollow }
+import ./samples { small_record }
+
+test "salt is counted up to the end of a year" {
+  record = small_record()
+  expect [1725, 1726, 1729, 1730, 2025].map(year => record.eaten_by(year)) == [0, 1, 1, 3, 7]
+}
+
+test "a scoop that couldn't have happened is refused" {
+  var record = small_record()
+  next = Scoop { eater: 3, year: 1841, from: 6 }
+  expect record.add_scoop(
+    Scoop { ..next, year: 1851 },
+    Cell(6, 0),
+  ) fails ImpossibleScoop.nobody_there
+  expect record.add_scoop(
+    Scoop { ..next, year: 1839 },
+    Cell(6, 0),
+  ) fails ImpossibleScoop.out_of_order
+  expect record.add_scoop(next, Cell(7, 0)) fails ImpossibleScoop.out_of_reach
+  expect record.add_scoop(next, Cell(4, 0)) fails AlreadyHollow { .. }
+
+  // Dora can't dig from Cleo's tunnel, since Cleo didn't teach her.
+  expect record.add_scoop(Scoop { ..next, from: 4 }, Cell(2, 1)) fails ImpossibleScoop.out_of_reach
+
+  record.add_scoop(next, Cell(6, 0))
+  expect record.scoops.size == 8
+}
