@@ -44,8 +44,8 @@ fn Digger.next_bite(edit self, record: Record, edit rng: Rng) -> Bite? {
 
 fn Digger.advance(edit self, record: Record, edit rng: Rng) -> Bite? {
   here = record.cave.cells[@face.scoop].center()
-  drift = @face.bearing + 0.3 * rng.normal()
-  bearing = try [drift, drift - 0.2, drift + 0.2].max_by(it => appeal(record, here, it, @goal))
+  drift = @face.bearing + 0.24 * rng.normal()
+  bearing = try [drift, drift - 0.17, drift + 0.17].max_by(it => appeal(record, here, it, @goal))
 
   // The wobble lets a tunnel run between the honeycomb's six directions.
   aim = here.moved(bearing + rng.float() - 0.5, 30.0)
@@ -83,11 +83,11 @@ fn is_solid(record: Record, cell: Cell) -> Bool {
   record.cave.scoop_at(cell) is none and mountain.has_salt_at(cell.center())
 }
 
-// How many cells of untouched rock lie ahead, as an average over a narrow fan.
+// How many cells of untouched rock lie ahead, as an average over a fan of bearings.
 fn room_ahead(record: Record, from: Point, bearing: F64) -> F64 {
   farthest = 14
   var room = 0
-  for turn in [-0.45, 0.0, 0.45] {
+  for turn in [-0.9, -0.45, 0.0, 0.45, 0.9] {
     for step in 1..=farthest {
       ahead = from.moved(bearing + turn, F64(step * grid.cell_width))
       if not is_solid(record, grid.cell_near(ahead)) { break }
@@ -95,12 +95,12 @@ fn room_ahead(record: Record, from: Point, bearing: F64) -> F64 {
     }
   }
 
-  F64(room) / 3.0
+  F64(room) / 5.0
 }
 
 // An elephant likes open rock, and the way that her family has always gone.
 fn appeal(record: Record, from: Point, bearing: F64, goal: Point) -> F64 {
-  room_ahead(record, from, bearing) + 2.5 * (bearing - from.bearing_to(goal)).cos()
+  room_ahead(record, from, bearing) + 1.5 * (bearing - from.bearing_to(goal)).cos()
 }
 
 pub fn Wall.appeal(self, record: Record, goal: Point) -> F64 {
@@ -108,7 +108,7 @@ pub fn Wall.appeal(self, record: Record, goal: Point) -> F64 {
 }
 
 pub fn Wall.has_room(self, record: Record) -> Bool {
-  room_ahead(record, record.cave.cells[@scoop].center(), @bearing) >= 6.0
+  room_ahead(record, record.cave.cells[@scoop].center(), @bearing) >= 5.0
 }
 
 // Where a pupil would carry this tunnel on.
@@ -120,7 +120,7 @@ pub fn Digger.end_wall(self, record: Record) -> Wall? {
 
 // Where a pupil could fork off it.
 pub fn Digger.side_walls(self) -> List<Wall> {
-  @scoops.flat_map(scoop => [-pi / 3.0, pi / 3.0].map(turn => Wall {
+  @scoops.flat_map(scoop => [-0.4 * pi, 0.4 * pi].map(turn => Wall {
     scoop,
     bearing: @face.bearing + turn,
   }))
