@@ -58,3 +58,9 @@ pub fn Herd.add(edit self, calf: Elephant) {
   if not can_join(calf, @members.size, @members) { fail ImpossibleLesson {} }
   @members.push(calf)
 }
+
+// How many lessons lie between her and the first elephant.
+pub fn Herd.generation_of(self, id: Int) -> Int {
+  teacher = @members[id].teacher else return 0
+  @generation_of(teacher) + 1
+}

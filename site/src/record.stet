@@ -70,3 +70,10 @@ pub fn Record.eaten_by(self, year: Int) -> Int {
 
   @scoops.find_where(scoop => scoop.year > year) else @scoops.size
 }
+
+// Each elephant's scoops, oldest first.
+pub fn Record.scoops_by_eater(self) -> List<List<Int>> {
+  var lists = List.filled(@herd.members.size, List<Int>())
+  for id, scoop in @scoops { lists[scoop.eater].push(id) }
+  lists
+}

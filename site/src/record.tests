@@ -26,3 +26,9 @@ test "a scoop that couldn't have happened is refused" {
   record.add_scoop(next, Cell(6, 0))
   expect record.scoops.size == 8
 }
+
+test "scoops are listed by who ate them, and elephants know their generation" {
+  record = small_record()
+  expect record.scoops_by_eater() == [[0, 1, 2], [3, 5], [4], [6]]
+  expect [0, 1, 2, 3].map(id => record.herd.generation_of(id)) == [0, 1, 1, 2]
+}

@@ -1,0 +1,23 @@
+.safety-card {
+  max-width: 96rem;
+  margin: 0 auto;
+  background: var(--paper);
+  border-radius: 1.1rem;
+  box-shadow: 0 0.4rem 2rem #17233b30;
+  overflow: clip;
+}
+
+.masthead {
+  display: flex;
+  flex-wrap: wrap;
+  gap: 0.75rem 2rem;
+  align-items: center;
+  justify-content: space-between;
+  padding: 1rem var(--margin);
+  background: var(--red);
+  color: white;
+}
+h1 { font-size: clamp(1.7rem, 4vw, 2.6rem); font-weight: 700; letter-spacing: -0.03em; line-height: 1.1 }
+.disclaimer { padding: 0.5rem 0.9rem; border-radius: 0.4rem; background: var(--yellow); color: var(--ink); font-size: 0.85rem }
+.disclaimer strong { display: block; font-size: 1.05rem; font-weight: 700 }
+.masthead p { margin: 0 }

@@ -1,0 +1,24 @@
+// Writes the `d` attributes of SVG paths.
+import ./grid { Point }
+
+// The rest of a cell's outline, from its first corner.
+const sides = List
+  .filled_by(grid.corners.size - 1, i => {
+    (from, to) = (grid.corners[i], grid.corners[i + 1])
+    "l{to.x - from.x} {to.y - from.y}"
+  })
+  .join("")
+
+// One cell-sized hexagon round each center.
+pub fn hexagons(centers: [Point]) -> Text {
+  first = grid.corners[0]
+  centers.map(it => "M{it.x + first.x} {it.y + first.y}{sides}z").join("")
+}
+
+pub fn line(points: [Point]) -> Text {
+  if points.is_empty() { return "" }
+  "M" + points.map(it => "{it.x} {it.y}").join("L")
+}
+
+expect hexagons([Point(10, 20)]) == "M10 12l7 4l0 8l-7 4l-7 -4l0 -8z"
+expect line([Point(1, 2), Point(3, 4)]) == "M1 2L3 4" and line([]) == ""

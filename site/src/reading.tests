@@ -1,0 +1,52 @@
+// Reads the chart back out of the page, without any of the code that drew it.
+import test_tabs { BrowserTab, css }
+import ./grid { Point }
+import ./invention { invented }
+
+pub data Shape { center: Point, area: Int }
+
+pub fn point_of(text: Str) -> Point {
+  numbers = text.split(' ').list().map(it => it.to_int() else panic("not a number"))
+  Point(numbers[0], numbers[1])
+}
+
+// Reads a polygon such as "1 2l3 4l5 6z".
+fn shape_of(text: Str) -> Shape {
+  var corners = List<Point>(), pen = Point(0, 0), twice_area = 0
+  for step in text.replace("z", "").split('l').list().map(point_of) {
+    pen = Point(pen.x + step.x, pen.y + step.y)
+    corners.push(pen)
+  }
+
+  for i, corner in corners {
+    next = corners[(i + 1) % corners.size]
+    twice_area += corner.x * next.y - next.x * corner.y
+  }
+
+  center = Point(corners.sum(it => it.x) / corners.size, corners.sum(it => it.y) / corners.size)
+  Shape { center, area: twice_area / 2 }
+}
+
+pub fn salt_of(tab: BrowserTab, elephant: Int) -> List<Shape> {
+  path = tab.attribute(css("#salt-{elephant}"), "d") else panic("she has no path")
+  path.split('M').list()[1..].map(shape_of)
+}
+
+pub fn all_salt(tab: BrowserTab) -> List<Shape> {
+  var shapes = List<Shape>()
+  for elephant in 0..invented.herd.members.size { shapes.append(salt_of(tab, elephant)) }
+  shapes
+}
+
+// The area that the salt covers, in cells. Shapes that are off the honeycomb, off the chart or on
+// top of another add nothing.
+pub fn hollowed_cells(tab: BrowserTab) -> F64 {
+  var areas = Map<Point, Int>()
+  for shape in all_salt(tab) {
+    Point { x, y } = shape.center
+    is_on_honeycomb = y % 12 == 0 and x % 14 == y / 12 % 2 * 7
+    if is_on_honeycomb and 7 <= x <= 2233 and 8 <= y <= 1192 { areas[shape.center] = shape.area }
+  }
+
+  F64(areas.values().sum()) / 168.0
+}
