@@ -1,10 +1,16 @@
 // A safety card for a cave that elephants ate.
 import ./chart { Chart }
+import ./timeline { Timeline }
 
 view Page() {
   <main class="safety-card light">
     <Masthead/>
-    <Chart/>
+    <div class="deck">
+      <section aria-label="The chart">
+        <Chart/>
+        <Timeline/>
+      </section>
+    </div>
   </main>
 }
 

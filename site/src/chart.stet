@@ -1,4 +1,5 @@
 // The chart of the cave.
+import ./calendar
 import ./grid
 import ./invention { invented }
 import ./paths
@@ -25,7 +26,11 @@ view Salt() {
       <path
         id="salt-{id}"
         class="family-{elephant.family.name} shade-{invented.herd.generation_of(id) % 2}"
-        d={paths.hexagons(scoops_by_eater[id].map(scoop => invented.cave.cells[scoop].center()))}
+        d={paths.hexagons(
+          scoops_by_eater[id]
+            .filter(scoop => scoop < calendar.eaten)
+            .map(scoop => invented.cave.cells[scoop].center())
+        )}
       />
     }
   </g>

@@ -1,0 +1,32 @@
+// The year that the card shows.
+import ./invention { invented }
+import ./years
+
+const time_per_year = 50ms
+
+pub var year = years.last
+pub var is_playing = false
+
+// The scoops on show are those numbered below this.
+pub live eaten = invented.eaten_by(@year)
+
+pub fn go_to(wanted: Int) {
+  @is_playing = false
+  @year = wanted.clamp(years.first, years.last)
+}
+
+pub fn play_or_pause() {
+  @is_playing = not @is_playing
+  if @is_playing and @year == years.last { @year = years.first }
+}
+
+task play {
+  run while @is_playing
+
+  while @year < years.last {
+    await sleep(time_per_year)
+    @year += 1
+  }
+
+  @is_playing = false
+}

@@ -1,0 +1,57 @@
+import test_tabs { css, open_tab, wait }
+import ./reading { hollowed_cells }
+
+with test_tabs
+
+test "the cave begins as one scoop" {
+  tab = open_tab("/")
+  expect tab.texts(css("#tally")) == ["2,563 scoops, 90 elephants"]
+  tab.type("Year", "1726")
+  expect tab.texts(css("#year, #tally")) == ["1726", "1 scoop, 1 elephant"]
+  expect hollowed_cells(tab) == 1.0
+}
+
+test "in any year, the cave and the dark bars both add up to the salt eaten so far" {
+  tab = open_tab("/")
+  for year in [1779, 1894, 1895] {
+    tab.type("Year", "{year}")
+    eaten = invented.scoops.count(it => it.year <= year)
+    expect hollowed_cells(tab) == F64(eaten)
+
+    bars = (tab.attribute(css(".past"), "d") else "").split('-')
+      .list()[1..]
+      .map(it => it.cut('h').0.to_int() else -1)
+    expect bars.size == year - 1725 and bars.sum() == eaten
+  }
+}
+
+test "a drought is marked while the slider is in it" {
+  tab = open_tab("/")
+  tab.type("Year", "1894")
+  expect tab.texts(css(".drought.current")) == ["The Great Delay"]
+  tab.type("Year", "1895")
+  expect tab.count(css(".drought.current")) == 0
+}
+
+test "Play starts over from the end, can be paused, and stops at the last year" {
+  tab = open_tab("/")
+  tab.click("Play")
+  wait(1020ms)
+  tab.click("Pause")
+  wait(1s)
+  expect tab.value("Year") == "1746"
+  tab.click("Play")
+  wait(520ms)
+  expect tab.value("Year") == "1756"
+  wait(20s)
+  expect tab.value("Year") == "2025" and tab.is_visible("Play")
+}
+
+test "dragging the slider takes over from Play" {
+  tab = open_tab("/")
+  tab.click("Play")
+  wait(300ms)
+  tab.type("Year", "1900")
+  wait(1s)
+  expect tab.value("Year") == "1900" and tab.is_visible("Play")
+}
