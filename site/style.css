@@ -18,7 +18,8 @@
   --rock-light: #1f2f4d;
 }
 
-body { padding: clamp(0rem, 2vw - 0.75rem, 0.9rem); background: #c9d1dc; color: var(--ink) }
+html { background: #c9d1dc }
+body { padding: clamp(0rem, 2vw - 0.75rem, 0.9rem); background: none; color: var(--ink) }
 
 .family-acacia { --family: #ff7f73 }
 .family-baobab { --family: #f7bd45 }

@@ -17,7 +17,7 @@
   background: var(--red);
   color: white;
 }
-h1 { font-size: clamp(1.7rem, 4vw, 2.6rem); font-weight: 700; letter-spacing: -0.03em; line-height: 1.1 }
+h1 { margin: 0; font-size: clamp(1.7rem, 4vw, 2.6rem); font-weight: 700; letter-spacing: -0.03em; line-height: 1.1 }
 .disclaimer { padding: 0.5rem 0.9rem; border-radius: 0.4rem; background: var(--yellow); color: var(--ink); font-size: 0.85rem }
 .disclaimer strong { display: block; font-size: 1.05rem; font-weight: 700 }
 .masthead p { margin: 0 }

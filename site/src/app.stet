@@ -1,9 +1,10 @@
 // A safety card for a cave that elephants ate.
 import ./chart { Chart }
+import ./selection
 import ./timeline { Timeline }
 
 view Page() {
-  <main class="safety-card light">
+  <main class="safety-card light" on.keydown.escape={selection.clear()}>
     <Masthead/>
     <div class="deck">
       <section aria-label="The chart">

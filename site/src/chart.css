@@ -1,4 +1,5 @@
-svg { display: block; width: 100%; background: var(--sky); user-select: none }
+svg { display: block; width: 100%; background: var(--sky); user-select: none; cursor: crosshair }
 
 .salt path { fill: var(--family); stroke: var(--rock); stroke-opacity: 0.35; stroke-width: 1 }
 .salt .shade-1 { fill: color-mix(in srgb, var(--family) 55%, white) }
+.dimmed path:not(.named) { fill-opacity: 0.74 }

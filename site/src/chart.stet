@@ -1,36 +1,50 @@
 // The chart of the cave.
-import ./calendar
-import ./grid
+import extra/zoomable { Zoomable }
+import ./grid { Point, rounded }
 import ./invention { invented }
+import ./lights { Lights }
 import ./paths
+import ./pictogram { ExitSign }
 import ./scenery { Mountain }
+import ./selection
+import ./stage
 
 const scoops_by_eater = invented.scoops_by_eater()
 
 pub view Chart() {
-  <svg
-    id="chart"
-    viewBox="0 0 {grid.width} {grid.height}"
-    role="img"
-    aria-label="The cave, in cross-section"
-  >
-    <Mountain/>
-    <Salt/>
-  </svg>
+  <Zoomable label="The cave, in cross-section" class="frame" most={5.0}>
+    <svg
+      id="chart"
+      viewBox="0 0 {grid.width} {grid.height}"
+      role="presentation"
+      on.pointermove={if not event.touch { selection.point_at(on_chart(event)) }}
+      on.pointerleave={selection.point_at(none)}
+      on.click={selection.follow_closest(on_chart(event))}
+    >
+      <Mountain/>
+      <ExitSign x={96} y={545} size={1.9}/>
+      <Salt/>
+      <Lights/>
+    </svg>
+  </Zoomable>
+}
+
+fn on_chart(event: PointerEvent) -> Point {
+  scale = F64(grid.width) / max(event.width, 1.0)
+  Point(rounded(event.x * scale), rounded(event.y * scale))
 }
 
 // Each elephant's scoops are one path, which is far quicker to move than an element for each scoop.
 view Salt() {
-  <g class="salt">
+  live named = (selection.lit_route?.stops else []).map(stop => invented.scoops[stop].eater)
+
+  <g class="salt" class.dimmed={not @named.is_empty()}>
     for id, elephant in invented.herd.members key id {
       <path
         id="salt-{id}"
         class="family-{elephant.family.name} shade-{invented.herd.generation_of(id) % 2}"
-        d={paths.hexagons(
-          scoops_by_eater[id]
-            .filter(scoop => scoop < calendar.eaten)
-            .map(scoop => invented.cave.cells[scoop].center())
-        )}
+        class.named={@named.has(id)}
+        d={paths.hexagons(scoops_by_eater[id].filter_map(scoop => stage.positions.get(scoop)))}
       />
     }
   </g>

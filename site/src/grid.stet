@@ -23,6 +23,11 @@ pub fn Point.moved(self, bearing: F64, distance: F64) -> Point {
   Point(@x + rounded(bearing.cos() * distance), @y + rounded(bearing.sin() * distance))
 }
 
+// The position in `points` of the one that's closest to the target.
+pub fn closest(points: [Point], target: Point) -> Int? {
+  List.filled_by(points.size, i => i).min_by(i => points[i].distance_to(target))
+}
+
 pub fn rounded(number: F64) -> Int { number.round().to_int() else panic("not a finite number") }
 
 // A cell's corners, measured from its center.

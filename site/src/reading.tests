@@ -50,3 +50,24 @@ pub fn hollowed_cells(tab: BrowserTab) -> F64 {
 
   F64(areas.values().sum()) / 168.0
 }
+
+// The corners of each line in a path.
+pub fn lines_of(tab: BrowserTab, selector: Str) -> List<List<Point>> {
+  path = tab.attribute(css(selector), "d") else panic("there's no such path")
+  path.split('M').list()[1..].map(line => line.split('L').list().map(point_of))
+}
+
+pub fn ring_center(tab: BrowserTab) -> Point {
+  transform = tab.attribute(css("#followed"), "transform") else panic("the ring has no place")
+  point_of(transform.replace("translate(", "").replace(")", ""))
+}
+
+pub fn point_on_chart(tab: BrowserTab, point: Point) {
+  tab.point_at(css("#chart"), F64(point.x), F64(point.y))
+}
+
+pub fn click_on_chart(tab: BrowserTab, point: Point) {
+  point_on_chart(tab, point)
+  tab.pointer_down()
+  tab.pointer_up()
+}

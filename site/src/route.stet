@@ -67,3 +67,8 @@ spec fn is_line_of_teachers(record: Record, stops: [Int]) -> Bool {
       and record.eater_of(stops[i - 1]).teacher == record.scoops[stops[i]].eater
   }
 }
+
+// The scoop itself, or if it hasn't been eaten yet, the farthest that its route has been dug.
+pub fn farthest_toward(record: Record, scoop: Int, eaten: Int) -> Int? {
+  route_from(record, scoop).steps.first_where(step => step < eaten)
+}

@@ -11,3 +11,8 @@ test "a route from a fork joins the teacher's tunnel partway along" {
 test "the entrance is its own route" {
   expect route_from(small_record(), 0) == Route { steps: [0], stops: [0] }
 }
+
+test "before a scoop is eaten, its route ends where the digging has got to" {
+  expect [7, 6, 5, 1, 0].map(eaten => farthest_toward(small_record(), 6, eaten))
+    == [6, 5, 3, 0, none]
+}

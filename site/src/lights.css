@@ -1,0 +1,14 @@
+path, circle { fill: none; stroke-linecap: round; stroke-linejoin: round }
+
+.strip { stroke: #0b1222; stroke-width: 11 }
+#lights { stroke: #fffbd6; stroke-width: 8; stroke-dasharray: 0 18; animation: toward-exit 0.6s linear 20 }
+.halo { stroke: #0b1222; stroke-width: 13 }
+.ring { stroke: white; stroke-width: 6 }
+
+@keyframes toward-exit {
+  to { stroke-dashoffset: -18 }
+}
+
+@media (prefers-reduced-motion: reduce) {
+  #lights { animation: none }
+}

@@ -1,0 +1,37 @@
+// The scoop that the floor lights start from.
+import ./calendar
+import ./grid { Point }
+import ./invention { invented }
+import ./route { farthest_toward, route_from }
+import ./stage
+
+// The card opens on a scoop deep in the middle of the cave, to show what the lights are for.
+pub var followed = grid.closest(invented.cave.cells.map(it => it.center()), Point(2110, 470))
+
+// The pointer is kept, and not the scoop under it, since the cave can grow while it rests.
+var pointer: Point? = none
+
+live pointed: Int? = if @pointer is some(pointer) {
+  grid.closest(stage.positions, pointer)
+} else {
+  none
+}
+
+// This stands in for the followed scoop in the years before it's eaten.
+live followed_so_far: Int? = if @followed is some(followed) {
+  farthest_toward(invented, followed, calendar.eaten)
+} else {
+  none
+}
+
+pub live lit: Int? = if @pointed is none { @followed_so_far } else { @pointed }
+pub live lit_route = @lit.map(scoop => route_from(invented, scoop))
+
+pub fn point_at(point: Point?) { @pointer = point }
+
+pub fn follow_closest(point: Point) { @followed = grid.closest(stage.positions, point) }
+
+pub fn clear() {
+  @followed = none
+  @pointer = none
+}
