@@ -27,3 +27,6 @@ body { padding: clamp(0rem, 2vw - 0.75rem, 0.9rem); background: none; color: var
 .family-doum { --family: #e58ae6 }
 .family-ebony { --family: #5fb0ff }
 .family-fig { --family: #a9d152 }
+
+/* The sky is the one part of the chart where buttons can't hide a scoop. */
+.zoomable-buttons { inset: 0.5rem auto auto 0.5rem }

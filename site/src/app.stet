@@ -1,4 +1,6 @@
 // A safety card for a cave that elephants ate.
+import widgets/tooltips
+import ./boarding_pass { BoardingPass }
 import ./chart { Chart }
 import ./selection
 import ./timeline { Timeline }
@@ -11,7 +13,9 @@ view Page() {
         <Chart/>
         <Timeline/>
       </section>
+      <BoardingPass/>
     </div>
+    <tooltips.Tooltips/>
   </main>
 }
 

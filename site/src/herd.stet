@@ -35,6 +35,10 @@ pub fn Elephant.is_alive_in(self, year: Int) -> Bool { @born <= year and year <=
 
 pub fn Elephant.knows_way_in(self, year: Int) -> Bool { @learned <= year and @is_alive_in(year) }
 
+pub fn Elephant.dates(self) -> Text {
+  if @died is some(died) { "{@born}–{died}" } else { "born {@born}" }
+}
+
 // An elephant is known by her position here, which is the order in which they learned the way.
 pub type Herd { pub readonly members: List<Elephant> }
   claim every id in 0..@members.size { can_join(@members[id], id, @members) }

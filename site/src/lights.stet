@@ -1,4 +1,5 @@
 // The floor lights, and the ring round the scoop that's being followed.
+import ./name_tags { NameTags }
 import ./paths
 import ./route { Route }
 import ./selection
@@ -15,8 +16,10 @@ pub view Lights() {
 }
 
 view FloorLights(route: Route) {
-  live way = paths.line(stage.layout.way_out(route.steps[0]))
+  live points = stage.layout.way_out(route.steps[0])
+  live way = paths.line(@points)
 
   <path class="strip" d={@way}/>
   <path id="lights" d={@way}/>
+  <NameTags route={route} lit_points={@points} font_size={26}/>
 }

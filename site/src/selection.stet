@@ -11,7 +11,7 @@ pub var followed = grid.closest(invented.cave.cells.map(it => it.center()), Poin
 // The pointer is kept, and not the scoop under it, since the cave can grow while it rests.
 var pointer: Point? = none
 
-live pointed: Int? = if @pointer is some(pointer) {
+pub live pointed: Int? = if @pointer is some(pointer) {
   grid.closest(stage.positions, pointer)
 } else {
   none
@@ -28,6 +28,12 @@ pub live lit: Int? = if @pointed is none { @followed_so_far } else { @pointed }
 pub live lit_route = @lit.map(scoop => route_from(invented, scoop))
 
 pub fn point_at(point: Point?) { @pointer = point }
+
+// This goes forward in time if the scoop hasn't been eaten yet.
+pub fn follow(scoop: Int) {
+  @followed = scoop
+  if scoop >= calendar.eaten { calendar.go_to(invented.scoops[scoop].year) }
+}
 
 pub fn follow_closest(point: Point) { @followed = grid.closest(stage.positions, point) }
 

@@ -1,0 +1,25 @@
+aside { display: grid; grid-template-columns: repeat(auto-fit, minmax(min(18rem, 100%), 1fr)); gap: 1rem; align-content: start; align-items: start }
+h2, p, dl, dd, ol, li { margin: 0; padding: 0 }
+h2 { font-size: 0.95rem; font-weight: 700 }
+
+.ticket { border: 2px solid var(--ink); border-radius: 0.6rem; background: white; overflow: hidden }
+.ticket h2 { display: flex; align-items: baseline; justify-content: space-between; padding: 0.55rem 0.8rem; background: var(--family, var(--sky)) }
+#why-lit { font-size: 0.8rem }
+#eaten-by, .hint { padding: 0.6rem 0.8rem }
+#eaten-by strong { font-size: 1.6rem; font-weight: 700; letter-spacing: -0.02em }
+dl { display: grid; grid-template-columns: 3.3rem 5.9rem 1fr; gap: 0.4rem; padding: 0 0.8rem 0.7rem }
+dl div { display: block }
+dt { color: var(--faint-ink); font-size: 0.72rem }
+dd { font-size: 0.83rem; font-weight: 700; white-space: nowrap }
+.buttons { display: flex; gap: 0.4rem; padding: 0.55rem 0.8rem; border-top: 2px dashed #c9d1dc }
+.buttons .ghost { margin-left: auto }
+
+ol { margin: 0.35rem 0 0.5rem; list-style: none }
+li button { display: grid; grid-template-columns: 1.1rem 5.6rem 1fr 4rem; gap: 0.3rem; align-items: center; width: 100%; height: 1.5rem; min-height: 0; padding: 0; font-size: 0.85rem }
+li button:hover { background: #17233b10 }
+.name { font-weight: 700; white-space: nowrap }
+.name :global(svg), .note :global(svg) { display: inline; width: 0.95em; height: 0.95em; margin-left: 0.2em; color: var(--red); vertical-align: -0.1em }
+.order, .dates, .note { color: var(--faint-ink); font-size: 0.75rem; font-variant-numeric: tabular-nums }
+.life { width: 100%; height: 1.5rem; overflow: visible }
+.life rect { fill: var(--family) }
+.life path { stroke: var(--ink); stroke-width: 2; stroke-linecap: round; vector-effect: non-scaling-stroke }

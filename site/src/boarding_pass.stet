@@ -1,0 +1,125 @@
+// Says who ate the lit scoop, and lists the lessons that led to it.
+import icons { Icon }
+import ./calendar
+import ./herd { Elephant }
+import ./invention { invented }
+import ./route { Route }
+import ./selection
+import ./years
+
+pub view BoardingPass() {
+  <aside aria-label="Boarding pass">
+    if selection.lit_route is some(route) {
+      <Ticket scoop={route.steps[0]}/>
+      <Lessons route={route}/>
+    } else {
+      <div class="ticket">
+        <h2>"Floor lights are off"</h2>
+        <p class="hint">
+          "Point anywhere on the chart, and lights will guide you to the exit. Click or tap a scoop to follow it."
+        </p>
+        <div class="buttons">
+          <button class="small" on.click={selection.follow(calendar.eaten - 1)}>
+            "Follow the latest scoop"
+          </button>
+        </div>
+      </div>
+    }
+  </aside>
+}
+
+view Ticket(scoop: Int) {
+  live eater = invented.eater_of(scoop)
+  live year = invented.scoops[scoop].year
+  live weather = if years.drought_in(@year) is some(i) { years.droughts[i].name } else { "Rain" }
+
+  <div class="ticket family-{@eater.family.name}">
+    <h2>
+      <span>"Scoop {(scoop + 1).with_commas()}"</span> <span id="why-lit">{why_lit(scoop)}</span>
+    </h2>
+    <p id="eaten-by">"Eaten by " <strong>{@eater.name}</strong> " in {@year}"</p>
+    <dl>
+      <div><dt>"Family"</dt><dd>{@eater.family.label}</dd></div>
+      <div><dt>"Favors"</dt><dd>{@eater.tusk.label}</dd></div>
+      <div><dt>"Weather"</dt><dd>{@weather}</dd></div>
+    </dl>
+    <div class="buttons">
+      <button
+        class="small"
+        aria-label="Earlier scoop"
+        disabled={scoop == 0}
+        on.click={selection.follow(scoop - 1)}
+      >
+        <Icon name={icons.chevron_left}/>"Earlier"
+      </button>
+      <button
+        class="small"
+        aria-label="Later scoop"
+        disabled={scoop == invented.scoops.size - 1}
+        on.click={selection.follow(scoop + 1)}
+      >
+        "Later"<Icon name={icons.chevron_right}/>
+      </button>
+      <button class="small ghost" on.click={selection.clear()}>"Lights off"</button>
+    </div>
+  </div>
+}
+
+fn why_lit(scoop: Int) -> Text {
+  if selection.followed == scoop { return "Following" }
+  if selection.pointed is none and selection.followed is some(awaited) {
+    return "Yours is due in {invented.scoops[awaited].year}"
+  }
+
+  "Click to follow"
+}
+
+view Lessons(route: Route) {
+  <div class="lessons">
+    <h2>"Who taught whom the way"</h2>
+    <ol>
+      for i, stop in route.stops.reversed() key i {
+        elephant = invented.eater_of(stop)
+        <li class="family-{elephant.family.name}">
+          <button class="plain" data-tip={lesson_of(elephant)} on.click={selection.follow(stop)}>
+            <span class="order">"{i + 1}"</span>
+            <span class="name">
+              {elephant.name} if elephant.habit == :forked { <Icon name={icons.split}/> }
+            </span>
+            <Life elephant={elephant}/>
+            <span class="dates">{elephant.dates()}</span>
+          </button>
+        </li>
+      }
+    </ol>
+    <p class="note">
+      "Each bar is a life, and each link is the year of a lesson. "
+      <Icon name={icons.split}/>
+      " marks a calf who tried another wall."
+    </p>
+  </div>
+}
+
+// The link reaches up into the row above, which is her teacher's.
+view Life(elephant: Elephant) {
+  <svg
+    class="life"
+    viewBox="{years.first - 10} 0 310 20"
+    preserveAspectRatio="none"
+    aria-hidden="true"
+  >
+    <rect
+      x={elephant.born}
+      y="5"
+      width={(elephant.died else years.last) - elephant.born}
+      height="10"
+    />
+    if elephant.teacher is not none { <path d="M{elephant.learned} -10V10"/> }
+  </svg>
+}
+
+fn lesson_of(calf: Elephant) -> Text {
+  teacher = calf.teacher else return "{calf.name} found the salt in {calf.learned}."
+  outcome = if calf.habit == :forked { "tried another wall" } else { "carried the tunnel on" }
+  "{invented.herd.members[teacher].name} taught {calf.name} in {calf.learned}, and she {outcome}."
+}

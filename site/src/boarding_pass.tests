@@ -1,0 +1,63 @@
+import test_tabs { css, open_tab }
+import ./grid { Point }
+import ./reading { click_on_chart, point_on_chart, salt_of }
+
+with test_tabs
+
+// Faye ate this scoop in 1784, when Flora had just taught her.
+const fayes_scoop = Point(518, 768)
+
+test "the pass and the chart both name everyone from the first elephant to the eater" {
+  tab = open_tab("/")
+  point_on_chart(tab, fayes_scoop)
+  expect tab.texts(css(".ticket h2 span")) == ["Scoop 101", "Click to follow"]
+  expect tab.texts(css("#eaten-by")) == ["Eaten by Faye in 1784"]
+  expect tab.texts(css(".ticket dd")) == ["Fig", "Left tusk", "The Long Thirst"]
+  expect tab.texts(css(".name-tag")) == ["1 Carol", "2 Chausiku", "3 Flora", "4 Faye"]
+  expect tab.texts(css(".lessons .name")) == ["Carol", "Chausiku", "Flora", "Faye"]
+  expect tab.texts(css(".lessons .dates")) == ["1724–1786", "1745–1807", "1753–1819", "1782–1854"]
+
+  flora = ".lessons li:nth-child(3)"
+  expect tab.attribute(css("{flora} button"), "data-tip")
+    == "Chausiku taught Flora in 1756, and she tried another wall."
+  expect tab.attribute(css("{flora} .life rect"), "x") == "1753"
+  expect tab.attribute(css("{flora} .life rect"), "width") == "66"
+  expect tab.attribute(css("{flora} .life path"), "d") == "M1756 -10V10"
+
+  // Her tag points at her own salt.
+  (x, y) = (tab.attribute(css("#stop-3"), "cx"), tab.attribute(css("#stop-3"), "cy"))
+  expect salt_of(tab, 2).any(it => x == "{it.center.x}" and y == "{it.center.y}")
+
+  click_on_chart(tab, fayes_scoop)
+  expect tab.is_visible("Following")
+}
+
+test "a teacher's name follows her part of the route" {
+  tab = open_tab("/")
+  tab.click(css(".lessons li:nth-child(2) button"))
+  expect tab.texts(css(".name-tag")) == ["1 Carol", "2 Chausiku"]
+}
+
+test "the pass says when the followed scoop is still to come" {
+  tab = open_tab("/")
+  expect tab.is_visible("Eaten by Barika in 2001")
+  tab.type("Year", "2000")
+  expect tab.is_visible("Yours is due in 2001")
+  tab.type("Year", "2001")
+  expect tab.is_visible("Following")
+}
+
+test "any scoop can be reached by buttons, and the year keeps up" {
+  tab = open_tab("/")
+  tab.type("Year", "1726")
+  expect tab.is_disabled("Earlier scoop")
+  tab.click("Later scoop")
+  expect tab.is_visible("Scoop 2") and tab.value("Year") == "1727"
+  tab.click("Earlier scoop")
+  expect tab.is_visible("Scoop 1") and tab.value("Year") == "1727"
+
+  tab.click("Lights off")
+  tab.type("Year", "2025")
+  tab.click("Follow the latest scoop")
+  expect tab.is_visible("Scoop 2,563") and tab.is_disabled("Later scoop")
+}

@@ -1,0 +1,63 @@
+// Finds room on the chart for name tags.
+import math { pi }
+import ./grid { Point }
+
+pub data Area { center: Point, width: Int, height: Int }
+
+pub fn Area.overlaps(self, other: Area) -> Bool {
+  2 * (@center.x - other.center.x).abs() < @width + other.width
+    and 2 * (@center.y - other.center.y).abs() < @height + other.height
+}
+
+fn Area.is_on_chart(self) -> Bool {
+  @width <= 2 * @center.x <= 2 * grid.width - @width
+    and @height <= 2 * @center.y <= 2 * grid.height - @height
+}
+
+// Each tag comes centered on what it names, and is moved aside. It keeps clear of the other tags
+// and of `taken`, and it will go some way to avoid covering the points in `busy`.
+pub fn place(tags: [Area], taken: [Area], busy: [Point]) -> List<Area> {
+  var placed = List<Area>()
+  for tag in tags {
+    free = spots_round(tag).filter(spot => {
+      roomy = with_margin(spot)
+      spot.is_on_chart()
+        and not taken.any(it => it.overlaps(roomy))
+        and not placed.any(it => it.overlaps(roomy))
+    })
+
+    placed.push(free.min_by(spot => awkwardness(spot, tag.center, busy)) else tag)
+  }
+
+  placed
+}
+
+fn spots_round(tag: Area) -> List<Area> {
+  var spots = List<Area>()
+  for ring in 1..=10 {
+    for hour in 0..12 {
+      center = tag.center.moved(F64(hour - 3) * pi / 6.0, F64(24 + ring * tag.height))
+      spots.push(Area { ..tag, center })
+    }
+  }
+
+  spots
+}
+
+fn with_margin(area: Area) -> Area {
+  Area { ..area, width: area.width + 14, height: area.height + 14 }
+}
+
+fn awkwardness(spot: Area, anchor: Point, busy: [Point]) -> F64 {
+  covered = busy.count(center => spot.overlaps(Area { center, width: 50, height: 50 }))
+  spot.center.distance_to(anchor) + 40.0 * F64(covered)
+}
+
+test "tags that want the same corner all find room on the chart" {
+  tag = Area { center: Point(each(20, 2230), each(10, 1190)), width: 150, height: 36 }
+  placed = place(List.filled(6, tag), [tag], [])
+  for i, spot in placed {
+    expect spot.is_on_chart() and not spot.overlaps(tag)
+    expect not placed[..i].any(it => it.overlaps(spot))
+  }
+}

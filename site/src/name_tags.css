@@ -1,0 +1,4 @@
+line { stroke: white; stroke-width: 2.5 }
+circle, rect { fill: white; stroke: var(--rock); stroke-width: 3 }
+.eater rect { fill: var(--yellow) }
+text { fill: var(--ink); font-weight: 700; text-anchor: middle }

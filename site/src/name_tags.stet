@@ -1,0 +1,37 @@
+// The names along a lit route, numbered from the first elephant.
+import ./grid { Point }
+import ./invention { invented }
+import ./labels { Area }
+import ./route { Route }
+import ./stage
+
+// `lit_points` are what the tags should try not to cover.
+pub view NameTags(route: Route, lit_points: List<Point>, font_size: Int) {
+  live stops = route.stops.reversed()
+  live texts = List.filled_by(@stops.size, i => "{i + 1} {invented.eater_of(@stops[i]).name}")
+  live wanted = List.filled_by(@stops.size, i => Area {
+    center: stage.layout.center_of(@stops[i]),
+    width: font_size * (@texts[i].size * 11 + 16) / 20,
+    height: font_size * 7 / 5,
+  })
+
+  live placed = labels.place(@wanted, [], lit_points)
+
+  <g font-size={font_size}>
+    for i, tag in @placed key i {
+      stop = @wanted[i].center
+      <line x1={stop.x} y1={stop.y} x2={tag.center.x} y2={tag.center.y}/>
+      <circle id="stop-{i + 1}" cx={stop.x} cy={stop.y} r="7"/>
+    }
+    for i, tag in @placed key i {
+      <g
+        class="name-tag"
+        class.eater={i == @placed.size - 1}
+        transform="translate({tag.center.x} {tag.center.y})"
+      >
+        <rect x={-tag.width / 2} y={-tag.height / 2} width={tag.width} height={tag.height} rx="7"/>
+        <text dy="0.35em">{@texts[i]}</text>
+      </g>
+    }
+  </g>
+}
