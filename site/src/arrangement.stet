@@ -1,0 +1,20 @@
+// The ways that the same scoops can be laid out.
+import ./chambers
+import ./grouping { Grouping }
+import ./layout { Layout }
+import ./record { Record }
+
+pub type Arrangement = cave | chambers(Grouping)
+
+pub const all: List<Arrangement> = [
+  :cave, :chambers(:family), :chambers(:drought), :chambers(:tusk),
+]
+
+pub fn Arrangement.lay_out(self, record: Record) -> Layout {
+  claim result.hollow.cells.size == record.scoops.size
+
+  match self {
+    :cave => Layout.of_cave(record)
+    :chambers(grouping) => chambers.fill(record, grouping.chambers(), grouping.homes(record))
+  }
+}
