@@ -21,9 +21,3 @@ h1 { margin: 0; font-size: clamp(1.7rem, 4vw, 2.6rem); font-weight: 700; letter-
 .disclaimer { padding: 0.5rem 0.9rem; border-radius: 0.4rem; background: var(--yellow); color: var(--ink); font-size: 0.85rem }
 .disclaimer strong { display: block; font-size: 1.05rem; font-weight: 700 }
 .masthead p { margin: 0 }
-
-.deck { display: grid; grid-template-columns: minmax(0, 1fr) 19.5rem; gap: var(--margin); padding: 0.9rem var(--margin) var(--margin) }
-
-@media (width < 64rem) {
-  .deck { grid-template-columns: minmax(0, 1fr) }
-}

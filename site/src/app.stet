@@ -1,20 +1,12 @@
 // A safety card for a cave that elephants ate.
 import widgets/tooltips
-import ./boarding_pass { BoardingPass }
-import ./chart { Chart }
+import ./deck { Deck }
 import ./selection
-import ./timeline { Timeline }
 
 view Page() {
   <main class="safety-card light" on.keydown.escape={selection.clear()}>
     <Masthead/>
-    <div class="deck">
-      <section aria-label="The chart">
-        <Chart/>
-        <Timeline/>
-      </section>
-      <BoardingPass/>
-    </div>
+    <Deck/>
     <tooltips.Tooltips/>
   </main>
 }

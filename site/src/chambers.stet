@@ -45,7 +45,7 @@ fn share_out(record: Record, scoops: [Int], center: Point, edit cells: Map<Int, 
 
 fn cells_round(center: Point, count: Int) -> List<Cell> {
   middle = grid.cell_near(center)
-  reach = grid.rounded(F64(count).sqrt() * 0.75) + 2
+  reach = grid.rounded(F64(count).sqrt() * 0.8) + 2
 
   var nearby = List<(F64, Cell)>()
   for row in middle.row - reach..=middle.row + reach {
@@ -62,5 +62,5 @@ fn remoteness(center: Point, cell: Cell) -> F64 {
   at = cell.center()
   turn = center.bearing_to(at) + F64(center.x)
   lumps = 1.0 + 0.04 * (3.0 * turn).sin() + 0.025 * (5.0 * turn).cos()
-  (F64(at.x - center.x) / 1.4).hypot(F64(at.y - center.y)) * lumps
+  (F64(at.x - center.x) / 1.5).hypot(F64(at.y - center.y)) * lumps
 }

@@ -7,12 +7,13 @@ import ./paths
 import ./pictogram { ExitSign }
 import ./scenery { Mountain }
 import ./selection
+import ./signage { Signage }
 import ./stage
 
 const scoops_by_eater = invented.scoops_by_eater()
 
 pub view Chart() {
-  <Zoomable label="The cave, in cross-section" class="frame" most={5.0}>
+  <Zoomable label="Chart of the salt eaten" class="frame" most={5.0}>
     <svg
       id="chart"
       viewBox="0 0 {grid.width} {grid.height}"
@@ -22,6 +23,7 @@ pub view Chart() {
       on.click={selection.follow_closest(on_chart(event))}
     >
       <Mountain/>
+      if stage.chosen is :chambers(grouping) { <Signage key={grouping} grouping={grouping}/> }
       <ExitSign x={96} y={545} size={1.9}/>
       <Salt/>
       <Lights/>

@@ -23,36 +23,34 @@ pub fn Grouping.chambers(self) -> List<Chamber> {
   }
 }
 
-// A chamber's center, and how far below it the sign hangs.
-data Site { x: Int, y: Int, drop: Int }
-
-fn chamber(title: Str, site: Site) -> Chamber {
-  Chamber { title, center: Point(site.x, site.y), sign: Point(site.x, site.y + site.drop) }
+// A site is a chamber's center, and then where its sign goes.
+fn chamber(title: Str, site: (Point, Point)) -> Chamber {
+  Chamber { title, center: site.0, sign: site.1 }
 }
 
-table family_site(family: Family) -> Site {
-  :acacia => Site { x: 760, y: 450, drop: -200 }
-  :baobab => Site { x: 1300, y: 420, drop: -215 }
-  :cedar  => Site { x: 1840, y: 480, drop: -205 }
-  :doum   => Site { x: 760, y: 860, drop: 195 }
-  :ebony  => Site { x: 1300, y: 880, drop: 200 }
-  :fig    => Site { x: 1880, y: 856, drop: 200 }
+table family_site(family: Family) -> (Point, Point) {
+  :acacia => (Point(735, 444), Point(735, 222))
+  :baobab => (Point(1295, 420), Point(1295, 180))
+  :cedar  => (Point(1855, 468), Point(1855, 268))
+  :doum   => (Point(735, 852), Point(735, 1070))
+  :ebony  => (Point(1295, 876), Point(1295, 1110))
+  :fig    => (Point(1855, 852), Point(1855, 1080))
 }
 
 // Left and right are as an elephant sees them, on her way in.
-table tusk_site(tusk: Tusk) -> Site {
-  :left   => Site { x: 1100, y: 405, drop: -270 }
-  :either => Site { x: 1880, y: 648, drop: -225 }
-  :right  => Site { x: 1020, y: 890, drop: 265 }
+table tusk_site(tusk: Tusk) -> (Point, Point) {
+  :left   => (Point(1239, 372), Point(740, 340))
+  :either => (Point(1904, 648), Point(1904, 460))
+  :right  => (Point(1127, 912), Point(570, 950))
 }
 
-table drought_site(number: Int) -> Site {
-  0    => Site { x: 480, y: 520, drop: -115 }
-  1    => Site { x: 660, y: 830, drop: 125 }
-  2    => Site { x: 900, y: 400, drop: -165 }
-  3    => Site { x: 1230, y: 450, drop: -135 }
-  4    => Site { x: 1180, y: 920, drop: 185 }
-  else => Site { x: 1810, y: 648, drop: 335 }
+table drought_site(number: Int) -> (Point, Point) {
+  0    => (Point(497, 540), Point(497, 410))
+  1    => (Point(623, 828), Point(623, 970))
+  2    => (Point(875, 396), Point(875, 220))
+  3    => (Point(1239, 444), Point(1239, 300))
+  4    => (Point(1127, 900), Point(1127, 1090))
+  else => (Point(1792, 648), Point(1792, 1030))
 }
 
 // The chamber that each scoop belongs in.

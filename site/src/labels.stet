@@ -1,6 +1,7 @@
 // Finds room on the chart for name tags.
 import math { pi }
 import ./grid { Point }
+import ./hollow { Hollow }
 
 pub data Area { center: Point, width: Int, height: Int }
 
@@ -15,8 +16,8 @@ fn Area.is_on_chart(self) -> Bool {
 }
 
 // Each tag comes centered on what it names, and is moved aside. It keeps clear of the other tags
-// and of `taken`, and it will go some way to avoid covering the points in `busy`.
-pub fn place(tags: [Area], taken: [Area], busy: [Point]) -> List<Area> {
+// and of `taken`, and it will go some way to avoid covering the hollow or the lights.
+pub fn place(tags: [Area], taken: [Area], hollow: Hollow, lights: [Point]) -> List<Area> {
   var placed = List<Area>()
   for tag in tags {
     free = spots_round(tag).filter(spot => {
@@ -26,7 +27,7 @@ pub fn place(tags: [Area], taken: [Area], busy: [Point]) -> List<Area> {
         and not placed.any(it => it.overlaps(roomy))
     })
 
-    placed.push(free.min_by(spot => awkwardness(spot, tag.center, busy)) else tag)
+    placed.push(free.min_by(spot => awkwardness(spot, tag.center, hollow, lights)) else tag)
   }
 
   placed
@@ -35,8 +36,8 @@ pub fn place(tags: [Area], taken: [Area], busy: [Point]) -> List<Area> {
 fn spots_round(tag: Area) -> List<Area> {
   var spots = List<Area>()
   for ring in 1..=10 {
-    for hour in 0..12 {
-      center = tag.center.moved(F64(hour - 3) * pi / 6.0, F64(24 + ring * tag.height))
+    for turn in 0..16 {
+      center = tag.center.moved(F64(turn - 4) * pi / 8.0, F64(24 + ring * tag.height))
       spots.push(Area { ..tag, center })
     }
   }
@@ -48,14 +49,22 @@ fn with_margin(area: Area) -> Area {
   Area { ..area, width: area.width + 14, height: area.height + 14 }
 }
 
-fn awkwardness(spot: Area, anchor: Point, busy: [Point]) -> F64 {
-  covered = busy.count(center => spot.overlaps(Area { center, width: 50, height: 50 }))
-  spot.center.distance_to(anchor) + 40.0 * F64(covered)
+fn awkwardness(spot: Area, anchor: Point, hollow: Hollow, lights: [Point]) -> F64 {
+  var covered = lights.count(center => spot.overlaps(Area { center, width: 50, height: 50 }))
+  for across in -2..=2 {
+    for down in [-1, 1] {
+      on_edge =
+        Point(spot.center.x + across * spot.width / 4, spot.center.y + down * spot.height / 2)
+      if hollow.scoop_at(grid.cell_near(on_edge)) is not none { covered += 1 }
+    }
+  }
+
+  spot.center.distance_to(anchor) + 28.0 * F64(covered)
 }
 
 test "tags that want the same corner all find room on the chart" {
   tag = Area { center: Point(each(20, 2230), each(10, 1190)), width: 150, height: 36 }
-  placed = place(List.filled(6, tag), [tag], [])
+  placed = place(List.filled(6, tag), [tag], Hollow(), [])
   for i, spot in placed {
     expect spot.is_on_chart() and not spot.overlaps(tag)
     expect not placed[..i].any(it => it.overlaps(spot))

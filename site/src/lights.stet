@@ -19,7 +19,18 @@ view FloorLights(route: Route) {
   live points = stage.layout.way_out(route.steps[0])
   live way = paths.line(@points)
 
+  if stage.chosen != :cave { <SideLights route={route}/> }
   <path class="strip" d={@way}/>
   <path id="lights" d={@way}/>
   <NameTags route={route} lit_points={@points} font_size={26}/>
+}
+
+// Outside the cave, the teachers' scoops are scattered, so each gets smaller lights of its own.
+// They are drawn from the exit inward, which makes their dots coincide where they share an aisle.
+view SideLights(route: Route) {
+  live ways =
+    route.stops[1..].map(stop => paths.line(stage.layout.way_out(stop).reversed())).join("")
+
+  <path class="side-strip" d={@ways}/>
+  <path id="side-lights" d={@ways}/>
 }

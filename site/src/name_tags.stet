@@ -3,6 +3,7 @@ import ./grid { Point }
 import ./invention { invented }
 import ./labels { Area }
 import ./route { Route }
+import ./signage
 import ./stage
 
 // `lit_points` are what the tags should try not to cover.
@@ -15,7 +16,8 @@ pub view NameTags(route: Route, lit_points: List<Point>, font_size: Int) {
     height: font_size * 7 / 5,
   })
 
-  live placed = labels.place(@wanted, [], lit_points)
+  live placed =
+    labels.place(@wanted, stage.signs.map(signage.area_of), stage.layout.hollow, lit_points)
 
   <g font-size={font_size}>
     for i, tag in @placed key i {

@@ -1,0 +1,39 @@
+#deck { display: grid; grid-template-columns: minmax(0, 1fr) 19.5rem; gap: var(--margin); padding: 0.9rem var(--margin) var(--margin) }
+
+section :global([role="tablist"]) { display: flex; gap: 0.25rem; margin: 0; padding: 0; border: 0; box-shadow: none; overflow: visible }
+section :global([role="tab"]) {
+  flex: 1 1 auto;
+  justify-content: center;
+  height: 2.4rem;
+  margin: 0;
+  padding: 0 0.3rem;
+  border: 0;
+  border-radius: 0.5rem 0.5rem 0 0;
+  box-shadow: none;
+  background: #e6e9ee;
+  color: var(--ink);
+  font-size: clamp(0.72rem, 2.4vw, 1rem);
+  font-weight: 700;
+}
+section :global([role="tab"]:hover) { background: var(--yellow) }
+section :global([role="tab"][aria-selected="true"]) { background: var(--ink); color: white }
+section :global([role="tabpanel"]) { display: block; margin: 0; padding: 0; border-radius: 0 0 0.5rem 0.5rem; background: var(--ink); color: white }
+
+.announcement { margin: 0; padding: 0.55rem 0.8rem; font-size: 0.9rem }
+.announcement strong { color: var(--yellow) }
+
+.key { display: flex; flex-wrap: wrap; gap: 0.2rem 0.9rem; margin: 0; padding: 0.45rem 0.8rem; font-size: 0.8rem; list-style: none }
+.key li { display: flex; gap: 0.35rem; align-items: center; margin: 0 }
+.key .unit { flex-grow: 1 }
+.key li::before {
+  content: "";
+  flex: none;
+  width: 0.7rem;
+  height: 0.8rem;
+  background: var(--family, white);
+  clip-path: polygon(50% 0, 100% 25%, 100% 75%, 50% 100%, 0 75%, 0 25%);
+}
+
+@media (width < 64rem) {
+  #deck { grid-template-columns: minmax(0, 1fr) }
+}

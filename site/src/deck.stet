@@ -1,0 +1,55 @@
+// The chart with its controls.
+import widgets/tabs
+import ./arrangement { Arrangement }
+import ./boarding_pass { BoardingPass }
+import ./chart { Chart }
+import ./herd { Family }
+import ./stage
+import ./timeline { Timeline }
+
+table title_of(shown: Arrangement) -> Str {
+  :cave               => "The cave"
+  :chambers(:family)  => "By family"
+  :chambers(:drought) => "By drought"
+  :chambers(:tusk)    => "By tusk"
+}
+
+table announcement_for(shown: Arrangement) -> Str {
+  :cave               => "A tunnel continues where a calf followed her teacher, and forks where she tried another wall."
+  :chambers(:family)  => "Families will be seated together. Each wedge is one elephant, oldest salt in the middle."
+  :chambers(:drought) => "We apologize for the weather. Each scoop has been filed under the year it was eaten."
+  :chambers(:tusk)    => "Left tusks keep left, and right tusks keep right. Calves tend to copy their teachers."
+}
+
+pub view Deck() {
+  <div id="deck">
+    <section aria-label="The chart">
+      <tabs.Tabs
+        id="arrangements"
+        aria-label="Arrangement"
+        items={arrangement.all}
+        selected={stage.chosen}
+        on.select={stage.choose(value)}
+      >
+        view label(shown) { {title_of(shown)} }
+      </tabs.Tabs>
+      <tabs.Panel id="arrangements">
+        <p class="announcement">
+          "{announcement_for(stage.chosen)} "
+          <strong>"Point anywhere to light the way out."</strong>
+        </p>
+        <Chart/>
+        <Key/>
+      </tabs.Panel>
+      <Timeline/>
+    </section>
+    <BoardingPass/>
+  </div>
+}
+
+view Key() {
+  <ul class="key" aria-label="Key">
+    <li class="unit">"One cell is one scoop of salt. Each patch is one elephant."</li>
+    for family in Family.all { <li class="family-{family.name}">{family.label}</li> }
+  </ul>
+}

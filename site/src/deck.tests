@@ -1,0 +1,51 @@
+import test_tabs { css, open_tab, wait }
+import ./grid { Point }
+import ./invention { invented }
+import ./reading { all_salt, hollowed_cells, lines_of, ring_center, salt_of }
+
+with test_tabs
+
+test "the hollowed area equals the salt eaten, in every arrangement" {
+  tab = open_tab("/")
+  tab.set_frame_rate(1)
+  for title in arrangement.all.map(it => "{title_of(it)}") {
+    tab.click(title)
+    wait(10s)
+    for (year, eaten) in [("1726", 1.0), ("1784", 101.0), ("2025", 2563.0)] {
+      tab.type("Year", year)
+      expect hollowed_cells(tab) == eaten
+    }
+  }
+}
+
+test "the tusk signs count the scoops that are drawn on their side of the aisle" {
+  tab = open_tab("/")
+  tab.set_frame_rate(1)
+  tab.click("By tusk")
+  wait(10s)
+  tab.type("Year", "1950")
+
+  eaten =
+    invented.scoops.filter(it => it.year <= 1950).map(it => invented.herd.members[it.eater].tusk)
+  (left, right) = (eaten.count(it => it == :left), eaten.count(it => it == :right))
+  expect tab.texts(css(".sign .title")) == ["Left tusk", "No preference", "Right tusk"]
+  expect tab.texts(css(".sign .detail"))
+    == [left, eaten.size - left - right, right].map(n => "{n} scoops")
+
+  drawn = all_salt(tab).map(it => it.center).filter(it => it.x < 1700)
+  expect drawn.count(it => it.y < 648) == left and drawn.count(it => it.y > 648) == right
+}
+
+test "in a chamber, the same elephants are named and the lights take the aisles" {
+  tab = open_tab("/")
+  tab.set_frame_rate(1)
+  names = tab.texts(css(".name-tag"))
+  tab.click("By family")
+  wait(10s)
+  expect tab.texts(css(".name-tag")) == names and names.size == 15
+  expect lines_of(tab, "#lights")
+    == [[ring_center(tab), Point(1295, 420), Point(1067, 648), Point(196, 648)]]
+
+  side_lights = lines_of(tab, "#side-lights")
+  expect side_lights.size == 14 and salt_of(tab, 0).any(it => side_lights[13].last() == it.center)
+}

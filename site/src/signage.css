@@ -1,0 +1,9 @@
+.signage { animation: appear 0.8s }
+.aisles { fill: none; stroke: #8fa0bf; stroke-width: 3; stroke-dasharray: 14 10 }
+.sign { fill: white; text-anchor: middle }
+.title { font-size: 36px; font-weight: 700 }
+.detail { font-size: 27px; fill: #cdd7ea }
+
+@keyframes appear {
+  from { opacity: 0 }
+}
