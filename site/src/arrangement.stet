@@ -1,13 +1,14 @@
 // The ways that the same scoops can be laid out.
+import ./cabin
 import ./chambers
 import ./grouping { Grouping }
 import ./layout { Layout }
 import ./record { Record }
 
-pub type Arrangement = cave | chambers(Grouping)
+pub type Arrangement = cave | chambers(Grouping) | cabin
 
 pub const all: List<Arrangement> = [
-  :cave, :chambers(:family), :chambers(:drought), :chambers(:tusk),
+  :cave, :chambers(:family), :chambers(:drought), :chambers(:tusk), :cabin,
 ]
 
 pub fn Arrangement.lay_out(self, record: Record) -> Layout {
@@ -16,5 +17,6 @@ pub fn Arrangement.lay_out(self, record: Record) -> Layout {
   match self {
     :cave => Layout.of_cave(record)
     :chambers(grouping) => chambers.fill(record, grouping.chambers(), grouping.homes(record))
+    :cabin => cabin.fill(record)
   }
 }

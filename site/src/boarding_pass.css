@@ -2,11 +2,13 @@ aside { display: grid; grid-template-columns: repeat(auto-fit, minmax(min(18rem,
 h2, p, dl, dd, ol, li { margin: 0; padding: 0 }
 h2 { font-size: 0.95rem; font-weight: 700 }
 
-.ticket { border: 2px solid var(--ink); border-radius: 0.6rem; background: white; overflow: hidden }
+.ticket { position: relative; border: 2px solid var(--ink); border-radius: 0.6rem; background: white; overflow: hidden }
 .ticket h2 { display: flex; align-items: baseline; justify-content: space-between; padding: 0.55rem 0.8rem; background: var(--family, var(--sky)) }
 #why-lit { font-size: 0.8rem }
 #eaten-by, .hint { padding: 0.6rem 0.8rem }
-#eaten-by strong { font-size: 1.6rem; font-weight: 700; letter-spacing: -0.02em }
+#eaten-by strong { font-size: 1.45rem; font-weight: 700; letter-spacing: -0.02em }
+.seat { position: absolute; top: 3rem; right: 0.8rem; color: var(--faint-ink); font-size: 0.72rem; line-height: 1.25; text-align: right }
+.seat strong { display: block; color: var(--ink); font-size: 1.1rem; font-weight: 700 }
 dl { display: grid; grid-template-columns: 3.3rem 5.9rem 1fr; gap: 0.4rem; padding: 0 0.8rem 0.7rem }
 dl div { display: block }
 dt { color: var(--faint-ink); font-size: 0.72rem }

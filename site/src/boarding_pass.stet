@@ -1,5 +1,6 @@
 // Says who ate the lit scoop, and lists the lessons that led to it.
 import icons { Icon }
+import ./cabin { seat_of }
 import ./calendar
 import ./herd { Elephant }
 import ./invention { invented }
@@ -38,6 +39,9 @@ view Ticket(scoop: Int) {
       <span>"Scoop {(scoop + 1).with_commas()}"</span> <span id="why-lit">{why_lit(scoop)}</span>
     </h2>
     <p id="eaten-by">"Eaten by " <strong>{@eater.name}</strong> " in {@year}"</p>
+    <p class="seat">
+      "Seat " <strong>{seat_of(invented.herd, invented.scoops[scoop].eater).label()}</strong>
+    </p>
     <dl>
       <div><dt>"Family"</dt><dd>{@eater.family.label}</dd></div>
       <div><dt>"Favors"</dt><dd>{@eater.tusk.label}</dd></div>

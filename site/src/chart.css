@@ -1,5 +1,8 @@
 svg { display: block; width: 100%; background: var(--sky); user-select: none; cursor: crosshair }
 
+.backdrop { transition: opacity 1s, visibility 1s }
+.backdrop.away { opacity: 0; visibility: hidden }
+
 .salt path { fill: var(--family); stroke: var(--rock); stroke-opacity: 0.35; stroke-width: 1 }
 .salt .shade-1 { fill: color-mix(in srgb, var(--family) 55%, white) }
 .dimmed path:not(.named) { fill-opacity: 0.74 }

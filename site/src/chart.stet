@@ -1,5 +1,6 @@
 // The chart of the cave.
 import extra/zoomable { Zoomable }
+import ./aircraft { Aircraft }
 import ./grid { Point, rounded }
 import ./invention { invented }
 import ./lights { Lights }
@@ -22,7 +23,8 @@ pub view Chart() {
       on.pointerleave={selection.point_at(none)}
       on.click={selection.follow_closest(on_chart(event))}
     >
-      <Mountain/>
+      <g class="backdrop" class.away={stage.chosen == :cabin}><Mountain/></g>
+      <g class="backdrop" class.away={stage.chosen != :cabin}><Aircraft/></g>
       if stage.chosen is :chambers(grouping) { <Signage key={grouping} grouping={grouping}/> }
       <ExitSign x={96} y={545} size={1.9}/>
       <Salt/>

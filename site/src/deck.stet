@@ -12,6 +12,7 @@ table title_of(shown: Arrangement) -> Str {
   :chambers(:family)  => "By family"
   :chambers(:drought) => "By drought"
   :chambers(:tusk)    => "By tusk"
+  :cabin              => "Seating plan"
 }
 
 table announcement_for(shown: Arrangement) -> Str {
@@ -19,6 +20,7 @@ table announcement_for(shown: Arrangement) -> Str {
   :chambers(:family)  => "Families will be seated together. Each wedge is one elephant, oldest salt in the middle."
   :chambers(:drought) => "We apologize for the weather. Each scoop has been filed under the year it was eaten."
   :chambers(:tusk)    => "Left tusks keep left, and right tusks keep right. Calves tend to copy their teachers."
+  :cabin              => "Each elephant is seated with all the salt that she ate. Light eaters enjoy extra legroom."
 }
 
 pub view Deck() {

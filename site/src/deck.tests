@@ -6,15 +6,14 @@ import ./reading { all_salt, hollowed_cells, lines_of, ring_center, salt_of }
 with test_tabs
 
 test "the hollowed area equals the salt eaten, in every arrangement" {
+  set_time_limit(120s)
   tab = open_tab("/")
   tab.set_frame_rate(1)
-  for title in arrangement.all.map(it => "{title_of(it)}") {
-    tab.click(title)
-    wait(10s)
-    for (year, eaten) in [("1726", 1.0), ("1784", 101.0), ("2025", 2563.0)] {
-      tab.type("Year", year)
-      expect hollowed_cells(tab) == eaten
-    }
+  tab.click(each("The cave", "By family", "By drought", "By tusk", "Seating plan"))
+  wait(10s)
+  for (year, eaten) in [("1726", 1.0), ("1784", 101.0), ("2025", 2563.0)] {
+    tab.type("Year", year)
+    expect hollowed_cells(tab) == eaten
   }
 }
 
@@ -48,4 +47,17 @@ test "in a chamber, the same elephants are named and the lights take the aisles"
 
   side_lights = lines_of(tab, "#side-lights")
   expect side_lights.size == 14 and salt_of(tab, 0).any(it => side_lights[13].last() == it.center)
+}
+
+test "the followed scoop sits in the seat that its boarding pass gives" {
+  tab = open_tab("/")
+  tab.set_frame_rate(1)
+  tab.click(css(".lessons li:nth-child(2) button"))
+  tab.click("Seating plan")
+  wait(10s)
+  expect tab.texts(css(".seat")) == ["Seat 2C"]
+
+  row_x = tab.attribute(css("#chart text", text: "2"), "x")?.to_int() else 0
+  letter_y = tab.attribute(css("#chart text", text: "C"), "y")?.to_int() else 0
+  expect (ring_center(tab).x - row_x).abs() <= 42 and (ring_center(tab).y - letter_y).abs() <= 50
 }

@@ -35,7 +35,7 @@ pub fn place(tags: [Area], taken: [Area], hollow: Hollow, lights: [Point]) -> Li
 
 fn spots_round(tag: Area) -> List<Area> {
   var spots = List<Area>()
-  for ring in 1..=10 {
+  for ring in 1..=14 {
     for turn in 0..16 {
       center = tag.center.moved(F64(turn - 4) * pi / 8.0, F64(24 + ring * tag.height))
       spots.push(Area { ..tag, center })

@@ -1,7 +1,9 @@
 // The names along a lit route, numbered from the first elephant.
+import ./aircraft
 import ./grid { Point }
 import ./invention { invented }
 import ./labels { Area }
+import ./paths
 import ./route { Route }
 import ./signage
 import ./stage
@@ -16,13 +18,19 @@ pub view NameTags(route: Route, lit_points: List<Point>, font_size: Int) {
     height: font_size * 7 / 5,
   })
 
-  live placed =
-    labels.place(@wanted, stage.signs.map(signage.area_of), stage.layout.hollow, lit_points)
+  live taken: List<Area> = if stage.chosen == :cabin {
+    [aircraft.seating]
+  } else {
+    stage.signs.map(signage.area_of)
+  }
+
+  live placed = labels.place(@wanted, @taken, stage.layout.hollow, lit_points)
 
   <g font-size={font_size}>
     for i, tag in @placed key i {
       stop = @wanted[i].center
-      <line x1={stop.x} y1={stop.y} x2={tag.center.x} y2={tag.center.y}/>
+      <path class="edge" d={paths.line([stop, tag.center])}/>
+      <path d={paths.line([stop, tag.center])}/>
       <circle id="stop-{i + 1}" cx={stop.x} cy={stop.y} r="7"/>
     }
     for i, tag in @placed key i {

@@ -24,7 +24,7 @@ pub view Mountain() {
   </g>
 }
 
-view Cloud(x: Int, y: Int) {
+pub view Cloud(x: Int, y: Int) {
   <path
     class="cloud"
     d="M{x} {y} a26 26 0 0 1 20 -44 a42 42 0 0 1 80 -8 a28 28 0 0 1 44 22 a15 15 0 0 1 2 30 z"

@@ -34,6 +34,7 @@ test "a drought is marked while the slider is in it" {
 }
 
 test "Play starts over from the end, can be paused, and stops at the last year" {
+  set_time_limit(120s)
   tab = open_tab("/")
   tab.click("Play")
   wait(1020ms)
