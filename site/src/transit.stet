@@ -1,0 +1,67 @@
+// How far the scoops have got from one arrangement to the next.
+import ./arrangement { Arrangement }
+
+// The time that a regrouping takes, in milliseconds.
+pub const duration = 6000
+
+// If the reader changes their mind, the scoops get out of the aisles this many times as fast.
+const hurry = 4
+
+pub type Progress = Int where 0 <= it <= duration
+
+// At rest, `from` and `to` are the same.
+pub type Transit {
+  pub readonly from: Arrangement,
+  pub readonly to: Arrangement,
+  pub readonly progress: Progress,
+}
+
+pub fn Transit.resting_in(shown: Arrangement) -> Transit {
+  Transit { from: shown, to: shown, progress: 0 }
+}
+
+pub fn Transit.is_moving(self) -> Bool { @from != @to }
+
+// A walk always ends at one of its own two ends before another begins, so no scoop has to jump.
+pub fn Transit.advance(edit self, wanted: Arrangement, milliseconds: Progress) {
+  claim if old @is_moving() and @is_moving() {
+    @from == old @from and @to == old @to and (@progress - old @progress).abs() <= 4 * milliseconds
+  }
+
+  claim if old @is_moving() and not @is_moving() {
+    (@to == old @from and old @progress <= 4 * milliseconds)
+      or (@to == old @to and duration - old @progress <= 4 * milliseconds)
+  }
+
+  claim if not old @is_moving() { @from == old @from and @to == wanted and @progress == 0 }
+
+  if not @is_moving() {
+    self = Transit { from: @from, to: wanted, progress: 0 }
+    return
+  }
+
+  pace = @pace_toward(wanted)
+  reached = @progress + pace * milliseconds
+  if reached >= duration {
+    self = Transit.resting_in(@to)
+  } else if pace < 0 and reached <= 0 {
+    self = Transit.resting_in(@from)
+  } else {
+    @progress = reached
+  }
+}
+
+fn Transit.pace_toward(self, wanted: Arrangement) -> Int {
+  if wanted == @to { return 1 }
+  if wanted == @from or @progress < duration / 2 { -hurry } else { hurry }
+}
+
+test "whatever was asked for on the way, the last choice is reached" (
+  choices: List<(Arrangement, Progress)>,
+  last: Arrangement,
+) {
+  var transit = Transit.resting_in(:cave)
+  for (wanted, milliseconds) in choices { transit.advance(wanted, milliseconds) }
+  for _ in 0..70 { transit.advance(last, 100) }
+  expect transit == Transit.resting_in(last)
+}
