@@ -3,6 +3,7 @@ svg { display: block; width: 100%; background: var(--sky); user-select: none; cu
 .backdrop { transition: opacity 1s, visibility 1s }
 .backdrop.away { opacity: 0; visibility: hidden }
 
+.footprints { fill: #8fa0bf; opacity: 0.16 }
 .salt path { fill: var(--family); stroke: var(--rock); stroke-opacity: 0.35; stroke-width: 1 }
 .salt .shade-1 { fill: color-mix(in srgb, var(--family) 55%, white) }
 .dimmed path:not(.named) { fill-opacity: 0.74 }

@@ -1,6 +1,7 @@
 // The chart of the cave.
 import extra/zoomable { Zoomable }
 import ./aircraft { Aircraft }
+import ./calendar
 import ./grid { Point, rounded }
 import ./invention { invented }
 import ./lights { Lights }
@@ -23,10 +24,11 @@ pub view Chart() {
       on.pointerleave={selection.point_at(none)}
       on.click={selection.follow_closest(on_chart(event))}
     >
-      <g class="backdrop" class.away={stage.chosen == :cabin}><Mountain/></g>
-      <g class="backdrop" class.away={stage.chosen != :cabin}><Aircraft/></g>
-      if stage.chosen is :chambers(grouping) { <Signage key={grouping} grouping={grouping}/> }
+      <g class="backdrop" class.away={stage.shown == :cabin}><Mountain/></g>
+      <g class="backdrop" class.away={stage.shown != :cabin}><Aircraft/></g>
+      if stage.shown is :chambers(grouping) { <Signage key={grouping} grouping={grouping}/> }
       <ExitSign x={96} y={545} size={1.9}/>
+      if stage.is_moving { <Footprints/> }
       <Salt/>
       <Lights/>
     </svg>
@@ -38,11 +40,16 @@ fn on_chart(event: PointerEvent) -> Point {
   Point(rounded(event.x * scale), rounded(event.y * scale))
 }
 
+// Faint marks show where the scoops have come from.
+view Footprints() {
+  <path class="footprints" d={paths.hexagons(stage.layout_left.centers(calendar.eaten))}/>
+}
+
 // Each elephant's scoops are one path, which is far quicker to move than an element for each scoop.
 view Salt() {
   live named = (selection.lit_route?.stops else []).map(stop => invented.scoops[stop].eater)
 
-  <g class="salt" class.dimmed={not @named.is_empty()}>
+  <g class="salt" class.dimmed={not @named.is_empty() and not stage.is_moving}>
     for id, elephant in invented.herd.members key id {
       <path
         id="salt-{id}"

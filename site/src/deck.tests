@@ -1,4 +1,4 @@
-import test_tabs { css, open_tab, wait }
+import test_tabs { css, open_tab }
 import ./grid { Point }
 import ./invention { invented }
 import ./reading { all_salt, hollowed_cells, lines_of, ring_center, salt_of }
@@ -8,9 +8,8 @@ with test_tabs
 test "the hollowed area equals the salt eaten, in every arrangement" {
   set_time_limit(120s)
   tab = open_tab("/")
-  tab.set_frame_rate(1)
+  tab.set_reduced_motion(true)
   tab.click(each("The cave", "By family", "By drought", "By tusk", "Seating plan"))
-  wait(10s)
   for (year, eaten) in [("1726", 1.0), ("1784", 101.0), ("2025", 2563.0)] {
     tab.type("Year", year)
     expect hollowed_cells(tab) == eaten
@@ -19,9 +18,8 @@ test "the hollowed area equals the salt eaten, in every arrangement" {
 
 test "the tusk signs count the scoops that are drawn on their side of the aisle" {
   tab = open_tab("/")
-  tab.set_frame_rate(1)
+  tab.set_reduced_motion(true)
   tab.click("By tusk")
-  wait(10s)
   tab.type("Year", "1950")
 
   eaten =
@@ -37,10 +35,9 @@ test "the tusk signs count the scoops that are drawn on their side of the aisle"
 
 test "in a chamber, the same elephants are named and the lights take the aisles" {
   tab = open_tab("/")
-  tab.set_frame_rate(1)
+  tab.set_reduced_motion(true)
   names = tab.texts(css(".name-tag"))
   tab.click("By family")
-  wait(10s)
   expect tab.texts(css(".name-tag")) == names and names.size == 15
   expect lines_of(tab, "#lights")
     == [[ring_center(tab), Point(1295, 420), Point(1067, 648), Point(196, 648)]]
@@ -51,10 +48,9 @@ test "in a chamber, the same elephants are named and the lights take the aisles"
 
 test "the followed scoop sits in the seat that its boarding pass gives" {
   tab = open_tab("/")
-  tab.set_frame_rate(1)
+  tab.set_reduced_motion(true)
   tab.click(css(".lessons li:nth-child(2) button"))
   tab.click("Seating plan")
-  wait(10s)
   expect tab.texts(css(".seat")) == ["Seat 2C"]
 
   row_x = tab.attribute(css("#chart text", text: "2"), "x")?.to_int() else 0

@@ -1,4 +1,5 @@
 // The floor lights, and the ring round the scoop that's being followed.
+import ./invention { invented }
 import ./name_tags { NameTags }
 import ./paths
 import ./route { Route }
@@ -6,7 +7,13 @@ import ./selection
 import ./stage
 
 pub view Lights() {
-  if selection.lit_route is some(route) { <FloorLights key={route.steps[0]} route={route}/> }
+  if selection.lit_route is some(route) {
+    if stage.is_moving {
+      <Trail scoop={route.steps[0]}/>
+    } else {
+      <FloorLights key={route.steps[0]} route={route}/>
+    }
+  }
   if selection.followed is some(scoop) and stage.positions.get(scoop) is some(at) {
     <g id="followed" transform="translate({at.x} {at.y})">
       <circle class="halo" r="21"/>
@@ -15,11 +22,22 @@ pub view Lights() {
   }
 }
 
+// While the scoops regroup, the lit one shows its whole walk, and carries its eater's name.
+view Trail(scoop: Int) {
+  journey = stage.journeys.get(scoop) else return
+  at = stage.positions.get(scoop) else return
+
+  <path class="side-strip" d={paths.line(journey.corners)}/>
+  <path id="trail" d={paths.line(journey.corners)}/>
+  <path class="traveler" d={paths.hexagons([at])}/>
+  <text id="traveler" x={at.x} y={at.y - 40}>{invented.eater_of(scoop).name}</text>
+}
+
 view FloorLights(route: Route) {
   live points = stage.layout.way_out(route.steps[0])
   live way = paths.line(@points)
 
-  if stage.chosen != :cave { <SideLights route={route}/> }
+  if stage.shown != :cave { <SideLights route={route}/> }
   <path class="strip" d={@way}/>
   <path id="lights" d={@way}/>
   <NameTags route={route} lit_points={@points} font_size={26}/>

@@ -18,7 +18,7 @@ pub view NameTags(route: Route, lit_points: List<Point>, font_size: Int) {
     height: font_size * 7 / 5,
   })
 
-  live taken: List<Area> = if stage.chosen == :cabin {
+  live taken: List<Area> = if stage.shown == :cabin {
     [aircraft.seating]
   } else {
     stage.signs.map(signage.area_of)

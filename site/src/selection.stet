@@ -11,7 +11,8 @@ pub var followed = grid.closest(invented.cave.cells.map(it => it.center()), Poin
 // The pointer is kept, and not the scoop under it, since the cave can grow while it rests.
 var pointer: Point? = none
 
-pub live pointed: Int? = if @pointer is some(pointer) {
+// Scoops that merely walk under the pointer mustn't take the lights from the one being followed.
+pub live pointed: Int? = if not stage.is_moving and @pointer is some(pointer) {
   grid.closest(stage.positions, pointer)
 } else {
   none

@@ -1,8 +1,13 @@
-.signage { animation: appear 0.8s }
 .aisles { fill: none; stroke: #8fa0bf; stroke-width: 3; stroke-dasharray: 14 10 }
 .sign { fill: white; text-anchor: middle }
 .title { font-size: 36px; font-weight: 700 }
 .detail { font-size: 27px; fill: #cdd7ea }
+
+/* The signs wait until the scoops have cleared out from under them. */
+@media (prefers-reduced-motion: no-preference) {
+  .aisles { animation: appear 0.8s }
+  .sign { animation: appear 1s 3s both }
+}
 
 @keyframes appear {
   from { opacity: 0 }

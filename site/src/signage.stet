@@ -5,7 +5,7 @@ import ./paths
 import ./stage
 
 pub view Signage(grouping: Grouping) {
-  <g class="signage">
+  <g>
     <path class="aisles" d={grouping.chambers().map(it => paths.line(it.aisle())).join("")}/>
     for sign in stage.signs key sign.title {
       <g class="sign" transform="translate({sign.at.x} {sign.at.y})">

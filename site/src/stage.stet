@@ -1,20 +1,59 @@
-// Where the scoops are on the chart.
+// Where the scoops are on the chart, at rest or on their way to another arrangement.
 import ./arrangement { Arrangement }
 import ./calendar
 import ./grouping { Sign }
 import ./invention { invented }
+import ./journey { Journey }
+import ./transit { Transit }
 
 pub var chosen = Arrangement.cave
+var transit = Transit.resting_in(:cave)
 
-pub live layout = @chosen.lay_out(invented)
+// This is fixed for a whole transit, so that changing the year doesn't change anyone's turn.
+var crowd = 0
+
+pub live is_moving = @transit.is_moving()
+pub live leaving = @transit.from
+pub live shown = @transit.to
+pub live layout_left = @leaving.lay_out(invented)
+pub live layout = @shown.lay_out(invented)
+
+pub live journeys: List<Journey> = if @is_moving {
+  List.filled_by(invented.scoops.size, scoop => Journey(@layout_left, @layout, scoop, @crowd))
+} else {
+  []
+}
 
 // Where each scoop that has been eaten is drawn.
-pub live positions = @layout.centers(calendar.eaten)
+pub live positions = if @is_moving {
+  @journeys[..calendar.eaten].map(it => it.position_at(@transit.progress))
+} else {
+  @layout.centers(calendar.eaten)
+}
 
-pub live signs: List<Sign> = if @chosen is :chambers(grouping) {
+pub live signs: List<Sign> = if @shown is :chambers(grouping) {
   grouping.signs(invented, calendar.year)
 } else {
   []
 }
 
-pub fn choose(wanted: Arrangement) { @chosen = wanted }
+pub fn choose(wanted: Arrangement) {
+  @chosen = wanted
+  if Window.matches_media("(prefers-reduced-motion: reduce)") {
+    @transit = Transit.resting_in(wanted)
+  }
+}
+
+task regroup {
+  run while @is_moving or @shown != @chosen
+
+  var last_frame = await Window.next_frame()
+  loop {
+    now = await Window.next_frame()
+    if not @is_moving { @crowd = calendar.eaten }
+
+    // A hidden tab gets no frames, so a long gap counts as a short one.
+    @transit.advance(@chosen, (now - last_frame).round().to_int_clamped(0, 250))
+    last_frame = now
+  }
+}
