@@ -20,29 +20,27 @@ fn Area.is_on_chart(self) -> Bool {
 pub fn place(tags: [Area], taken: [Area], hollow: Hollow, lights: [Point]) -> List<Area> {
   var placed = List<Area>()
   for tag in tags {
-    free = spots_round(tag).filter(spot => {
-      roomy = with_margin(spot)
-      spot.is_on_chart()
-        and not taken.any(it => it.overlaps(roomy))
-        and not placed.any(it => it.overlaps(roomy))
-    })
-
-    placed.push(free.min_by(spot => awkwardness(spot, tag.center, hollow, lights)) else tag)
+    placed.push(best_spot(tag, (taken + placed).map(with_margin), hollow, lights))
   }
 
   placed
 }
 
-fn spots_round(tag: Area) -> List<Area> {
-  var spots = List<Area>()
-  for ring in 1..=14 {
-    for turn in 0..16 {
-      center = tag.center.moved(F64(turn - 4) * pi / 8.0, F64(24 + ring * tag.height))
-      spots.push(Area { ..tag, center })
+// This tries wider and wider circles, until distance alone would make a spot worse than the best.
+fn best_spot(tag: Area, taken: [Area], hollow: Hollow, lights: [Point]) -> Area {
+  var best = tag, lowest = F64(grid.height), distance = F64(24 + tag.height)
+  while distance < lowest {
+    for turn in -4..12 {
+      spot = Area { ..tag, center: tag.center.moved(F64(turn) * pi / 8.0, distance) }
+      if not spot.is_on_chart() or taken.any(it => it.overlaps(spot)) { continue }
+      cost = awkwardness(spot, tag.center, hollow, lights)
+      if cost < lowest { (best, lowest) = (spot, cost) }
     }
+
+    distance += F64(tag.height) / 2.0
   }
 
-  spots
+  best
 }
 
 fn with_margin(area: Area) -> Area {
