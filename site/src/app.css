@@ -21,3 +21,12 @@ h1 { margin: 0; font-size: clamp(1.7rem, 4vw, 2.6rem); font-weight: 700; letter-
 .disclaimer { padding: 0.5rem 0.9rem; border-radius: 0.4rem; background: var(--yellow); color: var(--ink); font-size: 0.85rem }
 .disclaimer strong { display: block; font-size: 1.05rem; font-weight: 700 }
 .masthead p { margin: 0 }
+
+.safety-card > :global(section > h2) {
+  margin: 0 0 0.8rem;
+  padding-top: 0.7rem;
+  border-top: 4px solid var(--red);
+  font-size: 1.5rem;
+  font-weight: 700;
+  letter-spacing: -0.02em;
+}

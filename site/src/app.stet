@@ -1,12 +1,14 @@
 // A safety card for a cave that elephants ate.
 import widgets/tooltips
 import ./deck { Deck }
+import ./instructions { Instructions }
 import ./selection
 
 view Page() {
   <main class="safety-card light" on.keydown.escape={selection.clear()}>
     <Masthead/>
     <Deck/>
+    <Instructions/>
     <tooltips.Tooltips/>
   </main>
 }

@@ -1,4 +1,4 @@
-#deck { display: grid; grid-template-columns: minmax(0, 1fr) 19.5rem; gap: var(--margin); padding: 0.9rem var(--margin) var(--margin) }
+#deck { outline: none; display: grid; grid-template-columns: minmax(0, 1fr) 19.5rem; gap: var(--margin); padding: 0.9rem var(--margin) var(--margin) }
 
 section :global([role="tablist"]) { display: flex; gap: 0.25rem; margin: 0; padding: 0; border: 0; box-shadow: none; overflow: visible }
 section :global([role="tab"]) {

@@ -24,7 +24,7 @@ table announcement_for(shown: Arrangement) -> Str {
 }
 
 pub view Deck() {
-  <div id="deck">
+  <div id="deck" tabindex="-1">
     <section aria-label="The chart">
       <tabs.Tabs
         id="arrangements"
@@ -54,4 +54,10 @@ view Key() {
     <li class="unit">"One cell is one scoop of salt. Each patch is one elephant."</li>
     for family in Family.all { <li class="family-{family.name}">{family.label}</li> }
   </ul>
+}
+
+// The focus comes too, so that the keyboard isn't left far down the page.
+pub fn bring_into_view() {
+  Window.focus("deck")
+  Window.scroll_to("deck")
 }

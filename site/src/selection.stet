@@ -36,6 +36,11 @@ pub fn follow(scoop: Int) {
   if scoop >= calendar.eaten { calendar.go_to(invented.scoops[scoop].year) }
 }
 
+// This follows the last scoop that she ate.
+pub fn follow_elephant(elephant: Int) {
+  follow(invented.scoops.find_last_where(it => it.eater == elephant) else return)
+}
+
 pub fn follow_closest(point: Point) { @followed = grid.closest(stage.positions, point) }
 
 pub fn clear() {

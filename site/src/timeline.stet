@@ -4,10 +4,8 @@ import ./calendar
 import ./invention { invented }
 import ./years
 
-const span = years.last - years.first + 1
-
 const eaten_each_year =
-  List.filled_by(span, i => invented.scoops.count(it => it.year == years.first + i))
+  List.filled_by(years.count, i => invented.scoops.count(it => it.year == years.first + i))
 
 const tallest = eaten_each_year.max() else 1
 
@@ -61,14 +59,14 @@ view Bars() {
         <span>{drought.name}</span>
       </div>
     }
-    <svg viewBox="{years.first} {0 - tallest} {span} {tallest}" preserveAspectRatio="none">
+    <svg viewBox="{years.first} {0 - tallest} {years.count} {tallest}" preserveAspectRatio="none">
       <path class="to-come" d={bars_until(years.last)}/>
       <path class="past" d={bars_until(calendar.year)}/>
     </svg>
   </div>
 }
 
-fn percent(length: Int) -> F64 { F64(length) * 100.0 / F64(span) }
+fn percent(length: Int) -> F64 { F64(length) * 100.0 / F64(years.count) }
 
 fn bars_until(last: Int) -> Text {
   var path = ""

@@ -2,6 +2,7 @@
 
 pub const first = 1726
 pub const last = 2025
+pub const count = last - first + 1
 
 pub data Drought { name: Text, from: Int, to: Int }
 
@@ -16,5 +17,5 @@ pub const droughts: List<Drought> = [
 // Its position in `droughts`, or none if it rained that year.
 pub fn drought_in(year: Int) -> Int? { droughts.find_where(it => it.from <= year <= it.to) }
 
-expect last - first + 1 == 300
+expect count == 300
 expect [1778, 1779, 1789, 1790, 2003].map(drought_in) == [none, 0, 0, none, 4]

@@ -1,0 +1,48 @@
+import test_tabs { css, open_tab, wait }
+import ./reading { salt_of }
+
+with test_tabs
+
+test "the hungriest elephant is shown with all the salt that her panel says she ate" {
+  tab = open_tab("/")
+  tab.type("Year", "1730")
+  tab.click("Show her salt")
+  expect tab.is_visible("Adia scraped 42 scoops. Nobody has had more.")
+  expect tab.texts(css("#eaten-by strong")) == ["Adia"] and salt_of(tab, 3).size == 42
+  expect tab.is_focused(css("#deck"))
+}
+
+test "the longest line of teachers is as long as its panel says" {
+  tab = open_tab("/")
+  tab.click("Lights off")
+  tab.click("Light all their names")
+  teachers = tab.count(css(".name-tag")) - 1
+  expect tab.is_visible("Floor lights will guide you past as many as {teachers} teachers.")
+}
+
+test "the first fork is Flora's" {
+  tab = open_tab("/")
+  tab.click("Show the first fork")
+  expect tab.texts(css(".name-tag")) == ["1 Carol", "2 Chausiku", "3 Flora"]
+  expect tab.is_visible("Eaten by Flora in {tab.value("Year")}")
+}
+
+test "asking twice to watch the cave grow starts it over, and doesn't pause it" {
+  tab = open_tab("/")
+  for _ in 0..2 {
+    tab.click("Watch the cave grow")
+    wait(220ms)
+    expect tab.value("Year") == "1730"
+  }
+}
+
+test "the other panels choose their arrangements" {
+  tab = open_tab("/")
+  for (button, title) in [
+    ("Sort by drought", "By drought"), ("Sort by tusk", "By tusk"),
+    ("Take your seats", "Seating plan"),
+  ] {
+    tab.click(button)
+    expect tab.texts(css("[role=tab][aria-selected=true]")) == [title]
+  }
+}
