@@ -30,3 +30,13 @@ body { padding: clamp(0rem, 2vw - 0.75rem, 0.9rem); background: none; color: var
 
 /* The sky is the one part of the chart where buttons can't hide a scoop. */
 .zoomable-buttons { inset: 0.5rem auto auto 0.5rem }
+
+.swatch {
+  display: inline-block;
+  width: 0.7rem;
+  height: 0.8rem;
+  margin-right: 0.35rem;
+  vertical-align: -0.1rem;
+  background: var(--family, white);
+  clip-path: polygon(50% 0, 100% 25%, 100% 75%, 50% 100%, 0 75%, 0 25%);
+}

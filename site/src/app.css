@@ -30,3 +30,5 @@ h1 { margin: 0; font-size: clamp(1.7rem, 4vw, 2.6rem); font-weight: 700; letter-
   font-weight: 700;
   letter-spacing: -0.02em;
 }
+
+footer { padding: 1rem var(--margin); background: var(--red); color: white }

@@ -2,6 +2,7 @@
 import widgets/tooltips
 import ./deck { Deck }
 import ./instructions { Instructions }
+import ./manifest { Manifest }
 import ./selection
 
 view Page() {
@@ -9,6 +10,11 @@ view Page() {
     <Masthead/>
     <Deck/>
     <Instructions/>
+    <Manifest/>
+    <footer>
+      <strong>"Please do not remove this card from the mountain."</strong>
+      " Real elephants do dig for salt, in the caves of Mount Elgon. Nothing here is a record of them."
+    </footer>
     <tooltips.Tooltips/>
   </main>
 }

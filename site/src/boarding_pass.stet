@@ -123,7 +123,6 @@ view Life(elephant: Elephant) {
 }
 
 fn lesson_of(calf: Elephant) -> Text {
-  teacher = calf.teacher else return "{calf.name} found the salt in {calf.learned}."
-  outcome = if calf.habit == :forked { "tried another wall" } else { "carried the tunnel on" }
-  "{invented.herd.members[teacher].name} taught {calf.name} in {calf.learned}, and she {outcome}."
+  teacher = calf.teacher else return "{calf.name} {calf.habit.label} in {calf.learned}."
+  "{invented.herd.members[teacher].name} taught {calf.name} in {calf.learned}, and she {calf.habit.label}."
 }

@@ -23,16 +23,8 @@ section :global([role="tabpanel"]) { display: block; margin: 0; padding: 0; bord
 .announcement strong { color: var(--yellow) }
 
 .key { display: flex; flex-wrap: wrap; gap: 0.2rem 0.9rem; margin: 0; padding: 0.45rem 0.8rem; font-size: 0.8rem; list-style: none }
-.key li { display: flex; gap: 0.35rem; align-items: center; margin: 0 }
+.key li { margin: 0 }
 .key .unit { flex-grow: 1 }
-.key li::before {
-  content: "";
-  flex: none;
-  width: 0.7rem;
-  height: 0.8rem;
-  background: var(--family, white);
-  clip-path: polygon(50% 0, 100% 25%, 100% 75%, 50% 100%, 0 75%, 0 25%);
-}
 
 @media (width < 64rem) {
   #deck { grid-template-columns: minmax(0, 1fr) }

@@ -51,8 +51,12 @@ pub view Deck() {
 
 view Key() {
   <ul class="key" aria-label="Key">
-    <li class="unit">"One cell is one scoop of salt. Each patch is one elephant."</li>
-    for family in Family.all { <li class="family-{family.name}">{family.label}</li> }
+    <li class="unit">
+      <span class="swatch"></span>"One cell is one scoop of salt. Each patch is one elephant."
+    </li>
+    for family in Family.all {
+      <li class="family-{family.name}"><span class="swatch"></span>{family.label}</li>
+    }
   </ul>
 }
 

@@ -16,7 +16,11 @@ pub table Tusk | label: Str {
 }
 
 // What an elephant did with her lesson. Only the first had nobody to learn from.
-pub type Habit = found | followed | forked
+pub table Habit | label: Str {
+  found         | "found the salt"
+  followed      | "carried the tunnel on"
+  forked        | "tried another wall"
+}
 
 pub data Elephant {
   name: Text,
