@@ -30,6 +30,9 @@ body { padding: clamp(0rem, 2vw - 0.75rem, 0.9rem); background: none; color: var
 
 /* The sky is the one part of the chart where buttons can't hide a scoop. */
 .zoomable-buttons { inset: 0.5rem auto auto 0.5rem }
+@media (width < 40rem) {
+  .zoomable { padding-top: 2.2rem; background: var(--sky) }
+}
 
 .swatch {
   display: inline-block;

@@ -1,8 +1,9 @@
 .safety-card {
-  max-width: 96rem;
+  /* On a short screen the card narrows, so that the chart and its slider fit together. */
+  max-width: clamp(68rem, 187vh - 5rem, 100rem);
   margin: 0 auto;
   background: var(--paper);
-  border-radius: 1.1rem;
+  border-radius: clamp(0rem, 3vw - 1.1rem, 1.1rem);
   box-shadow: 0 0.4rem 2rem #17233b30;
   overflow: clip;
 }

@@ -1,9 +1,10 @@
 // The chart of the cave.
-import extra/zoomable { Zoomable }
+import extra/zoomable { Zoom, Zoomable }
 import ./aircraft { Aircraft }
 import ./calendar
 import ./grid { Point, rounded }
 import ./invention { invented }
+import ./lettering
 import ./lights { Lights }
 import ./paths
 import ./pictogram { ExitSign }
@@ -15,7 +16,15 @@ import ./stage
 const scoops_by_eater = invented.scoops_by_eater()
 
 pub view Chart() {
-  <Zoomable label="Chart of the salt eaten" class="frame" most={5.0}>
+  var zoom = Zoom()
+
+  task resize_lettering {
+    restart on @zoom.scale
+
+    lettering.follow_zoom(@zoom.scale)
+  }
+
+  <Zoomable label="Chart of the salt eaten" zoom={edit @zoom} most={5.0}>
     <svg
       id="chart"
       viewBox="0 0 {grid.width} {grid.height}"

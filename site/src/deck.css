@@ -29,3 +29,8 @@ section :global([role="tabpanel"]) { display: block; margin: 0; padding: 0; bord
 @media (width < 64rem) {
   #deck { grid-template-columns: minmax(0, 1fr) }
 }
+
+@media (width < 40rem) {
+  section :global([role="tabpanel"]) { margin: 0 calc(-1 * var(--margin)); border-radius: 0 }
+  .key { column-gap: 0.6rem; font-size: 0.72rem }
+}

@@ -18,9 +18,11 @@ fn Area.is_on_chart(self) -> Bool {
 // Each tag comes centered on what it names, and is moved aside. It keeps clear of the other tags
 // and of `taken`, and it will go some way to avoid covering the hollow or the lights.
 pub fn place(tags: [Area], taken: [Area], hollow: Hollow, lights: [Point]) -> List<Area> {
-  var placed = List<Area>()
+  var placed = List<Area>(), crowded = taken.map(with_margin)
   for tag in tags {
-    placed.push(best_spot(tag, (taken + placed).map(with_margin), hollow, lights))
+    spot = best_spot(tag, crowded, hollow, lights)
+    crowded.push(with_margin(spot))
+    placed.push(spot)
   }
 
   placed

@@ -5,7 +5,7 @@ path, circle { fill: none; stroke-linecap: round; stroke-linejoin: round }
 .side-strip { stroke: #0b1222; stroke-width: 5 }
 #side-lights, #trail { stroke: #fffbd6; stroke-width: 4.5; stroke-dasharray: 0 12 }
 .traveler { fill: white }
-#traveler { fill: var(--yellow); stroke: #0b1222; stroke-width: 10; stroke-linejoin: round; paint-order: stroke; font-size: 34px; font-weight: 700; text-anchor: middle }
+#traveler { fill: var(--yellow); stroke: #0b1222; stroke-width: 10; stroke-linejoin: round; paint-order: stroke; font-weight: 700; text-anchor: middle }
 .halo { stroke: #0b1222; stroke-width: 13 }
 .ring { stroke: white; stroke-width: 6 }
 

@@ -1,5 +1,6 @@
 // The floor lights, and the ring round the scoop that's being followed.
 import ./invention { invented }
+import ./lettering
 import ./name_tags { NameTags }
 import ./paths
 import ./route { Route }
@@ -30,7 +31,9 @@ view Trail(scoop: Int) {
   <path class="side-strip" d={paths.line(journey.corners)}/>
   <path id="trail" d={paths.line(journey.corners)}/>
   <path class="traveler" d={paths.hexagons([at])}/>
-  <text id="traveler" x={at.x} y={at.y - 40}>{invented.eater_of(scoop).name}</text>
+  <text id="traveler" x={at.x} y={at.y - 40} font-size={lettering.size * 4 / 3}>
+    {invented.eater_of(scoop).name}
+  </text>
 }
 
 view FloorLights(route: Route) {
@@ -40,7 +43,7 @@ view FloorLights(route: Route) {
   if stage.shown != :cave { <SideLights route={route}/> }
   <path class="strip" d={@way}/>
   <path id="lights" d={@way}/>
-  <NameTags route={route} lit_points={@points} font_size={26}/>
+  <NameTags route={route} lit_points={@points} font_size={lettering.size}/>
 }
 
 // Outside the cave, the teachers' scoops are scattered, so each gets smaller lights of its own.

@@ -1,14 +1,19 @@
 // The aisles and signs of the chambers. Aisles are only painted on, so they add no hollow area.
+import ./grid { rounded }
 import ./grouping { Grouping, Sign }
 import ./labels { Area }
+import ./lettering
 import ./paths
 import ./stage
+
+// Signs that were any larger would run into the chambers.
+live scale = min(lettering.scale, 1.5)
 
 pub view Signage(grouping: Grouping) {
   <g>
     <path class="aisles" d={grouping.chambers().map(it => paths.line(it.aisle())).join("")}/>
     for sign in stage.signs key sign.title {
-      <g class="sign" transform="translate({sign.at.x} {sign.at.y})">
+      <g class="sign" transform="translate({sign.at.x} {sign.at.y}) scale({@scale})">
         <text class="title" y="-4">{sign.title}</text>
         <text class="detail" y="30">{sign.detail}</text>
       </g>
@@ -17,5 +22,6 @@ pub view Signage(grouping: Grouping) {
 }
 
 pub fn area_of(sign: Sign) -> Area {
-  Area { center: sign.at, width: max(sign.title.size * 21, sign.detail.size * 14), height: 76 }
+  width = F64(max(sign.title.size * 21, sign.detail.size * 14))
+  Area { center: sign.at, width: rounded(width * @scale), height: rounded(76.0 * @scale) }
 }
