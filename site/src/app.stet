@@ -6,7 +6,10 @@ import ./manifest { Manifest }
 import ./selection
 
 view Page() {
-  <main class="safety-card light" on.keydown.escape={selection.clear()}>
+  <main
+    class="safety-card light"
+    on.keydown.escape={if not event.in_text_field { selection.clear() }}
+  >
     <Masthead/>
     <Deck/>
     <Instructions/>

@@ -29,3 +29,10 @@ test "on a phone the card fits, its names can be read, and a tap follows a scoop
   wait(1s)
   expect ring_center(tab) == Point(196, 648)
 }
+
+test "nothing that's clicked or typed at random breaks the card" {
+  set_time_limit(120s)
+  tab = open_tab("/")
+  tab.set_frame_rate(4)
+  tab.run_random_steps(40)
+}

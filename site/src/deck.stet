@@ -4,6 +4,7 @@ import ./arrangement { Arrangement }
 import ./boarding_pass { BoardingPass }
 import ./chart { Chart }
 import ./herd { Family }
+import ./selection
 import ./stage
 import ./timeline { Timeline }
 
@@ -62,6 +63,7 @@ view Key() {
 
 // The focus comes too, so that the keyboard isn't left far down the page.
 pub fn bring_into_view() {
+  selection.ignore_pointer()
   Window.focus("deck")
   Window.scroll_to("deck")
 }

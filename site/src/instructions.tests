@@ -1,5 +1,6 @@
 import test_tabs { css, open_tab, wait }
-import ./reading { salt_of }
+import ./grid { Point }
+import ./reading { point_on_chart, salt_of }
 
 with test_tabs
 
@@ -45,4 +46,15 @@ test "the other panels choose their arrangements" {
     tab.click(button)
     expect tab.texts(css("[role=tab][aria-selected=true]")) == [title]
   }
+}
+
+test "a demonstration isn't lost to the pointer that it scrolls under" {
+  tab = open_tab("/")
+  tab.click("Show her salt")
+  wait(1s)
+  point_on_chart(tab, Point(100, 648))
+  expect tab.texts(css("#eaten-by strong")) == ["Adia"]
+  wait(3s)
+  point_on_chart(tab, Point(120, 648))
+  expect tab.texts(css("#eaten-by strong")) == ["Carol"]
 }

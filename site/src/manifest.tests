@@ -26,3 +26,9 @@ test "an elephant can be looked up and followed, even from before she was born" 
   expect tab.texts(css(".name-tag")).last() == "13 Brenda"
   expect tab.is_visible("Eaten by Brenda in {tab.value("Year")}")
 }
+
+test "Escape in the search box leaves the floor lights on" {
+  tab = open_tab("/")
+  tab.press_in(css("input[type=search]"), "escape")
+  expect tab.count(css("#lights")) == 1
+}

@@ -28,7 +28,17 @@ live followed_so_far: Int? = if @followed is some(followed) {
 pub live lit: Int? = if @pointed is none { @followed_so_far } else { @pointed }
 pub live lit_route = @lit.map(scoop => route_from(invented, scoop))
 
-pub fn point_at(point: Point?) { @pointer = point }
+pub fn point_at(point: Point?) {
+  @pointer = if ignore_pointer.running { none } else { point }
+}
+
+// When the page scrolls the chart under a resting mouse, a twitch shouldn't move the lights.
+pub action ignore_pointer() {
+  restart if running
+
+  @pointer = none
+  await sleep(3s)
+}
 
 // This goes forward in time if the scoop hasn't been eaten yet.
 pub fn follow(scoop: Int) {
