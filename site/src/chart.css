@@ -5,5 +5,6 @@ svg { display: block; width: 100%; background: var(--sky); user-select: none; cu
 
 .footprints { fill: #8fa0bf; opacity: 0.16 }
 .salt path { fill: var(--family); stroke: var(--rock); stroke-opacity: 0.35; stroke-width: 1 }
-.salt .shade-1 { fill: color-mix(in srgb, var(--family) 55%, white) }
-.dimmed path:not(.named) { fill-opacity: 0.74 }
+.salt .shade-1 { fill: color-mix(in srgb, var(--family) 50%, white) }
+.salt .shade-2 { fill: color-mix(in srgb, var(--family) 80%, black) }
+.dimmed path:not(.named) { fill-opacity: 0.78 }

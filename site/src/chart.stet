@@ -10,10 +10,12 @@ import ./paths
 import ./pictogram { ExitSign }
 import ./scenery { Mountain }
 import ./selection
+import ./shades { shades_of }
 import ./signage { Signage }
 import ./stage
 
 const scoops_by_eater = invented.scoops_by_eater()
+const shade_by_eater = shades_of(invented.herd)
 
 pub view Chart() {
   var zoom = Zoom()
@@ -62,7 +64,7 @@ view Salt() {
     for id, elephant in invented.herd.members key id {
       <path
         id="salt-{id}"
-        class="family-{elephant.family.name} shade-{invented.herd.generation_of(id) % 2}"
+        class="family-{elephant.family.name} shade-{shade_by_eater[id]}"
         class.named={@named.has(id)}
         d={paths.hexagons(scoops_by_eater[id].filter_map(scoop => stage.positions.get(scoop)))}
       />
