@@ -44,12 +44,9 @@ pub view Aircraft() {
 // The upper half, which is mirrored to make the lower.
 view Side() {
   <path class="tusk" d="M240 470 Q120 400 30 470 Q120 440 220 530 Z"/>
-  <rect class="engine" x="900" y="130" width="190" height="70" rx="30"/>
-  <rect class="engine" x="1100" y="14" width="170" height="62" rx="27"/>
-  <path
-    class="wing"
-    d="M780 290 L1300 -10 H1520 L1380 290 Z M1860 330 L2130 110 H2225 L2170 440 Z"
-  />
+  <rect class="engine" x="890" y="140" width="190" height="70" rx="30"/>
+  <rect class="engine" x="1070" y="50" width="190" height="62" rx="27"/>
+  <path class="wing" d="M780 290 L1330 8 H1500 L1380 290 Z M1860 330 L2130 110 H2225 L2170 440 Z"/>
   <path class="fuselage" d="M189 649 C189 450 300 268 520 268 H1800 C2080 268 2232 400 2232 649 Z"/>
   <path class="cockpit" d="M262 612 Q266 520 312 452 l40 26 Q316 536 312 612 Z"/>
 }

@@ -19,7 +19,7 @@ table title_of(shown: Arrangement) -> Str {
 table announcement_for(shown: Arrangement) -> Str {
   :cave               => "A tunnel continues where a calf followed her teacher, and forks where she tried another wall."
   :chambers(:family)  => "Families will be seated together. Each wedge is one elephant, oldest salt in the middle."
-  :chambers(:drought) => "We apologize for the weather. Each scoop has been filed under the year it was eaten."
+  :chambers(:drought) => "We apologize for the weather. Salt that was eaten in a drought has been set aside."
   :chambers(:tusk)    => "Left tusks keep left, and right tusks keep right. Calves tend to copy their teachers."
   :cabin              => "Each elephant is seated with all the salt that she ate. Light eaters enjoy extra legroom."
 }

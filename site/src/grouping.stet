@@ -48,7 +48,7 @@ table drought_site(number: Int) -> (Point, Point) {
   0    => (Point(497, 540), Point(497, 410))
   1    => (Point(623, 828), Point(623, 970))
   2    => (Point(875, 396), Point(875, 220))
-  3    => (Point(1239, 444), Point(1239, 300))
+  3    => (Point(1239, 444), Point(1285, 305))
   4    => (Point(1127, 900), Point(1127, 1090))
   else => (Point(1792, 648), Point(1792, 1030))
 }

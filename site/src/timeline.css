@@ -14,7 +14,7 @@ p { margin: 0 }
 .drought.current { background: var(--yellow); font-weight: 700 }
 .axis { display: flex; gap: 1rem; justify-content: space-between; color: var(--faint-ink); font-size: 0.75rem; text-align: center }
 
-@container (width < 34rem) {
+@container (width < 30rem) {
   .drought:not(.current) span { display: none }
   .drought:last-of-type span { translate: -70% }
 }
