@@ -15,7 +15,7 @@ pub type Layout { pub readonly hollow: Hollow, places: List<Place> }
 
 // This takes a place for each scoop, in order. It panics sooner than put two scoops in one cell.
 pub fn Layout.new(take places: List<Place>) -> Layout {
-  claim result.hollow.cells.size == places.size
+  claim result.hollow.cells == places.map(it => it.cell)
 
   var hollow = Hollow()
   for done, place in places {
@@ -28,6 +28,8 @@ pub fn Layout.new(take places: List<Place>) -> Layout {
 }
 
 pub fn Layout.of_cave(record: Record) -> Layout {
+  claim result.hollow.cells == record.cave.cells
+
   Layout(List.filled_by(record.scoops.size, scoop => {
     steps = route_from(record, scoop).steps.filter(step => step != scoop and step != 0)
     Place {
@@ -42,7 +44,7 @@ pub fn Layout.center_of(self, scoop: Int) -> Point { @hollow.cells[scoop].center
 // Where the first `count` scoops are drawn.
 pub fn Layout.centers(self, count: Int) -> List<Point> {
   require 0 <= count <= @hollow.cells.size
-  claim result.size == count
+  claim result == @hollow.cells[..count].map(it => it.center())
   claim every later in 0..count {
     every earlier in 0..later { result[earlier] != result[later] }
   }
@@ -51,5 +53,7 @@ pub fn Layout.centers(self, count: Int) -> List<Point> {
 }
 
 pub fn Layout.way_out(self, scoop: Int) -> List<Point> {
+  claim result.first() == @center_of(scoop) and result.last() == exit
+
   [@center_of(scoop)] + @places[scoop].via + [exit]
 }
