@@ -17,9 +17,13 @@ test "the pass and the chart both name everyone from the first elephant to the e
   expect tab.texts(css(".lessons .name")) == ["Carol", "Chausiku", "Flora", "Faye"]
   expect tab.texts(css(".lessons .dates")) == ["1724–1786", "1745–1807", "1753–1819", "1782–1854"]
 
+  expect tab.count(css(".named")) == 4
+  expect tab.count(css("#salt-0.named, #salt-1.named, #salt-2.named, #salt-5.named")) == 4
+
   flora = ".lessons li:nth-child(3)"
   expect tab.attribute(css("{flora} button"), "data-tip")
     == "Chausiku taught Flora in 1756, and she tried another wall."
+  expect tab.count(css(".name svg")) == 1 and tab.count(css("{flora} .name svg")) == 1
   expect tab.attribute(css("{flora} .life rect"), "x") == "1753"
   expect tab.attribute(css("{flora} .life rect"), "width") == "66"
   expect tab.attribute(css("{flora} .life path"), "d") == "M1756 -10V10"

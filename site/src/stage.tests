@@ -36,15 +36,15 @@ test "the ring stays on its scoop all the way along its trail" {
   expect tab.count(css("#trail")) == 0 and hollowed_cells(tab) == 2563.0
 }
 
-test "no scoop goes missing on the way, even if the year changes" {
+test "no scoop jumps or goes missing on the way, even if the year changes" {
   set_time_limit(120s)
   tab = open_card()
   tab.click("Seating plan")
   wait(2s)
   expect all_salt(tab).sum(it => it.area) == 2563 * 168
-  first_scoop = salt_of(tab, 0)[0]
+  walking = salt_of(tab, 0)
   tab.type("Year", "1784")
-  expect salt_of(tab, 0)[0] == first_scoop and all_salt(tab).size == 101
+  expect salt_of(tab, 0)[..20] == walking[..20] and all_salt(tab).size == 101
   wait(5s)
   expect hollowed_cells(tab) == 101.0
 }

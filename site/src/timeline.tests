@@ -11,6 +11,22 @@ test "the cave begins as one scoop" {
   expect hollowed_cells(tab) == 1.0
 }
 
+test "an elephant is counted from her first visit" {
+  tab = open_tab("/")
+  tab.type("Year", "1751")
+  expect tab.texts(css("#tally"))[0].ends_with(", 1 elephant")
+  tab.type("Year", "1752")
+  expect tab.texts(css("#tally"))[0].ends_with(", 2 elephants")
+}
+
+test "a drought's band covers just its own years" {
+  tab = open_tab("/")
+  tab.type("Year", "1943")
+  (bars, band) = (tab.bounding_box(css(".bars")), tab.bounding_box(css(".drought.current")))
+  expect ((band.x - bars.x) / bars.width * 300.0).round() == F64(1943 - 1726)
+  expect (band.width / bars.width * 300.0).round() == 4.0
+}
+
 test "in any year, the cave and the dark bars both add up to the salt eaten so far" {
   tab = open_tab("/")
   for year in [1779, 1894, 1895] {
