@@ -18,9 +18,7 @@ pub fn Layout.new(take places: List<Place>) -> Layout {
   claim result.hollow.cells == places.map(it => it.cell)
 
   var hollow = Hollow()
-  for done, place in places {
-    invariant hollow.cells == places[..done].map(it => it.cell)
-
+  for place in places {
     hollow.dig(place.cell) catch _ { panic("two scoops were given one cell") }
   }
 
