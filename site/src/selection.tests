@@ -1,0 +1,77 @@
+import test_tabs { BrowserTab, css, open_blank_tab, open_tab, wait }
+import ./reading { click_on_chart, point_on_chart, ring_center }
+
+with test_tabs
+
+fn open_card(width: Int, height: Int) -> BrowserTab {
+  tab = open_tab("/")
+  tab.resize(width, height)
+  tab.set_reduced_motion(true)
+  tab
+}
+
+fn pass_heading(tab: BrowserTab) -> List<Text> { tab.texts(css(".ticket h2 span")) }
+
+fn click_without_moving(tab: BrowserTab) {
+  tab.pointer_down()
+  tab.pointer_up()
+}
+
+test "a click near the edge of the lit scoop follows it, and not its neighbor" {
+  (window, point, title, eaten_by, center) = each(
+    ((1440, 900), Point(1303, 538), "Scoop 693", "Eaten by Bahati in 1883", Point(1309, 540)),
+    ((1440, 900), Point(1837, 415), "Scoop 1,263", "Eaten by Brenda in 1939", Point(1841, 420)),
+    ((1440, 900), Point(1520, 504), "Scoop 1,031", "Eaten by Bola in 1914", Point(1526, 504)),
+    ((1920, 1080), Point(274, 648), "Scoop 7", "Eaten by Carol in 1733", Point(280, 648)),
+  )
+
+  tab = open_card(window.0, window.1)
+  point_on_chart(tab, point)
+  expect pass_heading(tab) == [title, "Click to follow"]
+  click_without_moving(tab)
+  expect pass_heading(tab) == [title, "Following"] and ring_center(tab) == center
+  tab.hover(css("h1"))
+  expect pass_heading(tab) == [title, "Following"] and tab.texts(css("#eaten-by")) == [eaten_by]
+}
+
+test "on the edge between two elephants' salt, the scoop that was named is the one that walks" {
+  set_time_limit(120s)
+  tab = open_card(1440, 900)
+  tab.click("By drought")
+  point_on_chart(tab, Point(1652, 706))
+  named = pass_heading(tab)[0]
+  click_without_moving(tab)
+  expect pass_heading(tab) == [named, "Following"]
+
+  tab.set_reduced_motion(false)
+  tab.set_frame_rate(5)
+  tab.click("The cave")
+  wait(7s)
+  expect (named == "Scoop 593" and ring_center(tab) == Point(889, 1020))
+    or (named == "Scoop 923" and ring_center(tab) == Point(1057, 1044))
+}
+
+test "just after a demonstration, when pointing lights nothing, a click follows the closest scoop" {
+  tab = open_card(1440, 900)
+  tab.click("Show her salt")
+  wait(500ms)
+  click_on_chart(tab, Point(1309, 540))
+  expect pass_heading(tab) == ["Scoop 693", "Following"]
+}
+
+test "a tap follows the closest scoop, even if a resting mouse has lit another" {
+  tab = open_blank_tab()
+  tab.add_touch_screen()
+  tab.resize(390, 800)
+  tab.visit("/")
+  has_mouse = each(false, true)
+  if has_mouse {
+    point_on_chart(tab, Point(1309, 540))
+    expect pass_heading(tab) == ["Scoop 693", "Click to follow"]
+  }
+
+  tab.finger_down(css("#chart"), 100.0, 648.0)
+  tab.finger_up()
+  wait(1s)
+  expect pass_heading(tab) == ["Scoop 1", "Following"] and ring_center(tab) == Point(196, 648)
+}
