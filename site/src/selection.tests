@@ -1,5 +1,6 @@
+import random
 import test_tabs { BrowserTab, css, open_blank_tab, open_tab, wait }
-import ./reading { click_on_chart, point_on_chart, ring_center }
+import ./reading { all_salt, click_on_chart, lines_of, point_on_chart, ring_center }
 
 with test_tabs
 
@@ -49,6 +50,38 @@ test "on the edge between two elephants' salt, the scoop that was named is the o
   wait(7s)
   expect (named == "Scoop 593" and ring_center(tab) == Point(889, 1020))
     or (named == "Scoop 923" and ring_center(tab) == Point(1057, 1044))
+}
+
+test "in any window, arrangement, year and zoom, a click follows the scoop on offer" (seed: u32) {
+  set_time_limit(120s)
+  var rng = random.new(seed)
+  tab = open_card(360 + rng.below(1600), 900 + rng.below(200))
+  for title in ["The cave", "By family", "By drought", "By tusk", "Seating plan"] {
+    tab.click(title)
+    tab.type("Year", "{1726 + rng.below(300)}")
+    zooms = rng.below(3)
+    for _ in 0..zooms { tab.click("Zoom in") }
+    wait(1s)
+
+    // A scoop's corners are where the least slip picks another. Zooming may leave none in view.
+    scoops = all_salt(tab).map(it => it.center).filter(it => is_in_view(it, zooms))
+    targets = scoops + [Point(1120, 600)]
+    for _ in 0..3 {
+      center = targets[rng.below(targets.size)]
+      corner = grid.corners[rng.below(6)]
+      point_on_chart(tab, Point(center.x + corner.x, center.y + corner.y))
+      (offered, lit_at) = (pass_heading(tab)[0], lines_of(tab, "#lights")[0][0])
+      click_without_moving(tab)
+      expect pass_heading(tab) == [offered, "Following"] and ring_center(tab) == lit_at
+    }
+
+    if zooms > 0 { tab.click("Show all") }
+  }
+}
+
+// Each zoom halves what's in view, about the middle of the chart.
+fn is_in_view(scoop: Point, zooms: Int) -> Bool {
+  (scoop.x - 1120).abs() + 14 < (1120 >> zooms) and (scoop.y - 600).abs() + 14 < (600 >> zooms)
 }
 
 test "just after a demonstration, when pointing lights nothing, a click follows the closest scoop" {
