@@ -1,5 +1,5 @@
 import random
-import test_tabs { BrowserTab, css, open_blank_tab, open_tab, wait }
+import test_tabs { BoundingBox, BrowserTab, css, open_blank_tab, open_tab, wait }
 import ./reading { all_salt, click_on_chart, lines_of, point_on_chart, ring_center }
 
 with test_tabs
@@ -52,36 +52,44 @@ test "on the edge between two elephants' salt, the scoop that was named is the o
     or (named == "Scoop 923" and ring_center(tab) == Point(1057, 1044))
 }
 
-test "in any window, arrangement, year and zoom, a click follows the scoop on offer" (seed: u32) {
+test "in any window, arrangement, year and zoom, a click follows the scoop on offer" {
   set_time_limit(120s)
-  var rng = random.new(seed)
+  (shown, zooms) = (each(0..5), each(0..3))
+  var rng = random.new(u64(3 * shown + zooms))
   tab = open_card(360 + rng.below(1600), 900 + rng.below(200))
-  for title in ["The cave", "By family", "By drought", "By tusk", "Seating plan"] {
-    tab.click(title)
-    tab.type("Year", "{1726 + rng.below(300)}")
-    zooms = rng.below(3)
-    for _ in 0..zooms { tab.click("Zoom in") }
-    wait(1s)
+  tab.click(["The cave", "By family", "By drought", "By tusk", "Seating plan"][shown])
+  tab.type("Year", "{1726 + rng.below(300)}")
+  for _ in 0..zooms { tab.click("Zoom in") }
+  wait(1s)
 
-    // A scoop's corners are where the least slip picks another. Zooming may leave none in view.
-    scoops = all_salt(tab).map(it => it.center).filter(it => is_in_view(it, zooms))
-    targets = scoops + [Point(1120, 600)]
-    for _ in 0..3 {
-      center = targets[rng.below(targets.size)]
-      corner = grid.corners[rng.below(6)]
-      point_on_chart(tab, Point(center.x + corner.x, center.y + corner.y))
-      (offered, lit_at) = (pass_heading(tab)[0], lines_of(tab, "#lights")[0][0])
-      click_without_moving(tab)
-      expect pass_heading(tab) == [offered, "Following"] and ring_center(tab) == lit_at
-    }
-
-    if zooms > 0 { tab.click("Show all") }
+  // A scoop's corners are where the least slip picks another. Zooming may leave none in view.
+  targets = corners_in_reach(tab) + [Point(1120, 600)]
+  for _ in 0..6 {
+    point_on_chart(tab, targets[rng.below(targets.size)])
+    (offered, lit_at) = (pass_heading(tab)[0], lines_of(tab, "#lights")[0][0])
+    click_without_moving(tab)
+    expect pass_heading(tab) == [offered, "Following"] and ring_center(tab) == lit_at
+    wait(1s)  // Two quick clicks would be a double click, which zooms.
   }
 }
 
-// Each zoom halves what's in view, about the middle of the chart.
-fn is_in_view(scoop: Point, zooms: Int) -> Bool {
-  (scoop.x - 1120).abs() + 14 < (1120 >> zooms) and (scoop.y - 600).abs() + 14 < (600 >> zooms)
+// The scoops' corners that are inside the chart's frame, and not under its buttons.
+fn corners_in_reach(tab: BrowserTab) -> List<Point> {
+  chart = tab.bounding_box(css("#chart"))
+  frame = tab.bounding_box(css(".zoomable-frame"))
+  buttons = tab.bounding_box(css(".zoomable-buttons"))
+  all_salt(tab)
+    .flat_map(scoop => grid.corners.map(it => Point(scoop.center.x + it.x, scoop.center.y + it.y)))
+    .filter(corner => {
+      x = chart.x + F64(corner.x) * chart.width / 2240.0
+      y = chart.y + F64(corner.y) * chart.height / 1200.0
+      depth_in(frame, x, y) > 2.0 and depth_in(buttons, x, y) < -2.0
+    })
+}
+
+// In pixels, and negative outside the box.
+fn depth_in(box: BoundingBox, x: F64, y: F64) -> F64 {
+  min(min(x - box.x, box.x + box.width - x), min(y - box.y, box.y + box.height - y))
 }
 
 test "just after a demonstration, when pointing lights nothing, a click follows the closest scoop" {
