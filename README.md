@@ -43,6 +43,12 @@ other while they walk between arrangements.
 - Tested: the lights, name tags and boarding pass show that route. Outside the cave the same elephants
   are named, and the lights take the aisles from each one's scoop.
 
+**A click follows the scoop that the pass offers with "Click to follow".** Where pointing has lit
+nothing, a click or a tap follows the closest scoop. That's so for a finger, while the scoops walk,
+and just after a button has scrolled the chart into view. Dragging a zoomed chart follows no new scoop.
+- Tested: clicks on the corners of scoops, in each arrangement, with the window, year and zoom drawn
+  at random. Each of the other cases has an example.
+
 **The card says that its data is invented.** That's tested. So are the figures on its signs and
 panels, and which chamber or seat a scoop goes to.
 

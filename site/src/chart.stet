@@ -33,7 +33,10 @@ pub view Chart() {
       role="presentation"
       on.pointermove={if not event.touch { selection.point_at(on_chart(event)) }}
       on.pointerleave={selection.point_at(none)}
-      on.click={selection.follow_closest(on_chart(event))}
+      on.click={
+        point = on_chart(event)
+        if event.touch { selection.follow_closest(point) } else { selection.click_at(point) }
+      }
     >
       <g class="backdrop" class.away={stage.shown == :cabin}><Mountain/></g>
       <g class="backdrop" class.away={stage.shown != :cabin}><Aircraft/></g>

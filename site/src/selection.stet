@@ -53,6 +53,12 @@ pub fn follow_elephant(elephant: Int) {
 
 pub fn follow_closest(point: Point) { @followed = grid.closest(stage.positions, point) }
 
+// A browser rounds a click to whole pixels but not a move, so the scoop that's closest to a click
+// may not be the one that pointing has lit.
+pub fn click_at(point: Point) {
+  if @pointed is some(scoop) { follow(scoop) } else { follow_closest(point) }
+}
+
 pub fn clear() {
   @followed = none
   @pointer = none
