@@ -4,6 +4,7 @@ import ./aircraft { Aircraft }
 import ./calendar
 import ./grid { Point, rounded }
 import ./invention { invented }
+import ./labels { exit_sign }
 import ./lettering
 import ./lights { Lights }
 import ./paths
@@ -41,7 +42,7 @@ pub view Chart() {
       <g class="backdrop" class.away={stage.shown == :cabin}><Mountain/></g>
       <g class="backdrop" class.away={stage.shown != :cabin}><Aircraft/></g>
       if stage.shown is :chambers(grouping) { <Signage key={grouping} grouping={grouping}/> }
-      <ExitSign x={96} y={545} size={1.9}/>
+      <ExitSign x={exit_sign.center.x} y={exit_sign.center.y} size={1.9}/>
       if stage.is_moving { <Footprints/> }
       <Salt/>
       <Lights/>

@@ -5,6 +5,17 @@ import ./hollow { Hollow }
 
 pub data Area { center: Point, width: Int, height: Int }
 
+// The room that the EXIT sign takes up, in every arrangement.
+pub const exit_sign = Area { center: Point(96, 545), width: 146, height: 54 }
+
+// This is written from the edges, so that it shares no mistake with `overlaps`.
+spec fn are_apart(a: Area, b: Area) -> Bool {
+  2 * a.center.x + a.width <= 2 * b.center.x - b.width
+    or 2 * b.center.x + b.width <= 2 * a.center.x - a.width
+    or 2 * a.center.y + a.height <= 2 * b.center.y - b.height
+    or 2 * b.center.y + b.height <= 2 * a.center.y - a.height
+}
+
 pub fn Area.overlaps(self, other: Area) -> Bool {
   2 * (@center.x - other.center.x).abs() < @width + other.width
     and 2 * (@center.y - other.center.y).abs() < @height + other.height
@@ -18,6 +29,13 @@ fn Area.is_on_chart(self) -> Bool {
 // Each tag comes centered on what it names, and is moved aside. It keeps clear of the other tags
 // and of `taken`, and it will go some way to avoid covering the hollow or the lights.
 pub fn place(tags: [Area], taken: [Area], hollow: Hollow, lights: [Point]) -> List<Area> {
+  // No tag covers the EXIT sign, and none is dropped or shrunk to make room.
+  claim every spot in result { are_apart(spot, exit_sign) }
+  claim result.size == tags.size
+  claim every i in 0..tags.size {
+    result[i].width == tags[i].width and result[i].height == tags[i].height
+  }
+
   var placed = List<Area>(), crowded = taken.map(with_margin)
   for tag in tags {
     spot = best_spot(tag, crowded, hollow, lights)

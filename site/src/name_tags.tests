@@ -1,5 +1,6 @@
+import random
 import test_tabs { BoundingBox, BrowserTab, css, open_tab, wait }
-import ./reading { click_on_chart }
+import ./reading { click_on_chart, point_on_chart }
 
 with test_tabs
 
@@ -46,5 +47,34 @@ test "on a phone, the name over a scoop that walks from the door clears the EXIT
     wait(200ms)
     expect tab.texts(css("#traveler")) == ["Carol"]
     expect not tab.bounding_box(css("#traveler")).overlaps(exit_sign(tab))
+  }
+}
+
+test "in any window and arrangement, any route's tags clear the EXIT sign and each other" {
+  set_time_limit(120s)
+  width = each(360, 480, 640, 1024, 1920)
+  var rng = random.new(u64(width))
+  tab = open_tab("/")
+  tab.resize(width, 1080)
+  tab.set_reduced_motion(true)
+  for title in titles {
+    tab.click(title)
+    for _ in 0..3 {
+      point_on_chart(tab, Point(10 + rng.below(2220), 200 + rng.below(990)))
+      expect_tags_in_the_clear(tab)
+    }
+  }
+}
+
+test "the EXIT sign is drawn inside the room that's kept for it" {
+  tab = open_tab("/")
+  (chart, sign, room) = (tab.bounding_box(css("#chart")), exit_sign(tab), labels.exit_sign)
+  scale = 2240.0 / chart.width
+  for x in [sign.x, sign.x + sign.width] {
+    expect 2.0 * ((x - chart.x) * scale - F64(room.center.x)).abs() <= F64(room.width)
+  }
+
+  for y in [sign.y, sign.y + sign.height] {
+    expect 2.0 * ((y - chart.y) * scale - F64(room.center.y)).abs() <= F64(room.height)
   }
 }
