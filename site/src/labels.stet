@@ -26,8 +26,24 @@ fn Area.is_on_chart(self) -> Bool {
     and @height <= 2 * @center.y <= 2 * grid.height - @height
 }
 
-// Each tag comes centered on what it names, and is moved aside. It keeps clear of the other tags
-// and of `taken`, and it will go some way to avoid covering the hollow or the lights.
+// The room that a name needs.
+pub fn area_for(text: Str, center: Point, font_size: Int) -> Area {
+  Area { center, width: font_size * (text.size * 11 + 16) / 20, height: font_size * 7 / 5 }
+}
+
+// An area that covers the EXIT sign slides off it to the right.
+pub fn Area.off_exit_sign(self) -> Area {
+  claim are_apart(result, exit_sign)
+  claim result == Area { ..self, center: Point(result.center.x, @center.y) }
+  claim if are_apart(self, exit_sign) { result == self }
+
+  if not @overlaps(exit_sign) { return self }
+  x = exit_sign.center.x + (exit_sign.width + @width).ceil_div(2)
+  Area { ..self, center: Point(x, @center.y) }
+}
+
+// Each tag comes centered on what it names, and is moved aside. It keeps clear of the EXIT sign,
+// the other tags and `taken`, and it will go some way to avoid covering the hollow or the lights.
 pub fn place(tags: [Area], taken: [Area], hollow: Hollow, lights: [Point]) -> List<Area> {
   // No tag covers the EXIT sign, and none is dropped or shrunk to make room.
   claim every spot in result { are_apart(spot, exit_sign) }
@@ -36,7 +52,7 @@ pub fn place(tags: [Area], taken: [Area], hollow: Hollow, lights: [Point]) -> Li
     result[i].width == tags[i].width and result[i].height == tags[i].height
   }
 
-  var placed = List<Area>(), crowded = taken.map(with_margin)
+  var placed = List<Area>(), crowded = taken.map(with_margin) + [with_margin(exit_sign)]
   for tag in tags {
     spot = best_spot(tag, crowded, hollow, lights)
     crowded.push(with_margin(spot))
@@ -48,7 +64,9 @@ pub fn place(tags: [Area], taken: [Area], hollow: Hollow, lights: [Point]) -> Li
 
 // This tries wider and wider circles, until distance alone would make a spot worse than the best.
 fn best_spot(tag: Area, taken: [Area], hollow: Hollow, lights: [Point]) -> Area {
-  var best = tag, lowest = F64(grid.height), distance = F64(24 + tag.height)
+  claim are_apart(result, exit_sign) or every it in taken { are_apart(result, it) }
+
+  var best = tag.off_exit_sign(), lowest = F64(grid.height), distance = F64(24 + tag.height)
   while distance < lowest {
     for turn in -4..12 {
       spot = Area { ..tag, center: tag.center.moved(F64(turn) * pi / 8.0, distance) }

@@ -1,5 +1,7 @@
 // The floor lights, and the ring round the scoop that's being followed.
+import ./grid { Point }
 import ./invention { invented }
+import ./labels
 import ./lettering
 import ./name_tags { NameTags }
 import ./paths
@@ -31,9 +33,15 @@ view Trail(scoop: Int) {
   <path class="side-strip" d={paths.line(journey.corners)}/>
   <path id="trail" d={paths.line(journey.corners)}/>
   <path class="traveler" d={paths.hexagons([at])}/>
-  <text id="traveler" x={at.x} y={at.y - 40} font-size={lettering.size * 4 / 3}>
-    {invented.eater_of(scoop).name}
-  </text>
+  <TravelerName name={invented.eater_of(scoop).name} over={at}/>
+}
+
+view TravelerName(name: Str, over: Point) {
+  (font_size, baseline) = (lettering.size * 4 / 3, over.y - 40)
+  middle = Point(over.x, baseline - font_size / 3)
+  room = labels.area_for(name, middle, font_size).off_exit_sign()
+
+  <text id="traveler" x={room.center.x} y={baseline} font-size={font_size}>{name}</text>
 }
 
 view FloorLights(route: Route) {

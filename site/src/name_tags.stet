@@ -12,10 +12,8 @@ import ./stage
 pub view NameTags(route: Route, lit_points: List<Point>, font_size: Int) {
   live stops = route.stops.reversed()
   live texts = List.filled_by(@stops.size, i => "{i + 1} {invented.eater_of(@stops[i]).name}")
-  live wanted = List.filled_by(@stops.size, i => Area {
-    center: stage.layout.center_of(@stops[i]),
-    width: font_size * (@texts[i].size * 11 + 16) / 20,
-    height: font_size * 7 / 5,
+  live wanted = List.filled_by(@stops.size, i => {
+    labels.area_for(@texts[i], stage.layout.center_of(@stops[i]), font_size)
   })
 
   live taken: List<Area> = if stage.shown == :cabin {
