@@ -78,3 +78,13 @@ test "the EXIT sign is drawn inside the room that's kept for it" {
     expect 2.0 * ((y - chart.y) * scale - F64(room.center.y)).abs() <= F64(room.height)
   }
 }
+
+test "on a phone, a tag for the last row of seats isn't cut off" {
+  tab = open_tab("/")
+  tab.resize(390, 800)
+  tab.set_reduced_motion(true)
+  tab.click("Seating plan")
+  click_on_chart(tab, Point(2093, 588))
+  expect tab.texts(css(".name-tag.eater")) == ["12 Carmen"]
+  expect_tags_in_the_clear(tab)
+}
