@@ -53,7 +53,8 @@ and just after a button has scrolled the chart into view. Dragging a zoomed char
 - Proved: placing tags never puts one in the room that's kept for the sign, and never drops or
   shrinks one. A name that slides aside ends up outside that room.
 - Tested: the sign is drawn inside its room, and the names on the page keep off it. The tags of
-  sample routes are also on the chart and off each other, in windows from 360 to 1920 wide.
+  sample routes are also on the chart and off each other, in windows from 360 to 1920 wide. In the
+  seating plan at a phone's lettering, where room is scarcest, placing them is tried for every route.
 
 **The card says that its data is invented.** That's tested. So are the figures on its signs and
 panels, and which chamber or seat a scoop goes to.

@@ -54,7 +54,10 @@ pub fn place(tags: [Area], taken: [Area], hollow: Hollow, lights: [Point]) -> Li
 
   var placed = List<Area>(), crowded = taken.map(with_margin) + [with_margin(exit_sign)]
   for tag in tags {
-    spot = best_spot(tag, crowded, hollow, lights)
+    // A few bearings nearly always do, but they can miss a narrow gap.
+    var found = best_spot(tag, crowded, hollow, lights, 16)
+    if found is none { found = best_spot(tag, crowded, hollow, lights, 64) }
+    spot = found else tag.off_exit_sign()
     crowded.push(with_margin(spot))
     placed.push(spot)
   }
@@ -63,13 +66,17 @@ pub fn place(tags: [Area], taken: [Area], hollow: Hollow, lights: [Point]) -> Li
 }
 
 // This tries wider and wider circles, until distance alone would make a spot worse than the best.
-fn best_spot(tag: Area, taken: [Area], hollow: Hollow, lights: [Point]) -> Area {
-  claim are_apart(result, exit_sign) or every it in taken { are_apart(result, it) }
+fn best_spot(tag: Area, taken: [Area], hollow: Hollow, lights: [Point], bearings: Int) -> Area? {
+  claim if result is some(spot) { spot.width == tag.width and spot.height == tag.height }
+  claim if result is some(spot) {
+    every other in taken { are_apart(spot, other) }
+  }
 
-  var best = tag.off_exit_sign(), lowest = F64(grid.height), distance = F64(24 + tag.height)
+  var best: Area? = none, lowest = F64(grid.height), distance = F64(24 + tag.height)
   while distance < lowest {
-    for turn in -4..12 {
-      spot = Area { ..tag, center: tag.center.moved(F64(turn) * pi / 8.0, distance) }
+    for turn in -bearings / 4..3 * bearings / 4 {
+      bearing = 2.0 * pi * F64(turn) / F64(bearings)
+      spot = Area { ..tag, center: tag.center.moved(bearing, distance) }
       if not spot.is_on_chart() or taken.any(it => it.overlaps(spot)) { continue }
       cost = awkwardness(spot, tag.center, hollow, lights)
       if cost < lowest { (best, lowest) = (spot, cost) }
