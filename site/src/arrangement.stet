@@ -2,7 +2,7 @@
 import ./cabin
 import ./chambers
 import ./grouping { Grouping }
-import ./layout { Layout }
+import ./layout { Layout, follows_route }
 import ./record { Record }
 
 pub type Arrangement = cave | chambers(Grouping) | cabin
@@ -13,6 +13,9 @@ pub const all: List<Arrangement> = [
 
 pub fn Arrangement.lay_out(self, record: Record) -> Layout {
   claim result.hollow.cells.size == record.scoops.size
+  claim if self == :cave {
+    every scoop in 0..record.scoops.size { follows_route(result.places[scoop], record, scoop) }
+  }
 
   match self {
     :cave => Layout.of_cave(record)

@@ -2,6 +2,7 @@
 import ./grid { Cell }
 import ./herd { Elephant, Herd }
 import ./hollow { Hollow }
+import ./mountain
 
 // `from` is the scoop that she stood in to reach this one. The entrance, scoop 0, has none.
 pub data Scoop { eater: Int, year: Int, from: Int? }
@@ -26,7 +27,7 @@ fn could_be_eaten(scoop: Scoop, members: [Elephant]) -> Bool {
 }
 
 // She stood right beside it, in a part of the cave that she or her teacher had already dug. Only
-// the first elephant ever began from outside.
+// the first elephant ever began from outside, and she began at the entrance.
 fn could_be_reached(
   scoop: Scoop,
   cell: Cell,
@@ -35,7 +36,7 @@ fn could_be_reached(
   cells: [Cell],
   members: [Elephant],
 ) -> Bool {
-  from = scoop.from else return id == 0 and scoop.eater == 0
+  from = scoop.from else return id == 0 and scoop.eater == 0 and cell == mountain.entrance
   0 <= from < id
     and cell.touches(cells[from])
     and (scoops[from].eater == scoop.eater or members[scoop.eater].teacher == scoops[from].eater)

@@ -1,5 +1,5 @@
 import ./hollow { AlreadyHollow }
-import ./samples { small_record }
+import ./samples { elephant, small_record }
 
 test "salt is counted up to the end of a year" {
   record = small_record()
@@ -11,20 +11,31 @@ test "a scoop that couldn't have happened is refused" {
   next = Scoop { eater: 3, year: 1841, from: 6 }
   expect record.add_scoop(
     Scoop { ..next, year: 1851 },
-    Cell(6, 0),
+    Cell(20, 54),
   ) fails ImpossibleScoop.nobody_there
   expect record.add_scoop(
     Scoop { ..next, year: 1839 },
-    Cell(6, 0),
+    Cell(20, 54),
   ) fails ImpossibleScoop.out_of_order
-  expect record.add_scoop(next, Cell(7, 0)) fails ImpossibleScoop.out_of_reach
-  expect record.add_scoop(next, Cell(4, 0)) fails AlreadyHollow { .. }
+  expect record.add_scoop(next, Cell(21, 54)) fails ImpossibleScoop.out_of_reach
+  expect record.add_scoop(next, Cell(18, 54)) fails AlreadyHollow { .. }
 
   // Dora can't dig from Cleo's tunnel, since Cleo didn't teach her.
-  expect record.add_scoop(Scoop { ..next, from: 4 }, Cell(2, 1)) fails ImpossibleScoop.out_of_reach
+  expect record.add_scoop(
+    Scoop { ..next, from: 4 },
+    Cell(16, 55),
+  ) fails ImpossibleScoop.out_of_reach
 
-  record.add_scoop(next, Cell(6, 0))
+  record.add_scoop(next, Cell(20, 54))
   expect record.scoops.size == 8
+}
+
+test "the cave can only begin at the entrance" {
+  var record = Record()
+  record.add_elephant(elephant("Ada", 1700, 1726, none, none))
+  first = Scoop { eater: 0, year: 1726, from: none }
+  expect record.add_scoop(first, Cell(15, 54)) fails ImpossibleScoop.out_of_reach
+  expect record.add_scoop(first, Cell(14, 54)) succeeds
 }
 
 test "scoops are listed by who ate them, and elephants know their generation" {

@@ -70,5 +70,14 @@ spec fn is_line_of_teachers(record: Record, stops: [Int]) -> Bool {
 
 // The scoop itself, or if it hasn't been eaten yet, the farthest that its route has been dug.
 pub fn farthest_toward(record: Record, scoop: Int, eaten: Int) -> Int? {
+  claim (result is none) == (eaten <= 0)
+  claim if scoop < eaten { result == scoop }
+  claim if result is some(farthest) {
+    steps = route_from(record, scoop).steps
+    farthest < eaten
+      and steps.has(farthest)
+      and every step in steps { step >= eaten or step <= farthest }
+  }
+
   route_from(record, scoop).steps.first_where(step => step < eaten)
 }

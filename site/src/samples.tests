@@ -29,12 +29,12 @@ pub fn small_record() -> Record {
   })
 
   record.add_elephant(Elephant { ..elephant("Dora", 1795, 1800, 1850, 1), tusk: :right })
-  record.add_scoop(Scoop { eater: 0, year: 1726, from: none }, Cell(0, 0))
-  record.add_scoop(Scoop { eater: 0, year: 1730, from: 0 }, Cell(1, 0))
-  record.add_scoop(Scoop { eater: 0, year: 1730, from: 1 }, Cell(2, 0))
-  record.add_scoop(Scoop { eater: 1, year: 1750, from: 2 }, Cell(3, 0))
-  record.add_scoop(Scoop { eater: 2, year: 1786, from: 1 }, Cell(1, 1))
-  record.add_scoop(Scoop { eater: 1, year: 1787, from: 3 }, Cell(4, 0))
-  record.add_scoop(Scoop { eater: 3, year: 1840, from: 5 }, Cell(5, 0))
+  record.add_scoop(Scoop { eater: 0, year: 1726, from: none }, Cell(14, 54))
+  record.add_scoop(Scoop { eater: 0, year: 1730, from: 0 }, Cell(15, 54))
+  record.add_scoop(Scoop { eater: 0, year: 1730, from: 1 }, Cell(16, 54))
+  record.add_scoop(Scoop { eater: 1, year: 1750, from: 2 }, Cell(17, 54))
+  record.add_scoop(Scoop { eater: 2, year: 1786, from: 1 }, Cell(15, 55))
+  record.add_scoop(Scoop { eater: 1, year: 1787, from: 3 }, Cell(18, 54))
+  record.add_scoop(Scoop { eater: 3, year: 1840, from: 5 }, Cell(19, 54))
   record
 }
