@@ -1,7 +1,9 @@
-import test_tabs { css, open_tab, wait }
+import test_tabs { BrowserTab, css, open_tab, wait }
 import ./grid { Point }
 import ./invention { invented }
-import ./reading { all_salt, click_on_chart, lines_of, point_on_chart, ring_center }
+import ./reading {
+  all_salt, click_on_chart, lines_of, point_on_chart, ring_center, scoop_centers, stop_center,
+}
 
 with test_tabs
 
@@ -57,4 +59,69 @@ test "before the followed scoop is eaten, the lights stay in the part that has b
   hollow = Set.of(all_salt(tab).map(it => it.center))
   expect lines_of(tab, "#lights") == [whole_way.filter(point => hollow.has(point))]
   expect tab.count(css("#followed")) == 0
+}
+
+// The scoops from the entrance to this one. It's worked out without the code that finds routes.
+fn way_in_to(scoop: Int) -> List<Int> {
+  from = invented.scoops[scoop].from else return [scoop]
+  way_in_to(from) + [scoop]
+}
+
+// The elephants from the first one to her, by who taught whom, and not by the cave.
+fn lineage_of(elephant: Int) -> List<Int> {
+  teacher = invented.herd.members[elephant].teacher else return [elephant]
+  lineage_of(teacher) + [elephant]
+}
+
+fn expect_route_shown(tab: BrowserTab, scoop: Int, drawn: [Point], is_cave: Bool) {
+  (way_in, lineage) = (way_in_to(scoop), lineage_of(invented.scoops[scoop].eater))
+  names = lineage.map(id => invented.herd.members[id].name)
+  expect tab.texts(css(".name-tag")) == List.filled_by(names.size, i => "{i + 1} {names[i]}")
+  expect tab.texts(css(".lessons .name")) == names
+  expect tab.count(css(".named")) == lineage.size
+  expect tab.count(css(lineage.map(id => "#salt-{id}.named").join(","))) == lineage.size
+
+  // By the dates that the pass prints, each of them was alive at the same time as the next.
+  lives = tab.texts(css(".lessons .dates")).map(life_of)
+  for i in 1..lineage.size {
+    expect max(lives[i - 1].0, lives[i].0) <= min(lives[i - 1].1, lives[i].1)
+  }
+
+  // Each tag points at the deepest of her scoops that the route passes through.
+  stops =
+    lineage.filter_map(id => drawn[try way_in.last_where(it => invented.scoops[it].eater == id)])
+  expect stops.size == lineage.size
+  for i, stop in stops { expect stop_center(tab, i + 1) == stop }
+
+  lights = lines_of(tab, "#lights")
+  if is_cave {
+    expect lights
+      == [if scoop == 0 { [door, door] } else { way_in.reversed().map(it => drawn[it]) }]
+  } else {
+    ways = lights + lines_of(tab, "#side-lights").map(it => it.reversed())
+    expect ways.map(it => it[0]) == stops.reversed() and ways.all(it => it.last() == door)
+  }
+}
+
+// Reads "1724–1786" or "born 1991".
+fn life_of(dates: Str) -> (Int, Int) {
+  (born, died) = dates.cut_text("–")
+  years = [born.strip_prefix("born ") else born, died else "2025"].filter_map(it => it.to_int())
+  (years[0], years[1])
+}
+
+test "in each arrangement, every elephant's route has the lights and names that the record gives" {
+  set_time_limit(300s)
+  title = each("The cave", "By family", "By drought", "By tusk", "Seating plan")
+  tab = open_tab("/")
+  tab.set_reduced_motion(true)
+  tab.click(title)
+  drawn = scoop_centers(tab)
+  for hers in invented.scoops_by_eater() {
+    // Her first scoop is where a route changes hands, and her last is off her tunnel's line.
+    for scoop in [hers[0], hers[hers.size - 1]] {
+      point_on_chart(tab, drawn[scoop])
+      expect_route_shown(tab, scoop, drawn, title == "The cave")
+    }
+  }
 }

@@ -38,6 +38,18 @@ pub fn all_salt(tab: BrowserTab) -> List<Shape> {
   shapes
 }
 
+// Where each scoop on show is drawn, by its number. An elephant's are drawn oldest first.
+pub fn scoop_centers(tab: BrowserTab) -> List<Point> {
+  var salt = List<List<Shape>>(), centers = List<Point>()
+  for elephant in 0..invented.herd.members.size { salt.push(salt_of(tab, elephant).reversed()) }
+  for scoop in invented.scoops {
+    shape = salt[scoop.eater].pop() else break
+    centers.push(shape.center)
+  }
+
+  centers
+}
+
 // The area that the salt covers, in cells. Shapes that are off the honeycomb, off the chart or on
 // top of another add nothing.
 pub fn hollowed_cells(tab: BrowserTab) -> F64 {
@@ -55,6 +67,12 @@ pub fn hollowed_cells(tab: BrowserTab) -> F64 {
 pub fn lines_of(tab: BrowserTab, selector: Str) -> List<List<Point>> {
   path = tab.attribute(css(selector), "d") else panic("there's no such path")
   path.split('M').list()[1..].map(line => line.split('L').list().map(point_of))
+}
+
+// The dot that a name tag's line leads to. Tags count from 1.
+pub fn stop_center(tab: BrowserTab, number: Int) -> Point {
+  dot = css("#stop-{number}")
+  point_of("{tab.attribute(dot, "cx") else ""} {tab.attribute(dot, "cy") else ""}")
 }
 
 pub fn ring_center(tab: BrowserTab) -> Point {
