@@ -20,11 +20,19 @@ pub fn Journey.new(from: Layout, to: Layout, scoop: Int, crowd: Int) -> Journey 
   claim result.position_at(0) == from.center_of(scoop)
   claim result.position_at(transit.duration) == to.center_of(scoop)
 
-  between = to_main_aisle(from.way_out(scoop)) + to_main_aisle(to.way_out(scoop)).reversed()
-  corners = [from.center_of(scoop)] + between.map(it => in_lane(it, scoop)) + [to.center_of(scoop)]
+  // The crowd changes nothing but when it sets off.
+  claim result.corners == corners_between(from, to, scoop)
+  claim identical(result.distances, distances_along(result.corners))
+
+  corners = corners_between(from, to, scoop)
   latest = transit.duration - walking_time
   departure = (latest * scoop / max(crowd, 1)).clamp(0, latest)
   Journey { distances: distances_along(corners), corners, departure }
+}
+
+fn corners_between(from: Layout, to: Layout, scoop: Int) -> List<Point> {
+  between = to_main_aisle(from.way_out(scoop)) + to_main_aisle(to.way_out(scoop)).reversed()
+  [from.center_of(scoop)] + between.map(it => in_lane(it, scoop)) + [to.center_of(scoop)]
 }
 
 // The corners of a way out, up to where it joins the main aisle for good.
@@ -65,4 +73,14 @@ fn Journey.position_after(self, distance: F64) -> Point {
     behind.x + grid.rounded(share * F64(ahead.x - behind.x)),
     behind.y + grid.rounded(share * F64(ahead.y - behind.y)),
   )
+}
+
+// Two journeys round the same corners are the same walk at the same pace, whenever each sets off.
+// So a scoop's pace needs testing with only one crowd.
+pub proof fn departure_only_delays(one: Journey, other: Journey, now: Progress, then: Progress) {
+  require one.corners == other.corners and identical(one.distances, other.distances)
+  require now - one.departure == then - other.departure
+  claim if one.position_at(now) returns here and other.position_at(then) returns there {
+    here == there
+  }
 }

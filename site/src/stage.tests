@@ -86,3 +86,37 @@ test "a passing pointer doesn't lose the followed scoop, but a click catches ano
   expect ring_center(tab)
     == all_salt(tab).map(it => it.center).min_by(it => it.distance_to(Point(196, 648)))
 }
+
+// A journey's pace is tested in journey.tests. This shows that the page plays it as it is.
+test "in a small crowd, the ring keeps to its journey's pace both ways, though the year changes" {
+  set_time_limit(120s)
+  (cave, cabin) = (Arrangement.cave.lay_out(invented), Arrangement.cabin.lay_out(invented))
+  scoop = 300
+  tab = open_card()
+  tab.type("Year", "1850")
+  click_on_chart(tab, cave.center_of(scoop))
+  for (title, journey, next_year) in [
+    ("Seating plan", Journey(cave, cabin, scoop, invented.eaten_by(1850)), "1900"),
+    ("The cave", Journey(cabin, cave, scoop, invented.eaten_by(1900)), "1850"),
+  ] {
+    var seen: List<Point> = [ring_center(tab)]
+    tab.click(title)
+    for frame in 0..34 {
+      if frame == 18 { tab.type("Year", next_year) }
+      wait(200ms)
+      seen.push(ring_center(tab))
+    }
+
+    planned = List.filled_by(31, frame => journey.position_at(200 * frame))
+    expect without_pauses(seen) == without_pauses(planned) and without_pauses(seen).size > 15
+  }
+}
+
+fn without_pauses(path: [Point]) -> List<Point> {
+  var moves = List<Point>()
+  for point in path {
+    if moves.last() != point { moves.push(point) }
+  }
+
+  moves
+}
