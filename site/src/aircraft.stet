@@ -1,5 +1,5 @@
 // What's drawn behind the seating plan. It's cut from the same rock as the mountain.
-import ./cabin { Seat, seat_of }
+import ./cabin { Seat, seats_of }
 import ./grid { Point }
 import ./herd { Family }
 import ./invention { invented }
@@ -7,7 +7,7 @@ import ./labels { Area }
 import ./layout { exit }
 import ./scenery { Cloud }
 
-const seats = List.filled_by(invented.herd.members.size, id => seat_of(invented.herd, id))
+const seats = seats_of(invented.herd)
 const rows = seats.map(it => it.row).max() else 0
 
 // Name tags stay outside this, so that they hide no seat.

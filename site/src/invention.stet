@@ -5,13 +5,12 @@ import ./digging { Digger, Wall }
 import ./grid { Point, rounded }
 import ./herd { Elephant, Family, Habit, Tusk }
 import ./names { names_of }
-import ./record { Record }
+import ./record { Record, most_scoops_in_a_life }
 import ./years
 
 // The record that the card shows. This seed was picked for the shape of its cave.
 pub const invented = invent(559)
 
-const most_scoops_in_a_life = 42
 const last_lesson = 2006
 
 // When a family first comes, how many calves it brings, and the part of the mountain that draws it.

@@ -4,6 +4,9 @@ import ./herd { Elephant, Herd }
 import ./hollow { Hollow }
 import ./mountain
 
+// A seat in the cabin has to hold all the salt that its elephant ate.
+pub const most_scoops_in_a_life = 42
+
 // `from` is the scoop that she stood in to reach this one. The entrance, scoop 0, has none.
 pub data Scoop { eater: Int, year: Int, from: Int? }
 
@@ -20,6 +23,9 @@ pub type Record {
   }
   claim every later in 0..@scoops.size {
     every earlier in 0..later { @scoops[earlier].year <= @scoops[later].year }
+  }
+  claim every elephant: Int {
+    @scoops.count(it => it.eater == elephant) <= most_scoops_in_a_life
   }
 
 fn could_be_eaten(scoop: Scoop, members: [Elephant]) -> Bool {
@@ -42,7 +48,7 @@ fn could_be_reached(
     and (scoops[from].eater == scoop.eater or members[scoop.eater].teacher == scoops[from].eater)
 }
 
-pub type ImpossibleScoop = nobody_there | out_of_reach | out_of_order
+pub type ImpossibleScoop = nobody_there | out_of_reach | out_of_order | one_too_many
 
 pub fn Record.new() -> Record { Record { herd: Herd(), scoops: [], cave: Hollow() } }
 
@@ -57,6 +63,9 @@ pub fn Record.add_scoop(edit self, scoop: Scoop, cell: Cell) {
   }
 
   if @scoops.last() is some(last) and last.year > scoop.year { fail ImpossibleScoop.out_of_order }
+  if @scoops.count(it => it.eater == scoop.eater) >= most_scoops_in_a_life {
+    fail ImpossibleScoop.one_too_many
+  }
 
   @cave.dig(cell)
   @scoops.push(scoop)

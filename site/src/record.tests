@@ -38,6 +38,17 @@ test "the cave can only begin at the entrance" {
   expect record.add_scoop(first, Cell(14, 54)) succeeds
 }
 
+test "an elephant may eat 42 scoops, but no more" {
+  var record = small_record()
+  for id in 7..48 {
+    record.add_scoop(Scoop { eater: 3, year: 1841, from: id - 1 }, Cell(13 + id, 54))
+  }
+
+  expect record.scoops_by_eater()[3].size == 42
+  next = Scoop { eater: 3, year: 1841, from: 47 }
+  expect record.add_scoop(next, Cell(61, 54)) fails ImpossibleScoop.one_too_many
+}
+
 test "scoops are listed by who ate them, and elephants know their generation" {
   record = small_record()
   expect record.scoops_by_eater() == [[0, 1, 2], [3, 5], [4], [6]]
