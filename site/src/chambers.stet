@@ -13,39 +13,135 @@ pub fn Chamber.aisle(self) -> List<Point> { [exit, @junction(), @center] }
 
 // `homes` says which chamber each scoop belongs in.
 pub fn fill(record: Record, chambers: [Chamber], homes: [Int]) -> Layout {
+  spec dug = rooms_of(chambers, homes)
   claim result.hollow.cells.size == homes.size
 
-  var cells = Map<Int, Cell>()
-  for number, chamber in chambers {
-    scoops = List.filled_by(homes.size, scoop => scoop).filter(scoop => homes[scoop] == number)
-    share_out(record, scoops, chamber.center, edit cells)
+  // Each scoop is in its own chamber's room, and leaves by that chamber's aisle.
+  claim every scoop in 0..homes.size { dug[homes[scoop]].has(result.hollow.cells[scoop]) }
+  claim every scoop in 0..homes.size {
+    result.places[scoop].via == [chambers[homes[scoop]].center, chambers[homes[scoop]].junction()]
   }
 
+  rooms = rooms_of(chambers, homes)
+  queues = List.filled_by(chambers.size, number => {
+    scoops = List.filled_by(homes.size, scoop => scoop).filter(scoop => homes[scoop] == number)
+    share_out(record, scoops, chambers[number].center, rooms[number])
+  })
+
+  prove every number in 0..rooms.size { is_permutation(queues[number], rooms[number]) }
+
+  cells = deal(queues, homes)
   Layout(List.filled_by(homes.size, scoop => {
     chamber = chambers[homes[scoop]]
-    cell = cells.get(scoop) else panic("a scoop was left out of its chamber")
-    Place { cell, via: [chamber.center, chamber.junction()] }
+    Place { cell: cells[scoop], via: [chamber.center, chamber.junction()] }
   }))
 }
 
-// Each elephant gets a wedge beside her relatives', and fills it from the middle outward. So a
-// chamber grows with the years, and no scoop has to move to make room.
-fn share_out(record: Record, scoops: [Int], center: Point, edit cells: Map<Int, Cell>) {
-  clockwise = cells_round(center, scoops.size).sorted_by(cell => center.bearing_to(cell.center()))
-  eaters = List.filled_by(record.herd.members.size, id => id)
-
-  var used = 0
-  for eater in eaters.sorted_by(id => Int(record.herd.members[id].family)) {
-    hers = scoops.filter(scoop => record.scoops[scoop].eater == eater)
-    wedge = clockwise[used..used + hers.size].sorted_by(cell => remoteness(center, cell))
-    for i, scoop in hers { cells[scoop] = wedge[i] }
-    used += hers.size
+// No cell is in two rooms, or twice in one.
+pub spec fn are_separate(rooms: [List<Cell>]) -> Bool {
+  every later in 0..rooms.size {
+    rooms[later].all_distinct(it => it) and every earlier in 0..later {
+      every cell in rooms[later] { not rooms[earlier].has(cell) }
+    }
   }
 }
 
-fn cells_round(center: Point, count: Int) -> List<Cell> {
+// The cells that each chamber takes up once all its scoops are in.
+pub fn rooms_of(chambers: [Chamber], homes: [Int]) -> List<List<Cell>> {
+  claim result.size == chambers.size and are_separate(result)
+  claim every number in 0..result.size { result[number].size == homes.count(it => it == number) }
+
+  var rooms = List<List<Cell>>(), taken = Set<Cell>()
+  for number, chamber in chambers {
+    invariant rooms.size == number and are_separate(rooms)
+    invariant every room in rooms {
+      every cell in room { taken.has(cell) }
+    }
+
+    invariant every done in 0..number { rooms[done].size == homes.count(it => it == done) }
+
+    rooms.push(take_room(chamber.center, homes.count(it => it == number), edit taken))
+  }
+
+  rooms
+}
+
+// The free cells that are closest to the center. A chamber that meets another grows round it.
+fn take_room(center: Point, count: Size, edit taken: Set<Cell>) -> List<Cell> {
+  claim result.size == count and result.all_distinct(it => it)
+  claim every cell in result { taken.has(cell) and not (old taken).has(cell) }
+  claim every cell in old taken { taken.has(cell) }
+
+  var room = List<Cell>(), reach = grid.rounded(F64(count).sqrt() * 0.8) + 2
+  while room.size < count {
+    invariant room.size <= count and room.all_distinct(it => it)
+    invariant every mine in room { taken.has(mine) and not (old taken).has(mine) }
+    invariant every other in old taken { taken.has(other) }
+
+    for cell in cells_round(center, reach) {
+      invariant room.size <= count and room.all_distinct(it => it)
+      invariant every mine in room { taken.has(mine) and not (old taken).has(mine) }
+      invariant every other in old taken { taken.has(other) }
+
+      if room.size == count { break }
+      if taken.add(cell) { room.push(cell) }
+    }
+
+    reach *= 2
+  }
+
+  room
+}
+
+// Gives a cell for each of the scoops, in their order. Each elephant gets a wedge beside her
+// relatives', and fills it from the middle outward. So a chamber grows with the years, and no scoop
+// has to move to make room.
+fn share_out(record: Record, scoops: [Int], center: Point, room: [Cell]) -> List<Cell> {
+  claim is_permutation(result, room)
+
+  var cells = room.sorted_by(cell => center.bearing_to(cell.center())), owners = List<Int>()
+  eaters = List.filled_by(record.herd.members.size, id => id)
+  for eater in eaters.sorted_by(id => Int(record.herd.members[id].family)) {
+    invariant is_permutation(cells, room)
+
+    hers = scoops.filter(scoop => record.scoops[scoop].eater == eater)
+    cells[owners.size..owners.size + hers.size].sort_by(cell => remoteness(center, cell))
+    owners.append(hers)
+  }
+
+  shares = List.filled_by(cells.size, i => (owners[i], cells[i]))
+  prove shares.map(it => it.1) == cells
+  shares.sorted_by(it => it.0).map(it => it.1)
+}
+
+// Each scoop takes the next cell in its own chamber's queue.
+fn deal(queues: [List<Cell>], homes: [Int]) -> List<Cell> {
+  proved require are_separate(queues)
+  claim result.size == homes.size and result.all_distinct(it => it)
+  claim every scoop in 0..homes.size {
+    0 <= homes[scoop] < queues.size and queues[homes[scoop]].has(result[scoop])
+  }
+
+  var dealt = List.filled(queues.size, 0), cells = List<Cell>()
+  for scoop, home in homes {
+    invariant cells.size == scoop and dealt.size == queues.size and cells.all_distinct(it => it)
+    invariant every number in 0..queues.size { 0 <= dealt[number] <= queues[number].size }
+    invariant every done in 0..scoop {
+      0 <= homes[done] < queues.size and queues[homes[done]][..dealt[homes[done]]].has(cells[done])
+    }
+
+    cell = queues[home][dealt[home]]
+    prove every done in 0..scoop { cells[done] != cell }
+    cells.push(cell)
+    dealt[home] += 1
+  }
+
+  cells
+}
+
+// The cells that are within `reach` rows and columns of the center, closest first.
+fn cells_round(center: Point, reach: Int) -> List<Cell> {
   middle = grid.cell_near(center)
-  reach = grid.rounded(F64(count).sqrt() * 0.8) + 2
 
   var nearby = List<(F64, Cell)>()
   for row in middle.row - reach..=middle.row + reach {
@@ -54,7 +150,7 @@ fn cells_round(center: Point, count: Int) -> List<Cell> {
     }
   }
 
-  nearby.sorted_by(it => it.0)[..count].map(it => it.1)
+  nearby.sorted_by(it => it.0).map(it => it.1)
 }
 
 // Distance, bent so that a chamber is wider than it's tall, and a little lumpy.

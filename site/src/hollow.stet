@@ -6,6 +6,7 @@ pub type Hollow { pub readonly cells: List<Cell>, scoop_by_cell: Map<Cell, Int> 
   // There are as many hollow cells as scoops, and each scoop has its own.
   claim @scoop_by_cell.size == @cells.size
   claim every scoop in 0..@cells.size { @scoop_by_cell.get(@cells[scoop]) == scoop }
+  claim every cell, _ in @scoop_by_cell { @cells.has(cell) }
 
 pub data AlreadyHollow { cell: Cell }
 

@@ -13,12 +13,17 @@ pub data Place { cell: Cell, via: List<Point> }
 pub type Layout { pub readonly hollow: Hollow, pub readonly places: List<Place> }
   claim @hollow.cells == @places.map(it => it.cell)
 
-// This takes a place for each scoop, in order. It panics sooner than put two scoops in one cell.
+// This takes a place for each scoop, in order. Its callers have to prove that no two share a cell.
 pub fn Layout.new(take places: List<Place>) -> Layout {
+  proved require places.all_distinct(it => it.cell)
   claim result.hollow.cells == places.map(it => it.cell) and result.places == places
 
   var hollow = Hollow()
-  for place in places {
+  for scoop, place in places {
+    invariant hollow.cells == places[..scoop].map(it => it.cell)
+
+    // So the panic below is never reached.
+    prove hollow.scoop_at(place.cell) is none
     hollow.dig(place.cell) catch _ { panic("two scoops were given one cell") }
   }
 
