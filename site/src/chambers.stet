@@ -13,11 +13,10 @@ pub fn Chamber.aisle(self) -> List<Point> { [exit, @junction(), @center] }
 
 // `homes` says which chamber each scoop belongs in.
 pub fn fill(record: Record, chambers: [Chamber], homes: [Int]) -> Layout {
-  spec dug = rooms_of(chambers, homes)
   claim result.hollow.cells.size == homes.size
 
   // Each scoop is in its own chamber's room, and leaves by that chamber's aisle.
-  claim every scoop in 0..homes.size { dug[homes[scoop]].has(result.hollow.cells[scoop]) }
+  claim are_at_home(result.hollow.cells, rooms_of(chambers, homes), homes)
   claim every scoop in 0..homes.size {
     result.places[scoop].via == [chambers[homes[scoop]].center, chambers[homes[scoop]].junction()]
   }
@@ -35,6 +34,13 @@ pub fn fill(record: Record, chambers: [Chamber], homes: [Int]) -> Layout {
     chamber = chambers[homes[scoop]]
     Place { cell: cells[scoop], via: [chamber.center, chamber.junction()] }
   }))
+}
+
+// Whether each scoop's cell is in its own room, and in no other.
+pub spec fn are_at_home(cells: [Cell], rooms: [List<Cell>], homes: [Int]) -> Bool {
+  cells.size == homes.size and every scoop in 0..homes.size {
+    every number in 0..rooms.size { rooms[number].has(cells[scoop]) == (homes[scoop] == number) }
+  }
 }
 
 // No cell is in two rooms, or twice in one.

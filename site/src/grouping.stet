@@ -2,7 +2,7 @@
 import ./chambers { Chamber }
 import ./grid { Point }
 import ./herd { Family, Tusk }
-import ./record { Record }
+import ./record { Record, Scoop }
 import ./years
 
 pub type Grouping = family | drought | tusk
@@ -53,8 +53,30 @@ table drought_site(number: Int) -> (Point, Point) {
   else => (Point(1792, 648), Point(1792, 1030))
 }
 
+// Whether a sign's title is true of a scoop. This goes by the words, and not by the chambers'
+// numbers, so that it shares no mistake with `homes`.
+pub spec fn Grouping.describes(self, title: Str, record: Record, scoop: Scoop) -> Bool {
+  match self {
+    :family => title == record.herd.members[scoop.eater].family.label
+    :tusk => title == record.herd.members[scoop.eater].tusk.label
+    :drought => if title == "Years of rain" {
+      every dry in years.droughts { scoop.year < dry.from or dry.to < scoop.year }
+    } else {
+      any dry in years.droughts { title == dry.name and dry.from <= scoop.year <= dry.to }
+    }
+  }
+}
+
 // The chamber that each scoop belongs in.
 pub fn Grouping.homes(self, record: Record) -> List<Int> {
+  spec all = @chambers()
+  claim result.size == record.scoops.size and every home in result { 0 <= home < all.size }
+  claim every scoop in 0..result.size {
+    every number in 0..all.size {
+      (result[scoop] == number) == @describes(all[number].title, record, record.scoops[scoop])
+    }
+  }
+
   List.filled_by(record.scoops.size, scoop => match self {
     :family => Int(record.eater_of(scoop).family)
     :tusk => Int(record.eater_of(scoop).tusk)
@@ -64,7 +86,25 @@ pub fn Grouping.homes(self, record: Record) -> List<Int> {
 
 fn weather_in(year: Int) -> Int { years.drought_in(year) else rain }
 
+// Whether the small print on a sign begins with this number of scoops.
+pub spec fn gives_count(detail: Str, count: Int) -> Bool {
+  if count == 0 {
+    detail == "none yet"
+  } else {
+    detail.starts_with(decimal_with_commas(count) + " scoop")
+  }
+}
+
 pub fn Grouping.signs(self, record: Record, year: Int) -> List<Sign> {
+  spec all = @chambers()
+  spec on_show = @homes(record)[..record.eaten_by(year)]
+  claim result.size == all.size
+  claim every i in 0..all.size {
+    result[i].title == all[i].title
+      and result[i].at == all[i].sign
+      and gives_count(result[i].detail, on_show.count(it => it == i))
+  }
+
   homes = @homes(record)
   var signs = List<Sign>()
   for number, chamber in @chambers() {
