@@ -1,0 +1,43 @@
+import test_tabs { BrowserTab, css, open_tab, wait }
+import ./passengers { passengers_of }
+import ./reading { salt_of }
+
+with test_tabs
+
+// Where the elements are drawn, in the chart's units.
+fn areas_of(tab: BrowserTab, selector: Str) -> List<Area> {
+  chart = tab.bounding_box(css("#chart"))
+  scale = 2240.0 / chart.width
+  tab.bounding_boxes(css(selector)).map(box => Area {
+    center: Point(
+      grid.rounded((box.x + box.width / 2.0 - chart.x) * scale),
+      grid.rounded((box.y + box.height / 2.0 - chart.y) * scale),
+    ),
+    width: grid.rounded(box.width * scale),
+    height: grid.rounded(box.height * scale),
+  })
+}
+
+test "all of each elephant's salt is on one cushion, whose row and letter are those of her seat" {
+  set_time_limit(120s)
+  tab = open_tab("/")
+  tab.set_reduced_motion(true)
+  tab.click("Seating plan")
+  wait(2s)
+  cushions = areas_of(tab, ".cushion")
+  (numbers, letters) = (".backdrop text:not(.letter)", ".backdrop .letter")
+  (number_spots, letter_spots) = (areas_of(tab, numbers), areas_of(tab, letters))
+  (number_texts, letter_texts) = (tab.texts(css(numbers)), tab.texts(css(letters)))
+
+  for passenger in passengers_of(invented) {
+    salt = salt_of(tab, passenger.id).map(it => Area { center: it.center, width: 0, height: 0 })
+    hers = cushions.filter(cushion => salt.all(it => it.overlaps(cushion)))
+    expect hers.size == 1 and salt.size == passenger.scoops
+
+    row = number_spots.find_where(it => (it.center.x - hers[0].center.x).abs() < 20)
+      else panic("her row has no number")
+    letter = letter_spots.find_where(it => (it.center.y - hers[0].center.y).abs() < 20)
+      else panic("her seat has no letter")
+    expect "{number_texts[row]}{letter_texts[letter]}" == passenger.seat
+  }
+}

@@ -1,0 +1,75 @@
+import test_tabs { BrowserTab, css, open_tab }
+import ./grid { Point }
+import ./invention { invented }
+import ./reading { lines_of, point_of, point_on_chart, scoop_centers }
+
+with test_tabs
+
+// The drawn cells that are joined to the one that's closest to the sign.
+fn chamber_by(sign: Point, drawn: [Point]) -> Set<Point> {
+  var rest = Set.of(drawn), chamber = Set<Point>()
+  var edge: List<Point> = [drawn.min_by(it => it.distance_to(sign)) else sign]
+  while edge.pop() is some(here) {
+    if not rest.swap_remove(here) { continue }
+    _ = chamber.add(here)
+    edge.append(grid.cell_near(here).neighbors().map(it => it.center()))
+  }
+
+  chamber
+}
+
+fn sign_centers(tab: BrowserTab) -> List<Point> {
+  List.filled_by(tab.count(css(".sign")), i => {
+    transform = tab.attribute(css(".sign:nth-of-type({i + 1})"), "transform") else ""
+    point_of(transform.replace("translate(", "").cut(')').0)
+  })
+}
+
+table weather_in(year: Int) -> Str {
+  1779..=1789 => "The Long Thirst"
+  1831..=1837 => "The Dust Years"
+  1883..=1894 => "The Great Delay"
+  1943..=1946 => "The Brief Dry"
+  1996..=2003 => "The Turbulence"
+  else        => "Years of rain"
+}
+
+fn is_true_of(title: Str, scoop: Int) -> Bool {
+  eater = invented.eater_of(scoop)
+  [eater.family.label, eater.tusk.label, weather_in(invented.scoops[scoop].year)].has(title)
+}
+
+test "every sign describes and counts the salt in the chamber that's drawn beside it" {
+  set_time_limit(120s)
+  tab = open_tab("/")
+  tab.set_reduced_motion(true)
+  tab.click(each("By family", "By drought", "By tusk"))
+  full = scoop_centers(tab)
+  chambers = sign_centers(tab).map(sign => chamber_by(sign, full))
+  expect chambers.sum(it => it.size) == 2563
+
+  for year in [1726, 1778, 1779, 1894, 1950, 2025] {
+    tab.type("Year", "{year}")
+    drawn = scoop_centers(tab)
+    (titles, details) = (tab.texts(css(".sign .title")), tab.texts(css(".sign .detail")))
+    for i, chamber in chambers {
+      for scoop, center in drawn { expect chamber.has(center) == is_true_of(titles[i], scoop) }
+      area = drawn.count(it => chamber.has(it))
+      expect details[i].cut(' ').0 == if area == 0 { "none" } else { area.with_commas() }
+    }
+  }
+}
+
+test "the lights leave each chamber by the aisle that's painted for it" {
+  set_time_limit(120s)
+  tab = open_tab("/")
+  tab.set_reduced_motion(true)
+  tab.click(each("By family", "By drought", "By tusk"))
+  (drawn, aisles) = (scoop_centers(tab), lines_of(tab, ".aisles"))
+  for i, sign in sign_centers(tab) {
+    point_on_chart(tab, sign)
+    way = lines_of(tab, "#lights")[0]
+    expect way[1..] == aisles[i].reversed()
+    expect chamber_by(sign, drawn).has(grid.cell_near(way[1]).center())
+  }
+}
