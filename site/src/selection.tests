@@ -92,6 +92,48 @@ fn depth_in(box: BoundingBox, x: F64, y: F64) -> F64 {
   min(min(x - box.x, box.x + box.width - x), min(y - box.y, box.y + box.height - y))
 }
 
+type Shift = scroll | zoom | pan
+
+test "when the chart moves under a resting mouse, a click follows the scoop that's still on offer" {
+  set_time_limit(120s)
+  shift = each(Shift.scroll, Shift.zoom, Shift.pan)
+  tab = open_card(1440, 900)
+  if shift != :scroll { tab.focus(css(".zoomable-frame")) }
+  if shift == :pan {
+    tab.press("+")
+    wait(1s)
+  }
+
+  offered = Point(1309, 540)
+  point_on_chart(tab, offered)
+  before = tab.bounding_box(css("#chart"))
+  tab.press(match shift {
+    :scroll => "down"
+    :zoom => "+"
+    :pan => "right"
+  })
+
+  wait(1s)
+  under_mouse = at_same_pixel(offered, before, tab.bounding_box(css("#chart")))
+  expect pass_heading(tab) == ["Scoop 693", "Click to follow"]
+  click_without_moving(tab)
+  expect pass_heading(tab) == ["Scoop 693", "Following"] and ring_center(tab) == offered
+
+  // Another scoop was closer to that click, and the mouse's next move lights it.
+  point_on_chart(tab, under_mouse)
+  expect pass_heading(tab)[0] != "Scoop 693" and pass_heading(tab)[1] == "Click to follow"
+}
+
+// The point of the chart that's now drawn where this one was.
+fn at_same_pixel(point: Point, before: BoundingBox, now: BoundingBox) -> Point {
+  x = before.x + F64(point.x) * before.width / 2240.0
+  y = before.y + F64(point.y) * before.height / 1200.0
+  Point(
+    grid.rounded((x - now.x) * 2240.0 / now.width),
+    grid.rounded((y - now.y) * 1200.0 / now.height),
+  )
+}
+
 test "just after a demonstration, when pointing lights nothing, a click follows the closest scoop" {
   tab = open_card(1440, 900)
   tab.click("Show her salt")
