@@ -67,6 +67,19 @@ pub fn Herd.add(edit self, calf: Elephant) {
   @members.push(calf)
 }
 
+pub fn Herd.set_habits(edit self, habits: [Habit]) {
+  require habits.size == @members.size
+  claim has_habits(@members, old @members, habits)
+
+  @members = List.filled_by(habits.size, id => Elephant { ..@members[id], habit: habits[id] })
+}
+
+// Whether they're the same elephants as before, but with these habits.
+pub spec fn has_habits(members: [Elephant], before: [Elephant], habits: [Habit]) -> Bool {
+  members.size == before.size
+    and every id in 0..members.size { members[id] == Elephant { ..before[id], habit: habits[id] } }
+}
+
 // How many lessons lie between her and the first elephant.
 pub fn Herd.generation_of(self, id: Int) -> Int {
   teacher = @members[id].teacher else return 0

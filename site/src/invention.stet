@@ -3,6 +3,7 @@
 import random { Rng }
 import ./digging { Digger, Wall }
 import ./grid { Point, rounded }
+import ./habits { fit_the_cave }
 import ./herd { Elephant, Family, Habit, Tusk }
 import ./names { names_of }
 import ./record { Record, most_scoops_in_a_life }
@@ -25,6 +26,7 @@ table tradition(family: Family) -> Tradition {
   :fig    => Tradition { arrival: 1756, calves: 14, goal: Point(1300, 1200) }
 }
 
+// `habit` is only what she sets out to do. The finished cave has the last word.
 data Lesson { teacher: Int?, habit: Habit, wall: Wall }
 
 // `hunger` grows by `appetite` each year, and she eats a scoop whenever it reaches 1.
@@ -33,8 +35,11 @@ data Eater { digger: Digger, appetite: F64, hunger: F64 = 1.0 }
 type Story { record: Record, eaters: List<Eater>, rng: Rng }
 
 pub fn invent(seed: Int) -> Record {
+  claim fit_the_cave(result.herd.members.map(it => it.habit), result.herd.members, result.scoops)
+
   var story = Story { record: Record(), eaters: [], rng: random.new(seed) }
   story.tell() catch _ { panic("the story has something impossible in it") }
+  habits.settle(edit story.record)
   story.record
 }
 

@@ -1,6 +1,6 @@
 // The record of who ate each scoop of the cave, and when.
 import ./grid { Cell }
-import ./herd { Elephant, Herd }
+import ./herd { Elephant, Habit, Herd, has_habits }
 import ./hollow { Hollow }
 import ./mountain
 
@@ -53,6 +53,13 @@ pub type ImpossibleScoop = nobody_there | out_of_reach | out_of_order | one_too_
 pub fn Record.new() -> Record { Record { herd: Herd(), scoops: [], cave: Hollow() } }
 
 pub fn Record.add_elephant(edit self, calf: Elephant) { @herd.add(calf) }
+
+pub fn Record.set_habits(edit self, habits: [Habit]) {
+  claim has_habits(@herd.members, old @herd.members, habits)
+  claim @scoops == old @scoops and identical(@cave, old @cave)
+
+  @herd.set_habits(habits)
+}
 
 pub fn Record.add_scoop(edit self, scoop: Scoop, cell: Cell) {
   claim if fails { identical(self, old self) } else { @scoops == old @scoops + [scoop] }

@@ -1,0 +1,60 @@
+// Compares the shape of the drawn cave with the habits that the card gives its elephants.
+import test_tabs { BrowserTab, open_tab }
+import ./reading { all_salt, salt_of }
+
+with test_tabs
+
+// How many cells from the door an elephant's first scoop is, and her deepest.
+data Stretch { from: Int, to: Int }
+
+// This floods the drawn cave from its door, and doesn't use the record's routes.
+fn stretches_on(tab: BrowserTab) -> Map<Int, Stretch> {
+  var dry = Set.of(all_salt(tab).map(it => it.center)), depths = Map<Point, Int>()
+  var edge = Deque<(Point, Int)>()
+  edge.push_back((Point(196, 648), 0))
+  while edge.pop_front() is some((here, depth)) {
+    if not dry.swap_remove(here) { continue }
+    depths[here] = depth
+    for cell in grid.cell_near(here).neighbors() { edge.push_back((cell.center(), depth + 1)) }
+  }
+
+  var stretches = Map<Int, Stretch>()
+  for elephant in 0..invented.herd.members.size {
+    hers = salt_of(tab, elephant).map(it => depths[it.center])
+    stretches[elephant] = Stretch { from: hers[0], to: hers.max() else hers[0] }
+  }
+
+  stretches
+}
+
+test "the drawn cave goes on where a calf followed, and forks where she tried another wall" {
+  tab = open_tab("/")
+  (stretches, members) = (stretches_on(tab), invented.herd.members)
+  var misfits = List<Text>()
+  for id, calf in members {
+    teacher = calf.teacher else continue
+    (hers, taught) = (stretches[id], stretches[teacher])
+
+    // A way that's shorter than five cells is only a bulge in the wall.
+    has_other_way = stretches.any((other, way) => {
+      other != id
+        and (other == teacher or members[other].teacher == teacher)
+        and way.to >= hers.from + 5
+    })
+
+    fits = match calf.habit {
+      :followed => hers.from >= taught.to and hers.to >= taught.to + 5
+      :forked => has_other_way and hers.to >= hers.from + 5
+      :found => false
+    }
+
+    if not fits { misfits.push(calf.name) }
+  }
+
+  expect misfits == []
+
+  // Each fork gives the cave one more end.
+  ends = stretches.count((id, _) => members.all(it => it.teacher != id))
+  expect tab.is_visible("{ends - 1} calves had one. Each time, the cave forked.")
+  expect tab.is_visible("{members.size - ends} calves did. Each time, a tunnel got longer.")
+}
