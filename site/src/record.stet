@@ -90,6 +90,18 @@ pub fn Record.eaten_by(self, year: Int) -> Int {
 
 // Each elephant's scoops, oldest first.
 pub fn Record.scoops_by_eater(self) -> List<List<Int>> {
+  // The chart draws from these lists, so each scoop has to be in just one, and just once.
+  claim result.size == @herd.members.size
+  claim every id in 0..@scoops.size { result[@scoops[id].eater].has(id) }
+  claim every eater in 0..result.size {
+    hers = result[eater]
+    every i in 0..hers.size {
+      0 <= hers[i] < @scoops.size
+        and @scoops[hers[i]].eater == eater
+        and (i == 0 or hers[i - 1] < hers[i])
+    }
+  }
+
   var lists = List.filled(@herd.members.size, List<Int>())
   for id, scoop in @scoops { lists[scoop.eater].push(id) }
   lists

@@ -33,6 +33,16 @@ pub fn Transit.advance(edit self, wanted: Arrangement, milliseconds: Progress) {
       or (@to == old @to and duration - old @progress <= 4 * milliseconds)
   }
 
+  // Unless the reader changes their mind, it goes forward at the usual pace until it arrives.
+  claim if old @is_moving() and wanted == old @to {
+    @to == wanted
+      and if old @progress + milliseconds < duration {
+        @is_moving() and @progress == old @progress + milliseconds
+      } else {
+        not @is_moving()
+      }
+  }
+
   claim if not old @is_moving() { @from == old @from and @to == wanted and @progress == 0 }
 
   if not @is_moving() {
