@@ -52,6 +52,5 @@ pub proof fn a_sign_gives_its_chambers_area(
   spec area = cells[..record.eaten_by(year)].count(cell => room.has(cell))
   claim gives_count(grouping.signs(record, year)[number].detail, area)
 
-  prove are_at_home(cells, rooms_of(grouping.chambers(), homes), homes)
   prove area == homes[..record.eaten_by(year)].count(it => it == number)
 }

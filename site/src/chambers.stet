@@ -64,8 +64,6 @@ pub fn rooms_of(chambers: [Chamber], homes: [Int]) -> List<List<Cell>> {
       every cell in room { taken.has(cell) }
     }
 
-    invariant every done in 0..number { rooms[done].size == homes.count(it => it == done) }
-
     rooms.push(take_room(chamber.center, homes.count(it => it == number), edit taken))
   }
 
@@ -81,7 +79,6 @@ fn take_room(center: Point, count: Size, edit taken: Set<Cell>) -> List<Cell> {
   var room = List<Cell>(), reach = grid.rounded(F64(count).sqrt() * 0.8) + 2
   while room.size < count {
     invariant room.size <= count and room.all_distinct(it => it)
-    invariant every mine in room { taken.has(mine) and not (old taken).has(mine) }
     invariant every other in old taken { taken.has(other) }
 
     for cell in cells_round(center, reach) {
@@ -116,7 +113,6 @@ fn share_out(record: Record, scoops: [Int], center: Point, room: [Cell]) -> List
   }
 
   shares = List.filled_by(cells.size, i => (owners[i], cells[i]))
-  prove shares.map(it => it.1) == cells
   shares.sorted_by(it => it.0).map(it => it.1)
 }
 
@@ -131,13 +127,11 @@ fn deal(queues: [List<Cell>], homes: [Int]) -> List<Cell> {
   var dealt = List.filled(queues.size, 0), cells = List<Cell>()
   for scoop, home in homes {
     invariant cells.size == scoop and dealt.size == queues.size and cells.all_distinct(it => it)
-    invariant every number in 0..queues.size { 0 <= dealt[number] <= queues[number].size }
     invariant every done in 0..scoop {
       0 <= homes[done] < queues.size and queues[homes[done]][..dealt[homes[done]]].has(cells[done])
     }
 
     cell = queues[home][dealt[home]]
-    prove every done in 0..scoop { cells[done] != cell }
     cells.push(cell)
     dealt[home] += 1
   }

@@ -121,14 +121,6 @@ fn Survey.digs_on(self, calf: Int, teacher: Int) -> Bool {
     if scoop.eater == teacher { end = max(end, @depths[id]) }
   }
 
-  prove every id in 0..@scoops.size {
-    ends_by(@scoops, teacher, depth(@scoops, id)) == (end <= @depths[id])
-  }
-
-  prove every id in 0..@scoops.size {
-    ends_by(@scoops, teacher, depth(@scoops, id) - 1) == (end < @depths[id])
-  }
-
   var goes_deeper = false
   for id, scoop in @scoops {
     invariant every done in 0..id { @scoops[done].eater != calf or @depths[done] >= end }
