@@ -12,3 +12,12 @@ test "every scoop on the card fits in its eater's seat" {
     expect 0 <= cell.column - corner.column < 6 and 0 <= cell.row - corner.row < 7
   }
 }
+
+test "every scoop leaves by the front of its seat, and then takes the main aisle" {
+  cabin = fill(invented)
+  for id, scoop in invented.scoops {
+    start = cabin.center_of(id)
+    front = 364 + 98 * seat_of(invented.herd, scoop.eater).row
+    expect cabin.way_out(id) == [start, Point(front, start.y), Point(front, 648), Point(196, 648)]
+  }
+}
