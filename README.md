@@ -18,34 +18,65 @@ It's written in Stet, whose pages are experimental. It has only been tried in Ch
 
 ## The rules that it keeps
 
-The proofs cover the rules' code, for calls that return. What the page draws from it is only tested.
+The proofs cover the rules' code, for any record, and for calls that return. They don't rule out a
+panic, such as an index that's out of range. The page's state, and what it draws, are only tested, and
+only with the card's own record.
+
+The record checks each lesson and scoop as it's made up, at build time, and refuses one that couldn't
+have happened. It's proved that none gets past that check, and tested that the card's all pass it.
 
 **The hollowed area equals the salt eaten, in every arrangement.** One scoop is one cell of a
 honeycomb. Aisles, seats and lights are paint, and don't count as hollow. Scoops may pass over each
 other while they walk between arrangements.
-- Proved: every arrangement has as many cells as the record has scoops, different cells never
-  overlap, and the count for a year takes in just the scoops that were eaten by then.
-- Checked whenever an arrangement is laid out: no two scoops get the same cell. It's proved that no
-  layout gets past that check, and tested that the card's five all pass it.
+- Proved: every arrangement gives each scoop a cell of its own, different cells never overlap, and
+  the count for a year takes in just the scoops that were eaten by then. The lists that the chart
+  draws from have each scoop once, under its eater.
 - Tested: the polygons on the page cover exactly that area, in each arrangement and in several years.
 
+**A scoop goes to the chamber whose sign describes it, and a sign's count is its chamber's area.**
+- Proved: a scoop is in a chamber's cells just if the sign names its eater's family, her tusk or that
+  year's weather. In any year, the sign's number of scoops is how many of those cells are hollow.
+- Tested: where those cells are. The card's chambers are inside the mountain, with walls between
+  them. On the page, every sign is compared with the patch of salt that's closest to it, in six years.
+  The number of years on a drought's sign is only tested too.
+
+**Each elephant is seated with all her salt.** A seat holds 42 scoops, and the record refuses her 43rd.
+- Proved: every scoop is in its eater's seat, and no cell is in two seats. Her seat is in her family's
+  line, in the order that they learned the way.
+- Tested: on the page, each elephant's salt is on the cushion that has her row's number and her letter.
+
+**A tunnel continues where a calf followed, and forks where she tried another wall.** Habits are
+judged by the finished cave, so in an earlier year a fork's other branch may be still to come. A calf
+who took a side wall at a tunnel's very end, where nobody else dug on, has carried that tunnel on.
+- Proved: a calf who followed has no salt that's fewer steps from the entrance than her teacher's
+  deepest, and some that's more. Nobody is followed by two pupils. A calf who forked either didn't
+  lengthen the tunnel in that way, or has a fellow pupil who followed.
+- Tested: that it shows. In the drawn cave, each tunnel that's carried on gains at least five cells,
+  both ways at each fork are at least that long, and the cave has one more end than the panel has forks.
+  Two elephants' salt meets only if one taught the other.
+
 **Any scoop can be followed through a transition.**
-- Proved: each scoop's walk begins at its old place and ends at its new one. Choosing another
-  arrangement partway can only hurry or reverse the walk, and never skips it.
-- Tested: between any two arrangements, no scoop moves more than three cells in 16 ms at the usual
-  pace. None goes missing, and the ring stays on its scoop.
+- Proved: each scoop's walk begins at its old place and ends at its new one. The size of the crowd
+  changes only when it sets off. Left alone, a regrouping keeps to the usual pace. Choosing another
+  arrangement partway can only hurry or reverse it, at up to four times that pace, and never skips it.
+- Tested: from any arrangement to any other, no scoop moves more than three cells in any 16 ms at the
+  usual pace. That's tried for every scoop in the crowd of 2025, and for a few in each other year's.
+  On the page none goes missing, and the ring stays on its scoop and keeps to that pace.
 - If the device asks for reduced motion, the scoops and the ring move at once.
 
 **Every lit route passes through elephants whose lives overlapped.**
 - Proved: a route is an unbroken walk through the cave, from its scoop to the entrance, in salt that
   was eaten earlier. It names the eater, her teacher and so on back to the first elephant, and it
-  crosses nobody else's salt. Each of them was alive at the same time as the next.
-- Tested: the lights, name tags and boarding pass show that route. Outside the cave the same elephants
-  are named, and the lights take the aisles from each one's scoop.
+  crosses nobody else's salt. Each of them was alive at the same time as the next. In the cave, the
+  way out that the lights are given is that route, cell by cell.
+- Tested: the lights, name tags and boarding pass show that route. They're read back for the first and
+  last scoop of all 90 elephants, in each arrangement. Outside the cave the same elephants are named,
+  and the lights take the aisles from each one's scoop.
 
 **A click follows the scoop that the pass offers with "Click to follow".** Where pointing has lit
 nothing, a click or a tap follows the closest scoop. That's so for a finger, while the scoops walk,
 and just after a button has scrolled the chart into view. Dragging a zoomed chart follows no new scoop.
+If the chart scrolls, zooms or pans under a resting mouse, the offer stands until the mouse moves.
 - Tested: clicks on the corners of scoops, in each arrangement, with the window, year and zoom drawn
   at random. Each of the other cases has an example.
 
@@ -56,8 +87,7 @@ and just after a button has scrolled the chart into view. Dragging a zoomed char
   sample routes are also on the chart and off each other, in windows from 360 to 1920 wide. In the
   seating plan at a phone's lettering, where room is scarcest, placing them is tried for every route.
 
-**The card says that its data is invented.** That's tested. So are the figures on its signs and
-panels, and which chamber or seat a scoop goes to.
+**The card says that its data is invented.** That's tested. So are the figures on its panels.
 
 ## The code
 
@@ -65,9 +95,9 @@ It's all in site/src.
 
 | Part | Files |
 |-|-|
-| The rules | grid, hollow, herd, record, route, layout, arrangement, journey, transit |
+| The rules | grid, hollow, herd, record, habits, route, layout, grouping, chambers, cabin, arrangement, journey, transit |
 | Making up the record, from a seed, at build time | invention, digging, mountain, years, names |
-| Other plain functions | grouping, chambers, cabin, labels, shades, paths, advice, passengers |
+| Other plain functions | labels, shades, paths, advice, passengers |
 | The page's state | calendar, stage, selection, lettering |
 | The views | app, deck, chart, timeline, lights, name_tags, signage, boarding_pass, instructions, manifest |
 | The drawings | pictogram, scenes, scenery, aircraft |
