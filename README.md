@@ -42,7 +42,7 @@ other while they walk between arrangements.
 
 **Each elephant is seated with all her salt.** A seat holds 42 scoops, and the record refuses her 43rd.
 - Proved: every scoop is in its eater's seat, and no cell is in two seats. Her seat is in her family's
-  line, in the order that they learned the way.
+  line, behind the relatives who come before her in the record.
 - Tested: on the page, each elephant's salt is on the cushion that has her row's number and her letter.
 
 **A tunnel continues where a calf followed, and forks where she tried another wall.** Habits are
