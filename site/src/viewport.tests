@@ -4,15 +4,20 @@ import ./reading { click_on_chart }
 
 with test_tabs
 
-// The frame shows the middle sixteenth of the chart, and the followed scoop is in it.
-fn open_zoomed_card() -> BrowserTab {
+fn open_card() -> BrowserTab {
   tab = open_tab("/")
   tab.resize(1440, 900)
   tab.set_frame_rate(5)
+  tab
+}
+
+// This leaves the middle sixteenth of the chart in the frame.
+fn zoom_in_on_a_scoop(tab: BrowserTab) {
+  tab.type("Year", "2025")
+  tab.press_in(css(".zoomable-frame"), "0")
   for _ in 0..2 { tab.click("Zoom in") }
   wait(1s)
   click_on_chart(tab, Point(1120, 600))
-  tab
 }
 
 fn is_in_frame(tab: BrowserTab, selector: Str) -> Bool {
@@ -23,10 +28,33 @@ fn is_in_frame(tab: BrowserTab, selector: Str) -> Bool {
 
 test "a scoop that was picked on a zoomed chart stays in sight for the whole of its walk" {
   set_time_limit(120s)
-  tab = open_zoomed_card()
+  tab = open_card()
+  zoom_in_on_a_scoop(tab)
   tab.click("By drought")
   for _ in 0..7 {
     wait(1s)
     expect is_in_frame(tab, "#followed")
   }
+}
+
+test "whichever control is pressed on a zoomed chart, the scoop that it lights is in the frame" {
+  set_time_limit(240s)
+  controls: List<Text> = each(
+    ["By family", "By drought", "By tusk", "Seating plan", "The cave"],
+    ["Earlier scoop", "Later scoop", css(".lessons li:first-child button"), "Flora"],
+    ["Show her salt", "Watch the cave grow", "Show the first fork", "Light all their names"],
+    ["Sort by drought", "Sort by tusk", "Take your seats"],
+  )
+
+  tab = open_card()
+  tab.set_reduced_motion(true)
+  var lost = List<Text>()
+  for control in controls {
+    zoom_in_on_a_scoop(tab)
+    tab.click(control)
+    wait(1s)
+    if not is_in_frame(tab, "#stop-{tab.count(css(".name-tag"))}") { lost.push(control) }
+  }
+
+  expect lost == []
 }
