@@ -1,11 +1,9 @@
 // The chart of the cave.
-import extra/zoomable { Zoom, Zoomable }
 import ./aircraft { Aircraft }
 import ./calendar
 import ./grid { Point, rounded }
 import ./invention { invented }
 import ./labels { exit_sign }
-import ./lettering
 import ./lights { Lights }
 import ./paths
 import ./pictogram { ExitSign }
@@ -14,20 +12,13 @@ import ./selection
 import ./shades { shades_of }
 import ./signage { Signage }
 import ./stage
+import ./viewport { Viewport }
 
 const scoops_by_eater = invented.scoops_by_eater()
 const shade_by_eater = shades_of(invented.herd)
 
 pub view Chart() {
-  var zoom = Zoom()
-
-  task resize_lettering {
-    restart on @zoom.scale
-
-    lettering.follow_zoom(@zoom.scale)
-  }
-
-  <Zoomable label="Chart of the salt eaten" zoom={edit @zoom} most={5.0}>
+  <Viewport>
     <svg
       id="chart"
       viewBox="0 0 {grid.width} {grid.height}"
@@ -47,7 +38,7 @@ pub view Chart() {
       <Salt/>
       <Lights/>
     </svg>
-  </Zoomable>
+  </Viewport>
 }
 
 fn on_chart(event: PointerEvent) -> Point {

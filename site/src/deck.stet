@@ -7,6 +7,7 @@ import ./herd { Family }
 import ./selection
 import ./stage
 import ./timeline { Timeline }
+import ./viewport
 
 table title_of(shown: Arrangement) -> Str {
   :cave               => "The cave"
@@ -63,6 +64,7 @@ view Key() {
 
 // The focus comes too, so that the keyboard isn't left far down the page.
 pub fn bring_into_view() {
+  viewport.show_all()
   selection.ignore_pointer()
   Window.focus("deck")
   Window.scroll_to("deck")

@@ -4,6 +4,7 @@ import ./grid { Point }
 import ./invention { invented }
 import ./route { farthest_toward, route_from }
 import ./stage
+import ./viewport
 
 // The card opens on a scoop deep in the middle of the cave, to show what the lights are for.
 pub var followed = grid.closest(invented.cave.cells.map(it => it.center()), Point(2110, 470))
@@ -40,9 +41,11 @@ pub action ignore_pointer() {
   await sleep(3s)
 }
 
-// This goes forward in time if the scoop hasn't been eaten yet.
+// A button can choose a scoop that's out of sight, so this pans to it, and goes forward in time if
+// it hasn't been eaten yet.
 pub fn follow(scoop: Int) {
   @followed = scoop
+  viewport.center_on(stage.layout.center_of(scoop))
   if scoop >= calendar.eaten { calendar.go_to(invented.scoops[scoop].year) }
 }
 
@@ -56,7 +59,7 @@ pub fn follow_closest(point: Point) { @followed = grid.closest(stage.positions, 
 // A browser rounds a click to whole pixels but not a move, so the scoop that's closest to a click
 // may not be the one that pointing has lit.
 pub fn click_at(point: Point) {
-  if @pointed is some(scoop) { follow(scoop) } else { follow_closest(point) }
+  if @pointed is some(scoop) { @followed = scoop } else { follow_closest(point) }
 }
 
 pub fn clear() {

@@ -5,6 +5,7 @@ import ./grouping { Sign }
 import ./invention { invented }
 import ./journey { Journey }
 import ./transit { Transit }
+import ./viewport
 
 pub var chosen = Arrangement.cave
 var transit = Transit.resting_in(:cave)
@@ -38,6 +39,8 @@ pub live signs: List<Sign> = if @shown is :chambers(grouping) {
 }
 
 pub fn choose(wanted: Arrangement) {
+  // The scoops would walk out of a frame that's zoomed in.
+  if wanted != @chosen { viewport.show_all() }
   @chosen = wanted
   if Window.matches_media("(prefers-reduced-motion: reduce)") {
     @transit = Transit.resting_in(wanted)

@@ -58,3 +58,20 @@ test "whichever control is pressed on a zoomed chart, the scoop that it lights i
 
   expect lost == []
 }
+
+test "the pass pans a zoomed chart without zooming out, and never shifts a whole one" {
+  set_time_limit(120s)
+  tab = open_card()
+  whole = tab.bounding_box(css("#chart"))
+  tab.click("Earlier scoop")
+  wait(1s)
+  expect tab.bounding_box(css("#chart")) == whole
+
+  // Scoop 2,175 is too close to the chart's right edge to go in the middle of the frame.
+  for _ in 0..2 { tab.click("Zoom in") }
+  tab.click("Later scoop")
+  wait(1s)
+  zoomed = tab.bounding_box(css("#chart"))
+  expect (zoomed.width / whole.width).round() == 4.0 and is_in_frame(tab, "#followed")
+  expect (zoomed.x + zoomed.width).round() == (whole.x + whole.width).round()
+}
