@@ -32,3 +32,12 @@ test "Escape in the search box leaves the floor lights on" {
   tab.press_in(css("input[type=search]"), "escape")
   expect tab.count(css("#lights")) == 1
 }
+
+test "Escape closes a filter's menu, and the followed scoop isn't lost" {
+  tab = open_tab("/")
+  tab.click("Filter by Family")
+  expect tab.count(css(":popover-open")) == 1
+  tab.press("escape")
+  expect tab.count(css(":popover-open")) == 0
+  expect tab.texts(css(".ticket h2 span")) == ["Scoop 2,175", "Following"]
+}
