@@ -36,3 +36,23 @@ test "nothing that's clicked or typed at random breaks the card" {
   tab.set_frame_rate(4)
   tab.run_random_steps(40)
 }
+
+test "Escape closes whatever has popped up, and only the next one turns the lights off" {
+  set_time_limit(120s)
+  tab = open_tab("/")
+  menus = tab.texts(css("[popovertarget]")).map(label => css("[popovertarget]", text: label))
+
+  // Tabbing on from "Lights off" brings up the first teacher's tooltip.
+  openers = menus.map(menu => (menu, "enter")) + [("Lights off", "tab")]
+  expect menus.size >= 3
+  for (control, key) in openers {
+    tab.press_in(control, key)
+    wait(1s)
+    expect tab.texts(css(":popover-open")).count(it => not it.is_empty()) == 1
+    tab.press("escape")
+    expect tab.count(css(":popover-open")) == 0 and tab.count(css("#lights, #followed")) == 2
+    tab.press("escape")
+    expect tab.count(css("#lights, #followed")) == 0
+    tab.press_in("Follow the latest scoop", "enter")
+  }
+}
