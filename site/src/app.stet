@@ -8,7 +8,7 @@ import ./selection
 view Page() {
   <main
     class="safety-card light"
-    on.keydown.escape={if not event.in_text_field { selection.clear() }}
+    on.keydown.escape={if not is_escape_taken(event) { selection.clear() }}
   >
     <Masthead/>
     <Deck/>
@@ -20,6 +20,11 @@ view Page() {
     </footer>
     <tooltips.Tooltips/>
   </main>
+}
+
+// A field or an open menu has its own use for the key.
+fn is_escape_taken(event: KeyEvent) -> Bool {
+  event.in_text_field or not Window.find(":popover-open", "id").is_empty()
 }
 
 view Masthead() {
