@@ -65,3 +65,10 @@ test "any scoop can be reached by buttons, and the year keeps up" {
   tab.click("Follow the latest scoop")
   expect tab.is_visible("Scoop 2,563") and tab.is_disabled("Later scoop")
 }
+
+test "Later steps through the scoops, though the mouse still rests on the one that it clicked" {
+  tab = open_tab("/")
+  click_on_chart(tab, fayes_scoop)
+  for _ in 0..2 { tab.press_in("Later scoop", "enter") }
+  expect tab.texts(css(".ticket h2 span")) == ["Scoop 103", "Following"]
+}
