@@ -1,4 +1,4 @@
-import test_tabs { css, open_tab }
+import test_tabs { BrowserTab, css, open_tab, wait }
 import ./grid { Point }
 import ./reading { click_on_chart, point_on_chart, salt_of }
 
@@ -71,4 +71,30 @@ test "Later steps through the scoops, though the mouse still rests on the one th
   click_on_chart(tab, fayes_scoop)
   for _ in 0..2 { tab.press_in("Later scoop", "enter") }
   expect tab.texts(css(".ticket h2 span")) == ["Scoop 103", "Following"]
+}
+
+fn all_that_is_lit(tab: BrowserTab) -> (List<Text>, Text?) {
+  lights = if tab.count(css("#lights")) == 0 { none } else { tab.attribute(css("#lights"), "d") }
+  (tab.texts(css(".ticket h2, #eaten-by, .name-tag")), lights)
+}
+
+test "a key on any of the pass's buttons does what a click does, until the mouse moves again" {
+  set_time_limit(120s)
+  row = each(".buttons > :nth-child(N)", ".lessons li:nth-child(N) button")
+  tab = open_tab("/")
+  for nth in 1..=3 {
+    button = css(row.replace("N", "{nth}"))
+    click_on_chart(tab, fayes_scoop)
+    tab.click(button)
+    clicked = all_that_is_lit(tab)
+
+    wait(1s)  // Two quick clicks would be a double click, which zooms.
+    click_on_chart(tab, fayes_scoop)
+    tab.press_in(button, "enter")
+    expect all_that_is_lit(tab) == clicked
+
+    wait(1s)
+    point_on_chart(tab, Point(196, 648))
+    expect tab.texts(css(".ticket h2 span")) == ["Scoop 1", "Click to follow"]
+  }
 }
