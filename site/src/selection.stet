@@ -45,6 +45,7 @@ pub action ignore_pointer() {
 // it hasn't been eaten yet.
 pub fn follow(scoop: Int) {
   @followed = scoop
+  @pointer = none  // A mouse that was left on the chart would keep the lights.
   viewport.center_on(stage.layout.center_of(scoop))
   if scoop >= calendar.eaten { calendar.go_to(invented.scoops[scoop].year) }
 }
