@@ -1,4 +1,4 @@
-import test_tabs { css, open_tab, wait }
+import test_tabs { becomes_true, css, open_tab, wait }
 import ./grid { Point }
 import ./reading { point_on_chart, salt_of }
 
@@ -57,4 +57,16 @@ test "a demonstration isn't lost to the pointer that it scrolls under" {
   wait(3s)
   point_on_chart(tab, Point(120, 648))
   expect tab.texts(css("#eaten-by strong")) == ["Carol"]
+}
+
+test "from the seating plan, the growth that's watched is the cave's, from its first years" {
+  set_time_limit(120s)
+  tab = open_tab("/")
+  tab.set_frame_rate(5)
+  carols_tunnel = salt_of(tab, 0)
+  tab.click("Seating plan")
+  wait(7s)
+  tab.click("Watch the cave grow")
+  expect becomes_true(10s, () => 5 <= salt_of(tab, 0).size < carols_tunnel.size)
+  expect salt_of(tab, 0)[..5] == carols_tunnel[..5]
 }
