@@ -70,3 +70,25 @@ test "from the seating plan, the growth that's watched is the cave's, from its f
   expect becomes_true(10s, () => 5 <= salt_of(tab, 0).size < carols_tunnel.size)
   expect salt_of(tab, 0)[..5] == carols_tunnel[..5]
 }
+
+test "wherever the scoops were, every year of the growth that's watched is drawn as the cave" {
+  set_time_limit(180s)
+  (title, head_start) =
+    each(("By family", 0s), ("By drought", 1s), ("By tusk", 5s), ("Seating plan", 7s))
+  tab = open_tab("/")
+  tab.set_frame_rate(4)
+  carols_tunnel = salt_of(tab, 0)
+  tab.click(title)
+  wait(head_start)
+  tab.click("Watch the cave grow")
+  var seen = List<Text>()
+  for _ in 0..30 {
+    wait(250ms)
+    if tab.value("Year") == "2025" { continue }
+    seen.push(tab.value("Year"))
+    dug = salt_of(tab, 0)
+    expect dug == carols_tunnel[..dug.size]
+  }
+
+  expect seen.size >= 3 and seen[0] <= "1731"
+}
