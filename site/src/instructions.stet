@@ -62,17 +62,30 @@ table arrangement_for(topic: Advice) -> Arrangement {
 }
 
 fn demonstrate(topic: Advice) {
+  play_once_in_cave.stop()
   calendar.go_to(years.last)
   stage.choose(arrangement_for(topic))
   match topic {
     :own_salt => selection.follow_elephant(advice.hungriest(invented))
-    :follow => calendar.play_or_pause()
+    :follow => play_once_in_cave()
     :fork => show_first_fork()
     :exit => selection.follow(advice.deepest_scoop(invented))
     else => {}
   }
 
   deck.bring_into_view()
+}
+
+// This gives up if the reader picks an arrangement or a year while the scoops are walking back.
+action play_once_in_cave() {
+  restart if running
+
+  while not stage.is_settled {
+    _ = await Window.next_frame()
+    if stage.chosen != :cave or calendar.year != years.last { return }
+  }
+
+  calendar.play_or_pause()
 }
 
 // It's shown as it was at her last visit, before later tunnels crowded round it.

@@ -92,3 +92,17 @@ test "wherever the scoops were, every year of the growth that's watched is drawn
 
   expect seen.size >= 3 and seen[0] <= "1731"
 }
+
+test "the years don't start to play if the reader has moved on before the cave is back" {
+  set_time_limit(180s)
+  tab = open_tab("/")
+  tab.set_frame_rate(4)
+  tab.click("By tusk")
+  wait(2s)
+  tab.click("Watch the cave grow")
+  control = each("Year", "By tusk", "Show her salt")
+  if control == "Year" { tab.type(control, "1900") } else { tab.click(control) }
+  year = tab.value("Year")
+  wait(5s)
+  expect tab.count(css("#lights")) == 1 and tab.value("Year") == year
+}

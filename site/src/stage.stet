@@ -16,6 +16,7 @@ var crowd = 0
 pub live is_moving = @transit.is_moving()
 pub live leaving = @transit.from
 pub live shown = @transit.to
+pub live is_settled = not @is_moving and @shown == @chosen
 pub live layout_left = @leaving.lay_out(invented)
 pub live layout = @shown.lay_out(invented)
 
@@ -48,7 +49,7 @@ pub fn choose(wanted: Arrangement) {
 }
 
 task regroup {
-  run while @is_moving or @shown != @chosen
+  run while not @is_settled
 
   var last_frame = await Window.next_frame()
   loop {
