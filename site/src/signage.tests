@@ -1,4 +1,4 @@
-import test_tabs { BrowserTab, css, open_tab }
+import test_tabs { BrowserTab, css, open_tab, wait }
 import ./grid { Point }
 import ./invention { invented }
 import ./reading { lines_of, point_of, point_on_chart, scoop_centers }
@@ -72,4 +72,17 @@ test "the lights leave each chamber by the aisle that's painted for it" {
     expect way[1..] == aisles[i].reversed()
     expect chamber_by(sign, drawn).has(grid.cell_near(way[1]).center())
   }
+}
+
+test "scoops that turn back to their families don't gather under the tusks' signs" {
+  set_time_limit(120s)
+  tab = open_tab("/")
+  tab.set_frame_rate(5)
+  for (title, time) in [("By family", 7s), ("By tusk", 5s), ("By family", 1s)] {
+    tab.click(title)
+    wait(time)
+  }
+
+  expect tab.count(css("#trail")) == 1
+  expect tab.texts(css(".sign .title")) == ["Acacia", "Baobab", "Cedar", "Doum", "Ebony", "Fig"]
 }
