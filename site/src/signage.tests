@@ -86,3 +86,36 @@ test "scoops that turn back to their families don't gather under the tusks' sign
   expect tab.count(css("#trail")) == 1
   expect tab.texts(css(".sign .title")) == ["Acacia", "Baobab", "Cedar", "Doum", "Ebony", "Fig"]
 }
+
+// The backdrop and the aisles.
+fn setting_of(tab: BrowserTab) -> (Int, List<List<Point>>) {
+  aisles = if tab.count(css(".aisles")) == 0 { [] } else { lines_of(tab, ".aisles") }
+  (tab.count(css(".backdrop:not(.away) .mountain")), aisles)
+}
+
+test "however the reader changes their mind, scoops arrive to the scenery and signs that stay" {
+  set_time_limit(180s)
+  (first, second, third) = each(
+    ("The cave", "Seating plan", "The cave"),
+    ("Seating plan", "By drought", "Seating plan"),
+    ("By drought", "By tusk", "By family"),
+  )
+
+  tab = open_tab("/")
+  tab.set_frame_rate(4)
+  tab.set_reduced_motion(true)
+  tab.click(first)
+  tab.set_reduced_motion(false)
+  tab.click(second)
+  wait(each(2s, 5s))
+  tab.click(third)
+
+  // This keeps what was drawn in the last frame before the scoops came to rest.
+  var setting = setting_of(tab), signs = tab.texts(css(".sign"))
+  while tab.count(css("#trail")) == 1 {
+    (setting, signs) = (setting_of(tab), tab.texts(css(".sign")))
+    wait(250ms)
+  }
+
+  expect setting == setting_of(tab) and signs == tab.texts(css(".sign"))
+}
