@@ -30,9 +30,9 @@ pub view Chart() {
         if event.touch { selection.follow_closest(point) } else { selection.click_at(point) }
       }
     >
-      <g class="backdrop" class.away={stage.shown == :cabin}><Mountain/></g>
-      <g class="backdrop" class.away={stage.shown != :cabin}><Aircraft/></g>
-      if stage.shown is :chambers(grouping) { <Signage key={grouping} grouping={grouping}/> }
+      <g class="backdrop" class.away={stage.next_stop == :cabin}><Mountain/></g>
+      <g class="backdrop" class.away={stage.next_stop != :cabin}><Aircraft/></g>
+      if stage.next_stop is :chambers(grouping) { <Signage key={grouping} grouping={grouping}/> }
       <ExitSign x={exit_sign.center.x} y={exit_sign.center.y} size={1.9}/>
       if stage.is_moving { <Footprints/> }
       <Salt/>

@@ -3,10 +3,8 @@
 .title { font-size: 36px; font-weight: 700 }
 .detail { font-size: 27px; fill: #cdd7ea }
 
-/* The signs wait until the scoops have cleared out from under them. */
 @media (prefers-reduced-motion: no-preference) {
-  .aisles { animation: appear 0.8s }
-  .sign { animation: appear 1s 3s both }
+  .aisles, .sign { animation: appear 0.8s }
 }
 
 @keyframes appear {

@@ -16,6 +16,7 @@ var crowd = 0
 pub live is_moving = @transit.is_moving()
 pub live leaving = @transit.from
 pub live shown = @transit.to
+pub live next_stop = @transit.next_stop(@chosen)
 pub live is_settled = not @is_moving and @shown == @chosen
 pub live layout_left = @leaving.lay_out(invented)
 pub live layout = @shown.lay_out(invented)
@@ -33,7 +34,10 @@ pub live positions = if @is_moving {
   @layout.centers(calendar.eaten)
 }
 
-pub live signs: List<Sign> = if @shown is :chambers(grouping) {
+// The signs wait until the scoops have cleared out from under them.
+live is_nearly_there = @transit.nearer_end() == @next_stop
+
+pub live signs: List<Sign> = if @is_nearly_there and @next_stop is :chambers(grouping) {
   grouping.signs(invented, calendar.year)
 } else {
   []

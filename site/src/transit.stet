@@ -15,12 +15,22 @@ pub type Transit {
   pub readonly to: Arrangement,
   pub readonly progress: Progress,
 }
+  claim @progress < duration
 
 pub fn Transit.resting_in(shown: Arrangement) -> Transit {
   Transit { from: shown, to: shown, progress: 0 }
 }
 
 pub fn Transit.is_moving(self) -> Bool { @from != @to }
+
+// Where the scoops will come to rest, which after a change of mind may be where they came from.
+pub fn Transit.next_stop(self, wanted: Arrangement) -> Arrangement {
+  if wanted == @from or wanted == @to { wanted } else { @nearer_end() }
+}
+
+pub fn Transit.nearer_end(self) -> Arrangement {
+  if @progress < duration / 2 { @from } else { @to }
+}
 
 // A walk always ends at one of its own two ends before another begins, so no scoop has to jump.
 pub fn Transit.advance(edit self, wanted: Arrangement, milliseconds: Progress) {
@@ -43,6 +53,18 @@ pub fn Transit.advance(edit self, wanted: Arrangement, milliseconds: Progress) {
       }
   }
 
+  // Whatever is wanted, it never stalls, and it stops where the scenery said that it would.
+  spec stop = (old self).next_stop(wanted)
+  claim if old @is_moving() {
+    if not @is_moving() {
+      @to == stop
+    } else if stop == @to {
+      @progress >= old @progress + milliseconds and @next_stop(wanted) == stop
+    } else {
+      @progress <= old @progress - milliseconds and @next_stop(wanted) == stop
+    }
+  }
+
   claim if not old @is_moving() { @from == old @from and @to == wanted and @progress == 0 }
 
   if not @is_moving() {
@@ -63,7 +85,7 @@ pub fn Transit.advance(edit self, wanted: Arrangement, milliseconds: Progress) {
 
 fn Transit.pace_toward(self, wanted: Arrangement) -> Int {
   if wanted == @to { return 1 }
-  if wanted == @from or @progress < duration / 2 { -hurry } else { hurry }
+  if @next_stop(wanted) == @from { -hurry } else { hurry }
 }
 
 test "whatever was asked for on the way, the last choice is reached" (
