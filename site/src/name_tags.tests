@@ -88,3 +88,13 @@ test "on a phone, a tag for the last row of seats isn't cut off" {
   expect tab.texts(css(".name-tag.eater")) == ["12 Carmen"]
   expect_tags_in_the_clear(tab)
 }
+
+test "on a phone, no tag hides the scoop that's being followed" {
+  tab = open_tab("/")
+  tab.resize(390, 800)
+  tab.set_reduced_motion(true)
+  tab.click("By family")
+  click_on_chart(tab, Point(1113, 876))
+  ring = tab.bounding_box(css("#followed"))
+  expect not tab.bounding_boxes(css(".name-tag")).any(it => it.overlaps(ring))
+}
