@@ -8,6 +8,9 @@ pub data Area { center: Point, width: Int, height: Int }
 // The room that the EXIT sign takes up, in every arrangement.
 pub const exit_sign = Area { center: Point(96, 545), width: 146, height: 54 }
 
+// The room that a scoop takes up, with the ring that it wears when it's followed.
+fn ring_round(center: Point) -> Area { Area { center, width: 56, height: 56 } }
+
 // This is written from the edges, so that it shares no mistake with `overlaps`.
 spec fn are_apart(a: Area, b: Area) -> Bool {
   2 * a.center.x + a.width <= 2 * b.center.x - b.width
@@ -50,6 +53,19 @@ pub fn place(tags: [Area], taken: [Area], hollow: Hollow, lights: [Point]) -> Li
   claim result.size == tags.size
   claim every i in 0..tags.size {
     result[i].width == tags[i].width and result[i].height == tags[i].height
+  }
+
+  // Each can be read whole, and hides no other tag, nothing that's taken, and not the lit scoop.
+  claim every i in 0..result.size {
+    result[i].is_on_chart() and every earlier in 0..i { are_apart(result[i], result[earlier]) }
+  }
+
+  claim every spot in result {
+    every area in taken { are_apart(spot, area) }
+  }
+
+  claim if lights.first() is some(lit) {
+    every spot in result { are_apart(spot, ring_round(lit)) }
   }
 
   var placed = List<Area>(), crowded = taken.map(with_margin) + [with_margin(exit_sign)]

@@ -12,8 +12,9 @@ fn expect_tags_in_the_clear(tab: BrowserTab) {
   (chart, sign) = (tab.bounding_box(css("#chart")), exit_sign(tab))
   tags = tab.bounding_boxes(css(".name-tag"))
   expect tags.size == tab.count(css(".lessons li"))
+  lit_scoop = tab.bounding_box(css("#stop-{tags.size}"))
   for i, tag in tags {
-    expect not tag.overlaps(sign)
+    expect not tag.overlaps(sign) and not tag.overlaps(lit_scoop)
     expect not tags[..i].any(it => it.overlaps(tag))
     expect chart.x <= tag.x and tag.x + tag.width <= chart.x + chart.width
     expect chart.y <= tag.y and tag.y + tag.height <= chart.y + chart.height
