@@ -45,8 +45,8 @@ pub fn Area.off_exit_sign(self) -> Area {
   Area { ..self, center: Point(x, @center.y) }
 }
 
-// Each tag comes centered on what it names, and is moved aside. It keeps clear of the EXIT sign,
-// the other tags and `taken`, and it will go some way to avoid covering the hollow or the lights.
+// Each tag comes centered on what it names, and is moved aside. It will go some way to avoid
+// covering the hollow or the lights, which begin at the lit scoop.
 pub fn place(tags: [Area], taken: [Area], hollow: Hollow, lights: [Point]) -> List<Area> {
   // No tag covers the EXIT sign, and none is dropped or shrunk to make room.
   claim every spot in result { are_apart(spot, exit_sign) }
@@ -69,11 +69,17 @@ pub fn place(tags: [Area], taken: [Area], hollow: Hollow, lights: [Point]) -> Li
   }
 
   var placed = List<Area>(), crowded = taken.map(with_margin) + [with_margin(exit_sign)]
+  if lights.first() is some(lit) { crowded.push(ring_round(lit)) }
   for tag in tags {
+    invariant every done in placed { done.is_on_chart() and crowded.has(with_margin(done)) }
+    invariant every i in 0..placed.size {
+      every earlier in 0..i { are_apart(placed[i], placed[earlier]) }
+    }
+
     // A few bearings nearly always do, but they can miss a narrow gap.
     var found = best_spot(tag, crowded, hollow, lights, 16)
     if found is none { found = best_spot(tag, crowded, hollow, lights, 64) }
-    spot = found else tag.off_exit_sign()
+    spot = found else panic("the chart has no room for a name tag")
     crowded.push(with_margin(spot))
     placed.push(spot)
   }
@@ -85,7 +91,7 @@ pub fn place(tags: [Area], taken: [Area], hollow: Hollow, lights: [Point]) -> Li
 fn best_spot(tag: Area, taken: [Area], hollow: Hollow, lights: [Point], bearings: Int) -> Area? {
   claim if result is some(spot) { spot.width == tag.width and spot.height == tag.height }
   claim if result is some(spot) {
-    every other in taken { are_apart(spot, other) }
+    spot.is_on_chart() and every other in taken { are_apart(spot, other) }
   }
 
   var best: Area? = none, lowest = F64(grid.height), distance = F64(24 + tag.height)

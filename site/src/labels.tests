@@ -1,21 +1,32 @@
 import ./aircraft { seating }
-import ./cabin
+import ./arrangement { Arrangement }
 import ./invention { invented }
 import ./route { route_from }
 
-// Room is scarcest in the seating plan, at the lettering of a phone.
-test "every route's tags find room on the chart, off the seats and off each other" {
+// No sign is larger than this, in any year or window.
+fn taken_in(shown: Arrangement) -> List<Area> {
+  match shown {
+    :cave => []
+    :chambers(grouping) =>
+      grouping.chambers().map(it => Area { center: it.sign, width: 525, height: 114 })
+    :cabin => [seating]
+  }
+}
+
+// Room is scarcest at the lettering of a phone, which is 54.
+test "every route's tags find room on the chart, off the seats, the signs and each other" {
   set_time_limit(120s)
-  layout = cabin.fill(invented)
+  (shown, font_size) = (arrangement.all[each(0..arrangement.all.size)], each(26, 54))
+  (layout, taken) = (shown.lay_out(invented), taken_in(shown))
   for scoop in 0..invented.scoops.size {
     stops = route_from(invented, scoop).stops.reversed()
     tags = List.filled_by(stops.size, i => {
-      area_for("{i + 1} {invented.eater_of(stops[i]).name}", layout.center_of(stops[i]), 54)
+      area_for("{i + 1} {invented.eater_of(stops[i]).name}", layout.center_of(stops[i]), font_size)
     })
 
-    placed = place(tags, [seating], layout.hollow, layout.way_out(scoop))
+    placed = place(tags, taken, layout.hollow, layout.way_out(scoop))
     for i, spot in placed {
-      expect spot.is_on_chart() and not spot.overlaps(seating)
+      expect spot.is_on_chart() and not taken.any(it => it.overlaps(spot))
       expect not placed[..i].any(it => it.overlaps(spot))
     }
   }
