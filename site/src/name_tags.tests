@@ -99,3 +99,15 @@ test "on a phone, no tag hides the scoop that's being followed" {
   ring = tab.bounding_box(css("#followed"))
   expect not tab.bounding_boxes(css(".name-tag")).any(it => it.overlaps(ring))
 }
+
+test "on a phone, the name over a scoop at the chart's edge isn't cut off" {
+  set_time_limit(120s)
+  tab = open_tab("/")
+  tab.resize(390, 800)
+  tab.set_frame_rate(5)
+  click_on_chart(tab, Point(2163, 996))
+  tab.click("By family")
+  wait(1s)
+  (chart, name) = (tab.bounding_box(css("#chart")), tab.bounding_box(css("#traveler")))
+  expect tab.texts(css("#traveler")) == ["Eunice"] and name.x + name.width <= chart.x + chart.width
+}
