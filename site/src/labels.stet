@@ -34,8 +34,17 @@ pub fn area_for(text: Str, center: Point, font_size: Int) -> Area {
   Area { center, width: font_size * (text.size * 11 + 16) / 20, height: font_size * 7 / 5 }
 }
 
+// Slides the name over a walking scoop to where it can be read.
+pub fn Area.in_the_clear(self) -> Area {
+  claim result.width == @width and result.height == @height and are_apart(result, exit_sign)
+  claim if 0 <= @width <= 2000 and 0 <= @height <= 1000 { result.is_on_chart() }
+  claim if @is_on_chart() and are_apart(self, exit_sign) { result == self }
+
+  @off_exit_sign()
+}
+
 // An area that covers the EXIT sign slides off it to the right.
-pub fn Area.off_exit_sign(self) -> Area {
+fn Area.off_exit_sign(self) -> Area {
   claim are_apart(result, exit_sign)
   claim result == Area { ..self, center: Point(result.center.x, @center.y) }
   claim if are_apart(self, exit_sign) { result == self }

@@ -39,7 +39,7 @@ view Trail(scoop: Int) {
 view TravelerName(name: Str, over: Point) {
   (font_size, baseline) = (lettering.size * 4 / 3, over.y - 40)
   middle = Point(over.x, baseline - font_size / 3)
-  room = labels.area_for(name, middle, font_size).off_exit_sign()
+  room = labels.area_for(name, middle, font_size).in_the_clear()
 
   <text id="traveler" x={room.center.x} y={baseline} font-size={font_size}>{name}</text>
 }
