@@ -40,7 +40,10 @@ pub fn Area.in_the_clear(self) -> Area {
   claim if 0 <= @width <= 2000 and 0 <= @height <= 1000 { result.is_on_chart() }
   claim if @is_on_chart() and are_apart(self, exit_sign) { result == self }
 
-  @off_exit_sign()
+  (across, down) = (@width.ceil_div(2), @height.ceil_div(2))
+  x = @center.x.clamp(across, grid.width - across)
+  y = @center.y.clamp(down, grid.height - down)
+  Area { ..self, center: Point(x, y) }.off_exit_sign()
 }
 
 // An area that covers the EXIT sign slides off it to the right.
