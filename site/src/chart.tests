@@ -1,6 +1,6 @@
 // Compares the shape of the drawn cave with the habits that the card gives its elephants.
-import test_tabs { BrowserTab, open_tab }
-import ./reading { all_salt, salt_of }
+import test_tabs { BrowserTab, css, open_tab }
+import ./reading { all_salt, lines_of, salt_of }
 
 with test_tabs
 
@@ -57,4 +57,42 @@ test "the drawn cave goes on where a calf followed, and forks where she tried an
   ends = stretches.count((id, _) => members.all(it => it.teacher != id))
   expect tab.is_visible("{ends - 1} calves had one. Each time, the cave forked.")
   expect tab.is_visible("{members.size - ends} calves did. Each time, a tunnel got longer.")
+}
+
+// The pairs of elephants whose salt meets in one color, with no line between them.
+fn merged_patches(tab: BrowserTab) -> Set<(Text, Text)> {
+  members = invented.herd.members
+  var owners = Map<Point, Int>(), colors = List<Text>()
+  for id in 0..members.size {
+    colors.push((tab.attribute(css("#salt-{id}"), "class") else "").replace(" named", ""))
+    for scoop in salt_of(tab, id) { owners[scoop.center] = id }
+  }
+
+  lines = if tab.count(css(".seams")) == 0 { [] } else { lines_of(tab, ".seams") }
+  var merged = Set<(Text, Text)>()
+  for here, one in owners {
+    for there in grid.cell_near(here).neighbors().map(it => it.center()) {
+      other = owners.get(there) else continue
+      if one >= other or colors[one] != colors[other] { continue }
+      if not lines.any(line => is_between(line, here, there)) {
+        _ = merged.add((members[one].name, members[other].name))
+      }
+    }
+  }
+
+  merged
+}
+
+// Whether the line joins the two corners that these cells share.
+fn is_between(line: [Point], a: Point, b: Point) -> Bool {
+  line[0] != line[1] and line.all(end => {
+    [a, b].all(center => grid.corners.has(Point(end.x - center.x, end.y - center.y)))
+  })
+}
+
+test "Carol's wedge can be told from Carmen's, which is beside it in their family's chamber" {
+  tab = open_tab("/")
+  tab.set_reduced_motion(true)
+  tab.click("By family")
+  expect not merged_patches(tab).has(("Carol", "Carmen"))
 }
