@@ -96,3 +96,14 @@ test "Carol's wedge can be told from Carmen's, which is beside it in their famil
   tab.click("By family")
   expect not merged_patches(tab).has(("Carol", "Carmen"))
 }
+
+test "each patch is one elephant, as the key says, in every arrangement" {
+  set_time_limit(120s)
+  tab = open_tab("/")
+  tab.set_reduced_motion(true)
+  tab.click(each("The cave", "By family", "By drought", "By tusk", "Seating plan"))
+  for year in ["1890", "2025"] {
+    tab.type("Year", year)
+    expect merged_patches(tab).size == 0
+  }
+}
