@@ -8,3 +8,4 @@ svg { display: block; width: 100%; background: var(--sky); user-select: none; cu
 .salt .shade-1 { fill: color-mix(in srgb, var(--family) 50%, white) }
 .salt .shade-2 { fill: color-mix(in srgb, var(--family) 80%, black) }
 .dimmed path:not(.named) { fill-opacity: 0.78 }
+.seams { stroke: var(--rock); stroke-width: 2.5; stroke-linecap: round }

@@ -9,7 +9,7 @@ import ./paths
 import ./pictogram { ExitSign }
 import ./scenery { Mountain }
 import ./selection
-import ./shades { shades_of }
+import ./shades { seams_in, shades_of }
 import ./signage { Signage }
 import ./stage
 import ./viewport { Viewport }
@@ -36,6 +36,7 @@ pub view Chart() {
       <ExitSign x={exit_sign.center.x} y={exit_sign.center.y} size={1.9}/>
       if stage.is_moving { <Footprints/> }
       <Salt/>
+      if not stage.is_moving { <Seams/> }
       <Lights/>
     </svg>
   </Viewport>
@@ -65,4 +66,11 @@ view Salt() {
       />
     }
   </g>
+}
+
+view Seams() {
+  live seams = seams_in(invented, stage.layout.hollow)
+  live on_show = @seams.filter(it => it.later < calendar.eaten)
+
+  <path class="seams" d={@on_show.map(it => paths.line(it.ends)).join("")}/>
 }

@@ -1,6 +1,6 @@
 // Compares the shape of the drawn cave with the habits that the card gives its elephants.
 import test_tabs { BrowserTab, css, open_tab }
-import ./reading { all_salt, lines_of, salt_of }
+import ./reading { all_salt, lines_of, salt_of, scoop_centers }
 
 with test_tabs
 
@@ -68,13 +68,13 @@ fn merged_patches(tab: BrowserTab) -> Set<(Text, Text)> {
     for scoop in salt_of(tab, id) { owners[scoop.center] = id }
   }
 
-  lines = if tab.count(css(".seams")) == 0 { [] } else { lines_of(tab, ".seams") }
+  lines = lines_of(tab, ".seams")
   var merged = Set<(Text, Text)>()
   for here, one in owners {
     for there in grid.cell_near(here).neighbors().map(it => it.center()) {
       other = owners.get(there) else continue
       if one >= other or colors[one] != colors[other] { continue }
-      if not lines.any(line => is_between(line, here, there)) {
+      if not lines.any(line => is_side_of(line, here) and is_side_of(line, there)) {
         _ = merged.add((members[one].name, members[other].name))
       }
     }
@@ -83,11 +83,10 @@ fn merged_patches(tab: BrowserTab) -> Set<(Text, Text)> {
   merged
 }
 
-// Whether the line joins the two corners that these cells share.
-fn is_between(line: [Point], a: Point, b: Point) -> Bool {
-  line[0] != line[1] and line.all(end => {
-    [a, b].all(center => grid.corners.has(Point(end.x - center.x, end.y - center.y)))
-  })
+// Whether the line joins two corners of the cell that has this center.
+fn is_side_of(line: [Point], center: Point) -> Bool {
+  line[0] != line[1]
+    and line.all(end => grid.corners.has(Point(end.x - center.x, end.y - center.y)))
 }
 
 test "Carol's wedge can be told from Carmen's, which is beside it in their family's chamber" {
@@ -105,5 +104,18 @@ test "each patch is one elephant, as the key says, in every arrangement" {
   for year in ["1890", "2025"] {
     tab.type("Year", year)
     expect merged_patches(tab).size == 0
+  }
+}
+
+test "a seam is only drawn between the salt of two elephants, once both have eaten it" {
+  tab = open_tab("/")
+  tab.set_reduced_motion(true)
+  tab.click("By tusk")
+  tab.type("Year", "1890")
+  (drawn, seams) = (scoop_centers(tab), lines_of(tab, ".seams"))
+  expect not seams.is_empty()
+  for seam in seams {
+    beside = List.filled_by(drawn.size, it => it).filter(scoop => is_side_of(seam, drawn[scoop]))
+    expect Set.of(beside.map(it => invented.scoops[it].eater)).size == 2
   }
 }

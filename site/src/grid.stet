@@ -69,6 +69,15 @@ pub fn Cell.neighbors(self) -> List<Cell> {
   ]
 }
 
+// The corners that the two cells share.
+pub fn Cell.border_with(self, other: Cell) -> List<Point> {
+  @outline().filter(corner => other.outline().has(corner))
+}
+
+fn Cell.outline(self) -> List<Point> {
+  corners.map(it => Point(@center().x + it.x, @center().y + it.y))
+}
+
 // Whether all of cell a comes before all of cell b, going in the direction (x, y).
 spec fn is_before(a: Cell, b: Cell, x: Int, y: Int) -> Bool {
   every p in corners {
