@@ -54,3 +54,35 @@ test "with any year's crowd, scoops keep their pace, in the crowd or outside it"
     }
   }
 }
+
+// Positions are rounded, so one may be up to a unit off its line.
+fn is_on_leg(at: Point, from: Point, to: Point) -> Bool {
+  sideways = (to.x - from.x) * (at.y - from.y) - (to.y - from.y) * (at.x - from.x)
+  F64(sideways.abs()) <= from.distance_to(to)
+    and min(from.x, to.x) <= at.x <= max(from.x, to.x)
+    and min(from.y, to.y) <= at.y <= max(from.y, to.y)
+}
+
+test "every scoop keeps to its trail, and passes the corners in order" {
+  set_time_limit(120s)
+  (leaving, further) = (each(0..arrangement.all.size), each(1..arrangement.all.size))
+  from = arrangement.all[leaving].lay_out(invented)
+  to = arrangement.all[(leaving + further) % arrangement.all.size].lay_out(invented)
+  for scoop in 0..invented.scoops.size {
+    journey = Journey(from, to, scoop, invented.scoops.size)
+    trail = journey.corners
+    var next = 1
+    for progress in 0..=transit.duration by 50 {
+      at = journey.position_at(progress)
+      while next < trail.size and not is_on_leg(at, trail[next - 1], trail[next]) { next += 1 }
+      expect next < trail.size
+    }
+  }
+}
+
+test "the scoops file out one after another, in the order that they were eaten" {
+  (cave, cabin) = (Arrangement.cave.lay_out(invented), Arrangement.cabin.lay_out(invented))
+  crowd = each(2, 101, invented.scoops.size)
+  departures = List.filled_by(crowd, scoop => Journey(cave, cabin, scoop, crowd).departure)
+  for scoop in 1..crowd { expect departures[scoop - 1] < departures[scoop] }
+}
