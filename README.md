@@ -5,7 +5,7 @@ airline safety card. Ninety elephants eat 2,563 scoops between 1726 and 2025. No
 
 - **Drag through the years,** or press Play, to watch the cave grow.
 - **Point anywhere,** and floor lights lead to the exit, naming each elephant who taught the next.
-- **Click or tap a scoop** to follow it. Escape turns the lights off.
+- **Click or tap a scoop** to follow it. Escape turns the lights off, unless it's closing a menu.
 - **Regroup** by family, drought or tusk, or into a seating plan. Your scoop wears a ring as it walks.
 - Without a pointer, use the buttons on the boarding pass and the panels, or the passenger list.
 
@@ -15,6 +15,15 @@ It's written in Stet, whose pages are experimental. It has only been tried in Ch
     stet prove          # proves the claims
     stet test           # runs the tests, which need Node 22.15 or later, and Chromium
     stet release        # writes the site to site/dist
+
+## Open questions
+
+- Should a fork be marked before its other branch has been dug? Today it is. Twelve of the 19 look
+  like a plain tunnel at first, and Brenda's does from 1932 to 1958.
+- Outside the cave, may the lights cross a stranger's salt? Today they take the aisles and cut across
+  a chamber, and name the same elephants as in the cave.
+- Should the keyboard be able to pick a scoop by its place? Today it reaches any scoop, but only by
+  its eater's name and the order of eating.
 
 ## The rules that it keeps
 
@@ -26,8 +35,8 @@ The record checks each lesson and scoop as it's made up, at build time, and refu
 have happened. It's proved that none gets past that check, and tested that the card's all pass it.
 
 **The hollowed area equals the salt eaten, in every arrangement.** One scoop is one cell of a
-honeycomb. Aisles, seats and lights are paint, and don't count as hollow. Scoops may pass over each
-other while they walk between arrangements.
+honeycomb. Aisles, seats, seams and lights are paint, and don't count as hollow. Scoops may pass
+over each other while they walk between arrangements.
 - Proved: every arrangement gives each scoop a cell of its own, different cells never overlap, and
   the count for a year takes in just the scoops that were eaten by then. The lists that the chart
   draws from have each scoop once, under its eater.
@@ -39,6 +48,9 @@ other while they walk between arrangements.
 - Tested: where those cells are. The card's chambers are inside the mountain, with walls between
   them. On the page, every sign is compared with the patch of salt that's closest to it, in six years.
   The number of years on a drought's sign is only tested too.
+
+**Each patch is one elephant.** Where two elephants' salt meets in one color, a seam parts them. That's
+tested, in each arrangement.
 
 **Each elephant is seated with all her salt.** A seat holds 42 scoops, and the record refuses her 43rd.
 - Proved: every scoop is in its eater's seat, and no cell is in two seats. Her seat is in her family's
@@ -58,10 +70,16 @@ who took a side wall at a tunnel's very end, where nobody else dug on, has carri
 **Any scoop can be followed through a transition.**
 - Proved: each scoop's walk begins at its old place and ends at its new one. The size of the crowd
   changes only when it sets off. Left alone, a regrouping keeps to the usual pace. Choosing another
-  arrangement partway can only hurry or reverse it, at up to four times that pace, and never skips it.
+  arrangement partway can only hurry or reverse it, at up to four times that pace, and never skips
+  or stalls it.
 - Tested: from any arrangement to any other, no scoop moves more than three cells in any 16 ms at the
   usual pace. That's tried for every scoop in the crowd of 2025, and for a few in each other year's.
-  On the page none goes missing, and the ring stays on its scoop and keeps to that pace.
+  They set off one after another, and each keeps to its trail. On the page none goes missing, and the
+  ring stays on its scoop and keeps to that pace. After a change of mind, the scenery and signs are
+  those of the arrangement that the scoops will stop in.
+- Regrouping zooms out, as do the panels' buttons and the passenger list. The pass's buttons pan to
+  their scoop instead. It's tested that each leaves the lit scoop in the frame.
+- "Watch the cave grow" waits for the scoops to walk back to the cave. That's tested too.
 - If the device asks for reduced motion, the scoops and the ring move at once.
 
 **Every lit route passes through elephants whose lives overlapped.**
@@ -77,15 +95,19 @@ who took a side wall at a tunnel's very end, where nobody else dug on, has carri
 nothing, a click or a tap follows the closest scoop. That's so for a finger, while the scoops walk,
 and just after a button has scrolled the chart into view. Dragging a zoomed chart follows no new scoop.
 If the chart scrolls, zooms or pans under a resting mouse, the offer stands until the mouse moves.
+A button on the pass takes the lights from a resting mouse.
 - Tested: clicks on the corners of scoops, in each arrangement, with the window, year and zoom drawn
   at random. Each of the other cases has an example.
 
-**No name tag covers the EXIT sign.** Nor does the name over a walking scoop, which slides aside.
-- Proved: placing tags never puts one in the room that's kept for the sign, and never drops or
-  shrinks one. A name that slides aside ends up outside that room.
-- Tested: the sign is drawn inside its room, and the names on the page keep off it. The tags of
-  sample routes are also on the chart and off each other, in windows from 360 to 1920 wide. In the
-  seating plan at a phone's lettering, where room is scarcest, placing them is tried for every route.
+**No name tag covers the EXIT sign, another tag or the lit scoop.** The name over a walking scoop
+slides aside to keep off the sign, and to stay on the chart.
+- Proved: tags that are placed are on the chart, off each other, and out of the room that's kept for
+  the sign and the lit scoop. None is dropped or shrunk. Each spot is checked on every call, and placing
+  panics if a tag finds none. A walking name ends up outside the sign's room, and on the chart if it's
+  no larger than 2000 by 1000.
+- Tested: that they find room, for every route in each arrangement, at the smallest and the largest
+  lettering. The sign is drawn inside its room. On the page, sample routes are measured in windows from
+  360 to 1920 wide.
 
 **The card says that its data is invented.** That's tested. So are the figures on its panels.
 
@@ -98,7 +120,7 @@ It's all in site/src.
 | The rules | grid, hollow, herd, record, habits, route, layout, grouping, chambers, cabin, arrangement, journey, transit |
 | Making up the record, from a seed, at build time | invention, digging, mountain, years, names |
 | Other plain functions | labels, shades, paths, advice, passengers |
-| The page's state | calendar, stage, selection, lettering |
+| The page's state | calendar, stage, selection, viewport, lettering |
 | The views | app, deck, chart, timeline, lights, name_tags, signage, boarding_pass, instructions, manifest |
 | The drawings | pictogram, scenes, scenery, aircraft |
 
