@@ -70,9 +70,7 @@ pub fn Cell.neighbors(self) -> List<Cell> {
 }
 
 // A route is proved to go through cells that touch, so `touches` mustn't reach any farther.
-pub proof fn only_neighbors_touch(a: Cell, b: Cell) {
-  claim a.touches(b) == a.neighbors().has(b)
-}
+pub proof fn only_neighbors_touch(a: Cell, b: Cell) { claim a.touches(b) == a.neighbors().has(b) }
 
 // The corners that the two cells share.
 pub fn Cell.border_with(self, other: Cell) -> List<Point> {

@@ -63,7 +63,9 @@ pub fn Record.set_habits(edit self, habits: [Habit]) {
 
 pub fn Record.add_scoop(edit self, scoop: Scoop, cell: Cell) {
   claim if fails { identical(self, old self) } else { @scoops == old @scoops + [scoop] }
-  claim if succeeds { @cave.cells == old @cave.cells + [cell] and identical(@herd, old @herd) }
+  claim if succeeds {
+    @cave.cells == old @cave.cells + [cell] and identical(@herd, old @herd)
+  }
 
   if not could_be_eaten(scoop, @herd.members) { fail ImpossibleScoop.nobody_there }
   if not could_be_reached(scoop, cell, @scoops.size, @scoops, @cave.cells, @herd.members) {
