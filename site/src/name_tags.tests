@@ -111,3 +111,15 @@ test "on a phone, the name over a scoop at the chart's edge isn't cut off" {
   (chart, name) = (tab.bounding_box(css("#chart")), tab.bounding_box(css("#traveler")))
   expect tab.texts(css("#traveler")) == ["Eunice"] and name.x + name.width <= chart.x + chart.width
 }
+
+test "on a phone, the name over the cave's highest scoop isn't cut off" {
+  set_time_limit(120s)
+  tab = open_tab("/")
+  tab.resize(390, 800)
+  tab.set_frame_rate(5)
+  highest = invented.cave.cells.min_by(it => it.row) else panic("the cave is empty")
+  click_on_chart(tab, highest.center())
+  tab.click("By family")
+  wait(1s)
+  expect tab.bounding_box(css("#traveler")).y >= tab.bounding_box(css("#chart")).y
+}
