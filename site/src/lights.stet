@@ -37,11 +37,13 @@ view Trail(scoop: Int) {
 }
 
 view TravelerName(name: Str, over: Point) {
-  (font_size, baseline) = (lettering.size * 4 / 3, over.y - 40)
-  middle = Point(over.x, baseline - font_size / 3)
+  font_size = lettering.size * 4 / 3
+  middle = Point(over.x, over.y - 40 - font_size / 3)
   room = labels.area_for(name, middle, font_size).in_the_clear()
 
-  <text id="traveler" x={room.center.x} y={baseline} font-size={font_size}>{name}</text>
+  <text id="traveler" x={room.center.x} y={room.center.y} dy="0.35em" font-size={font_size}>
+    {name}
+  </text>
 }
 
 view FloorLights(route: Route) {
