@@ -1,4 +1,4 @@
-import test_tabs { css, open_tab, wait }
+import test_tabs { BrowserTab, css, open_tab, wait }
 import ./reading { salt_of }
 
 with test_tabs
@@ -40,4 +40,60 @@ test "Escape closes a filter's menu, and the followed scoop isn't lost" {
   tab.press("escape")
   expect tab.count(css(":popover-open")) == 0
   expect tab.texts(css(".ticket h2 span")) == ["Scoop 2,175", "Following"]
+}
+
+fn names_on(tab: BrowserTab) -> List<Text> { tab.texts(css("tbody tr > :nth-child(1)")) }
+
+fn dates_on(tab: BrowserTab) -> List<Text> { tab.texts(css("tbody tr > :nth-child(3)")) }
+
+fn turn_pages(tab: BrowserTab, count: Int) {
+  for _ in 0..count { tab.click("Next page") }
+}
+
+fn search_for(tab: BrowserTab, words: Str) {
+  tab.type(css("input[type=search]"), words)
+  wait(1s)
+}
+
+fn filter_by(tab: BrowserTab, column: Str, choices: [Text]) {
+  tab.click("Filter by {column}")
+  for choice in choices { tab.click(css(":popover-open label", showing: choice)) }
+  tab.press("escape")
+}
+
+test "Lived puts the eldest first, whether or not she's still alive" {
+  tab = open_tab("/")
+  tab.click("Lived")
+  expect names_on(tab).first() == "Carol"
+  turn_pages(tab, 6)
+  expect names_on(tab)
+    == ["Audrey", "Cass", "Enam", "Beryl", "Dolores", "Farida", "Colette", "Amara", "Bisi", "Edna"]
+  turn_pages(tab, 2)
+  expect names_on(tab).last() == "Dagmar"
+}
+
+test "Lived pressed twice puts the youngest first, but Farida stays ahead of Colette" {
+  tab = open_tab("/")
+  for _ in 0..2 { tab.click("Lived") }
+  expect names_on(tab).first() == "Dagmar"
+  turn_pages(tab, 2)
+  expect names_on(tab)
+    == ["Edna", "Bisi", "Amara", "Farida", "Colette", "Dolores", "Beryl", "Enam", "Cass", "Audrey"]
+}
+
+test "in two families sorted by Lived, the living come between the dead" {
+  tab = open_tab("/")
+  filter_by(tab, "Family", ["Acacia", "Cedar"])
+  tab.click("Lived")
+  turn_pages(tab, 2)
+  expect names_on(tab)[..4] == ["Cecily", "Audrey", "Cass", "Colette"]
+  expect dates_on(tab)[..4] == ["1951–2018", "born 1958", "1964–2024", "born 1972"]
+}
+
+test "a search finds the dates as they read" {
+  tab = open_tab("/")
+  search_for(tab, "1958")
+  expect names_on(tab) == ["Dinah", "Audrey"]
+  search_for(tab, "born")
+  expect tab.is_visible("1–10 of 28")
 }
