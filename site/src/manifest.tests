@@ -1,4 +1,5 @@
 import test_tabs { BrowserTab, css, open_tab, wait }
+import ./invention { invented }
 import ./reading { salt_of }
 
 with test_tabs
@@ -96,4 +97,37 @@ test "a search finds the dates as they read" {
   expect names_on(tab) == ["Dinah", "Audrey"]
   search_for(tab, "born")
   expect tab.is_visible("1–10 of 28")
+}
+
+// Those with the same dates stay in the order that they're given in. `direction` is 1 or -1.
+fn by_birth(names: [Text], direction: Int) -> List<Text> {
+  names.sorted_by(name => {
+    elephant = invented.herd.members.first_where(it => it.name == name) else panic("a stranger")
+    (elephant.born * direction, (elephant.died else Int.max_value()) * direction)
+  })
+}
+
+test "sorted by Lived either way, the list is in order of birth, whatever is searched or filtered" {
+  set_time_limit(120s)
+  is_phone = each(false, true)
+  (words, families, tusks): (Text, List<Text>, List<Text>) = each(
+    ("", [], []),
+    ("19", [], []),
+    ("born", [], []),
+    ("", ["Baobab", "Ebony"], []),
+    ("tunnel", ["Acacia", "Cedar", "Fig"], ["Right tusk"]),
+  )
+
+  tab = open_tab("/")
+  if is_phone { tab.resize(390, 800) }
+  tab.type("Rows per page", "100")
+  search_for(tab, words)
+  filter_by(tab, "Family", families)
+  filter_by(tab, "Favors", tusks)
+  usual = names_on(tab)
+  expect usual.size > 10
+  for (choice, direction) in [("Lived, ascending", 1), ("Lived, descending", -1)] {
+    if is_phone { tab.type("Sort by", choice) } else { tab.click("Lived") }
+    expect names_on(tab) == by_birth(usual, direction)
+  }
 }
