@@ -109,6 +109,12 @@ slides aside to keep off the sign, and to stay on the chart.
   lettering. The sign is drawn inside its room. On the page, sample routes are measured in windows from
   360 to 1920 wide.
 
+**Sorted by Lived, the passenger list is in order of birth.** Of two who were born in one year, the one
+who died first comes first, and the living come last. Sorting the other way reverses that. Elephants
+with the same dates keep the list's usual order, in both directions. A search finds the dates as they read.
+- Tested: the whole list, both ways, by the header and by a phone's "Sort by", under five mixes of search
+  and filter.
+
 **The card says that its data is invented.** That's tested. So are the figures on its panels.
 
 ## The code

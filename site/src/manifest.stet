@@ -12,7 +12,7 @@ pub view Manifest() {
   live columns = [
     column("name", "Name"),
     column("family", "Family", filter: true),
-    column("lived", "Lived"),
+    column("lived", "Lived", searchable: false, also_shows: ["dates"]),
     column("teacher", "Taught by"),
     column("habit", "And then"),
     column("tusk", "Favors", filter: true),
@@ -26,10 +26,10 @@ pub view Manifest() {
     <p>"Everyone who ever ate here. Choose a name to light her way out."</p>
     <data_table.DataTable table={@table} label="Passengers">
       view cell(passenger, field) {
-        if field == "name" {
-          <Name passenger={passenger}/>
-        } else {
-          "{@table.cell_text(passenger, field)}"
+        match field {
+          "name" => <Name passenger={passenger}/>
+          "lived" => "{passenger.dates}"
+          else => "{@table.cell_text(passenger, field)}"
         }
       }
     </data_table.DataTable>

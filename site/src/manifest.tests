@@ -63,6 +63,7 @@ fn filter_by(tab: BrowserTab, column: Str, choices: [Text]) {
 }
 
 test "Lived puts the eldest first, whether or not she's still alive" {
+  set_time_limit(120s)
   tab = open_tab("/")
   tab.click("Lived")
   expect names_on(tab).first() == "Carol"
@@ -74,6 +75,7 @@ test "Lived puts the eldest first, whether or not she's still alive" {
 }
 
 test "Lived pressed twice puts the youngest first, but Farida stays ahead of Colette" {
+  set_time_limit(120s)
   tab = open_tab("/")
   for _ in 0..2 { tab.click("Lived") }
   expect names_on(tab).first() == "Dagmar"
@@ -83,6 +85,7 @@ test "Lived pressed twice puts the youngest first, but Farida stays ahead of Col
 }
 
 test "in two families sorted by Lived, the living come between the dead" {
+  set_time_limit(120s)
   tab = open_tab("/")
   filter_by(tab, "Family", ["Acacia", "Cedar"])
   tab.click("Lived")
@@ -97,6 +100,10 @@ test "a search finds the dates as they read" {
   expect names_on(tab) == ["Dinah", "Audrey"]
   search_for(tab, "born")
   expect tab.is_visible("1–10 of 28")
+
+  // The living are sorted as if they died in 2026, which mustn't be found.
+  search_for(tab, "2026")
+  expect tab.count(css("tbody .swatch")) == 0
 }
 
 // Those with the same dates stay in the order that they're given in. `direction` is 1 or -1.

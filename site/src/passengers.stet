@@ -1,13 +1,17 @@
 // The rows of the passenger list.
 import fields
 import ./cabin { seat_of }
+import ./herd { Elephant }
 import ./record { Record }
+import ./years
 
 pub data Passenger {
   id: Int,
   name: Text,
   family: Text,
+  // The Lived column sorts by `lived`, and shows `dates`.
   lived: Text,
+  dates: Text,
   teacher: Text,
   habit: Text,
   tusk: Text,
@@ -25,7 +29,8 @@ pub fn passengers_of(record: Record) -> List<Passenger> {
       id,
       name: elephant.name,
       family: elephant.family.label,
-      lived: elephant.dates(),
+      lived: sort_key_of(elephant),
+      dates: elephant.dates(),
       teacher: if elephant.teacher is some(teacher) {
         "{members[teacher].name}, in {elephant.learned}"
       } else {
@@ -37,4 +42,10 @@ pub fn passengers_of(record: Record) -> List<Passenger> {
       scoops: record.scoops.count(it => it.eater == id),
     }
   })
+}
+
+// By birth and then by death, which for the living is after the record ends. It's text because the
+// table would align a column of numbers to the right.
+fn sort_key_of(elephant: Elephant) -> Text {
+  "{elephant.born} {elephant.died else (years.last + 1)}"
 }
