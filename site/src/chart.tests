@@ -1,5 +1,6 @@
-// Compares the shape of the drawn cave with the habits that the card gives its elephants.
-import test_tabs { BrowserTab, css, open_tab }
+// Compares the drawn cave with the habits that the card gives its elephants, and with the screen.
+import test_tabs { BrowserTab, css, open_tab, wait }
+import ./measuring { appears_at, box_round, box_round_cells }
 import ./reading { all_salt, lines_of, salt_of, scoop_centers }
 
 with test_tabs
@@ -118,4 +119,48 @@ test "a seam is only drawn between the salt of two elephants, once both have eat
     beside = List.filled_by(drawn.size, it => it).filter(scoop => is_side_of(seam, drawn[scoop]))
     expect Set.of(beside.map(it => invented.scoops[it].eater)).size == 2
   }
+}
+
+test "on the screen, the salt spans the mountain, and the ring is round a scoop of Barika's" {
+  tab = open_tab("/")
+  tab.resize(1440, 900)
+  expect tab.bounding_box(css("#chart")) == tab.bounding_box(css(".zoomable-frame"))
+  expect appears_at(tab, "#chart .salt", [box_round([Point(189, 88), Point(2170, 1172)])])
+
+  (scoop, barika) = (Point(2121, 468), 77)
+  expect tab.is_visible("Scoop 2,175") and invented.herd.members[barika].name == "Barika"
+  expect appears_at(tab, ".ring", [box_round([scoop], across: 21, down: 21)])
+  hers = salt_of(tab, barika).map(it => it.center)
+  expect hers.has(scoop) and appears_at(tab, "#salt-{barika}", [box_round_cells(hers)])
+}
+
+// The other tests read the salt's polygons. This shows that the screen has them as they're written.
+fn expect_salt_in_place(tab: BrowserTab) {
+  patches = List.filled_by(invented.herd.members.size, id => salt_of(tab, id).map(it => it.center))
+  expect appears_at(tab, "#chart .salt path", patches.map(it => box_round_cells(it)))
+}
+
+test "each elephant's salt appears at its own place and size, in every arrangement and zoomed in" {
+  set_time_limit(120s)
+  (width, height) = each((1440, 900), (390, 800))
+  tab = open_tab("/")
+  tab.resize(width, height)
+  tab.set_reduced_motion(true)
+  for control in ["By family", "By drought", "By tusk", "Seating plan", "The cave", "Zoom in"] {
+    tab.click(control)
+    wait(1s)
+    expect_salt_in_place(tab)
+  }
+}
+
+test "the salt appears at its own place and size while it walks, and with the lights off" {
+  set_time_limit(120s)
+  tab = open_tab("/")
+  tab.set_frame_rate(5)
+  tab.click("Lights off")
+  expect_salt_in_place(tab)
+  tab.click("By family")
+  wait(3s)
+  expect tab.is_visible(css(".footprints"))
+  expect_salt_in_place(tab)
 }

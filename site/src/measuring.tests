@@ -1,0 +1,34 @@
+// Measures the chart as the browser lays it out, after all of its transforms and styles.
+import test_tabs { BoundingBox, BrowserTab, css }
+import ./grid { Point }
+
+// Whether the matches appear where the boxes are on the chart, each to within a pixel.
+pub fn appears_at(tab: BrowserTab, selector: Str, wanted: [BoundingBox]) -> Bool {
+  if not tab.is_visible(css(selector)) { return false }
+  (chart, found) = (tab.bounding_box(css("#chart")), tab.bounding_boxes(css(selector)))
+  scale = chart.width / 2240.0
+  found.size == wanted.size
+    and List.filled_by(found.size, i => i).all(i => {
+      (box, place) = (found[i], wanted[i])
+      [
+        box.x - chart.x - place.x * scale,
+        box.y - chart.y - place.y * scale,
+        box.x + box.width - chart.x - (place.x + place.width) * scale,
+        box.y + box.height - chart.y - (place.y + place.height) * scale,
+      ].all(error => error.abs() <= 1.0)
+    })
+}
+
+// The smallest box that has the points in it, with this much to spare on each side.
+pub fn box_round(points: [Point], across: Int = 0, down: Int = 0) -> BoundingBox {
+  (xs, ys) = (points.map(it => it.x).sorted(), points.map(it => it.y).sorted())
+  BoundingBox {
+    x: F64(xs[0] - across),
+    y: F64(ys[0] - down),
+    width: F64(xs[xs.size - 1] - xs[0] + 2 * across),
+    height: F64(ys[ys.size - 1] - ys[0] + 2 * down),
+  }
+}
+
+// A cell is 14 wide and 16 tall.
+pub fn box_round_cells(centers: [Point]) -> BoundingBox { box_round(centers, across: 7, down: 8) }
