@@ -1,6 +1,7 @@
 import test_tabs { BrowserTab, css, open_tab, wait }
 import ./grid { Point }
 import ./invention { invented }
+import ./measuring { appears_at, box_round }
 import ./reading {
   all_salt, click_on_chart, lines_of, point_on_chart, ring_center, scoop_centers, stop_center,
 }
@@ -123,5 +124,55 @@ test "in each arrangement, every elephant's route has the lights and names that 
       point_on_chart(tab, drawn[scoop])
       expect_route_shown(tab, scoop, drawn, title == "The cave")
     }
+  }
+}
+
+// The card opens on scoop 2,175.
+fn expect_ring_in_place(tab: BrowserTab) {
+  circle = box_round([scoop_centers(tab)[2174]], across: 21, down: 21)
+  expect appears_at(tab, ".ring", [circle]) and appears_at(tab, ".halo", [circle])
+}
+
+fn expect_line_in_place(tab: BrowserTab, lights: Str, strip: Str) {
+  box = box_round(lines_of(tab, lights).flat_map(it => it))
+  expect appears_at(tab, lights, [box]) and appears_at(tab, strip, [box])
+}
+
+test "the lights and the ring show before and after a walk, the ring during it, and neither once off" {
+  set_time_limit(120s)
+  tab = open_tab("/")
+  tab.set_frame_rate(5)
+  expect_line_in_place(tab, "#lights", ".strip")
+  expect_ring_in_place(tab)
+
+  tab.click("Seating plan")
+  for _ in 0..5 {
+    wait(1s)
+    expect_line_in_place(tab, "#trail", ".side-strip")
+    expect_ring_in_place(tab)
+  }
+
+  wait(2s)
+  expect_line_in_place(tab, "#lights", ".strip")
+  expect_ring_in_place(tab)
+
+  tab.click("Lights off")
+  expect not tab.is_visible(css("#lights, .strip, #side-lights, .side-strip, .ring, .halo"))
+}
+
+test "the lights, the ring and the tags' dots appear in place, in every arrangement and zoomed in" {
+  set_time_limit(120s)
+  (width, height) = each((1440, 900), (390, 800))
+  tab = open_tab("/")
+  tab.resize(width, height)
+  tab.set_reduced_motion(true)
+  for control in ["The cave", "By family", "By drought", "By tusk", "Seating plan", "Zoom in"] {
+    tab.click(control)
+    wait(1s)
+    expect_line_in_place(tab, "#lights", ".strip")
+    if control != "The cave" { expect_line_in_place(tab, "#side-lights", ".side-strip") }
+    expect_ring_in_place(tab)
+    dots = List.filled_by(15, i => box_round([stop_center(tab, i + 1)], across: 7, down: 7))
+    expect appears_at(tab, "[id^=stop-]", dots)
   }
 }
