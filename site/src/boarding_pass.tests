@@ -1,5 +1,6 @@
-import test_tabs { BrowserTab, css, open_tab, wait }
+import test_tabs { BoundingBox, BrowserTab, css, open_tab, wait }
 import ./grid { Point }
+import ./invention { invented }
 import ./reading { click_on_chart, point_on_chart, salt_of }
 
 with test_tabs
@@ -97,4 +98,67 @@ test "a key on any of the pass's buttons does what a click does, until the mouse
     point_on_chart(tab, Point(196, 648))
     expect tab.texts(css(".ticket h2 span")) == ["Scoop 1", "Click to follow"]
   }
+}
+
+// A row of the pass, in years as it appears on the screen.
+data Row { born: Int, until: Int, lesson: Int? }
+
+// Every row is read against the first row's scale, which runs from 1716 to 2026.
+fn rows_on(tab: BrowserTab) -> List<Row> {
+  scale = tab.bounding_boxes(css(".life"))[0]
+  (bars, links) = (tab.bounding_boxes(css(".life rect")), tab.bounding_boxes(css(".life path")))
+  expect bars.size == tab.count(css(".lessons li")) and links.size == bars.size - 1
+  for i, link in links {
+    expect is_within(link.x, link.y, bars[i])
+    expect is_within(link.x, link.y + link.height, bars[i + 1])
+  }
+
+  List.filled_by(bars.size, i => Row {
+    born: year_at(bars[i].x, scale),
+    until: year_at(bars[i].x + bars[i].width, scale),
+    lesson: if i == 0 { none } else { year_at(links[i - 1].x, scale) },
+  })
+}
+
+// A lesson in a teacher's last year is on her bar's very edge, give or take the browser's rounding.
+fn is_within(x: F64, y: F64, bar: BoundingBox) -> Bool {
+  bar.x <= x <= bar.x + bar.width + 0.01 and bar.y <= y <= bar.y + bar.height
+}
+
+fn year_at(x: F64, scale: BoundingBox) -> Int {
+  1716 + grid.rounded((x - scale.x) * 310.0 / scale.width)
+}
+
+test "the bars of the living run to 2025, and hold their lessons" {
+  tab = open_tab("/")
+  expect tab.texts(css(".lessons .name"))[12..] == ["Brenda", "Beryl", "Barika"]
+  expect rows_on(tab)[12..] == [
+    Row { born: 1925, until: 1979, lesson: 1932 },
+    Row { born: 1965, until: 2025, lesson: 1970 },
+    Row { born: 1991, until: 2025, lesson: 1994 },
+  ]
+}
+
+test "every bar is its elephant's life, and every lesson is within her teacher's bar and her own" {
+  set_time_limit(120s)
+  (width, height) = each((1440, 900), (390, 800))
+  tab = open_tab("/")
+  tab.resize(width, height)
+  members = invented.herd.members
+  var seen = Set<Text>()
+
+  // Everyone is on the route of some elephant who taught nobody.
+  for id, hers in invented.scoops_by_eater() {
+    if members.any(it => it.teacher == id) { continue }
+    point_on_chart(tab, invented.cave.cells[hers[0]].center())
+    (names, rows) = (tab.texts(css(".lessons .name")), rows_on(tab))
+    for i, name in names {
+      elephant = members.first_where(it => it.name == name) else panic("a stranger")
+      expect rows[i].born == elephant.born and rows[i].until == (elephant.died else 2025)
+      if i > 0 { expect rows[i].lesson == elephant.learned }
+      seen.add(name)
+    }
+  }
+
+  expect seen.size == 90
 }
