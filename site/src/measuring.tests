@@ -7,16 +7,15 @@ pub fn appears_at(tab: BrowserTab, selector: Str, wanted: [BoundingBox]) -> Bool
   if not tab.is_visible(css(selector)) { return false }
   (chart, found) = (tab.bounding_box(css("#chart")), tab.bounding_boxes(css(selector)))
   scale = chart.width / 2240.0
-  found.size == wanted.size
-    and List.filled_by(found.size, i => i).all(i => {
-      (box, place) = (found[i], wanted[i])
-      [
-        box.x - chart.x - place.x * scale,
-        box.y - chart.y - place.y * scale,
-        box.x + box.width - chart.x - (place.x + place.width) * scale,
-        box.y + box.height - chart.y - (place.y + place.height) * scale,
-      ].all(error => error.abs() <= 1.0)
-    })
+  found.size == wanted.size and List.filled_by(found.size, i => i).all(i => {
+    (box, place) = (found[i], wanted[i])
+    [
+      box.x - chart.x - place.x * scale,
+      box.y - chart.y - place.y * scale,
+      box.x + box.width - chart.x - (place.x + place.width) * scale,
+      box.y + box.height - chart.y - (place.y + place.height) * scale,
+    ].all(error => error.abs() <= 1.0)
+  })
 }
 
 // The smallest box that has the points in it, with this much to spare on each side.
