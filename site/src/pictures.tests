@@ -1,10 +1,10 @@
 // Reads the colors in screenshots, since what measures right may still be faint, clear or covered.
 // test/pictures.sh runs these.
-import test_tabs { BoundingBox, BrowserTab, browser_only, css, open_tab }
+import test_tabs { BoundingBox, BrowserTab, browser_only, css, open_tab, wait }
 import ./grid { Point }
 import ./herd { Family }
 import ./invention { invented }
-import ./reading { scoop_centers }
+import ./reading { lines_of, scoop_centers }
 
 data Color { red: Int, green: Int, blue: Int }
 
@@ -16,44 +16,48 @@ with test_tabs, Screenshots = process("screenshots.mjs")
 
 const titles = ["The cave", "By family", "By drought", "By tusk", "Seating plan"]
 
-// This makes a pixel of a screenshot smaller than one of the chart's units.
-const pixel_ratio = 3.0
+// This makes a pixel about as small as one of the chart's units.
+fn pixel_ratio_for(width: F64) -> F64 {
+  if width < 640.0 { 5.0 } else { 3.0 }
+}
 
-fn open_card() -> BrowserTab {
+fn open_card(width: Int = 1440) -> BrowserTab {
   tab = open_tab("/")
-  tab.resize(1440, 900, pixel_ratio: pixel_ratio)
+  tab.resize(width, 900, pixel_ratio: pixel_ratio_for(F64(width)))
   tab.set_frame_rate(5)
   tab
 }
 
 // `key` has the color that the card's key gives each family.
-data Picture { name: Text, chart: BoundingBox, key: List<Color> }
+data Picture { name: Text, pixel_ratio: F64, chart: BoundingBox, key: List<Color> = [] }
 
 // Tests run side by side, so no two pictures may have the same name.
 fn take_picture(tab: BrowserTab, title: Str) -> Picture {
-  name = title.lower_ascii().replace(" ", "-")
-  tab.screenshot(name)
-  swatches = Family.all.map(it => tab.bounding_box(css(".key .family-{it.name} .swatch")))
-  Picture {
-    name,
+  picture = Picture {
+    name: title.lower_ascii().replace(" ", "-"),
+    pixel_ratio: pixel_ratio_for(tab.bounding_box(css("html")).width),
     chart: tab.bounding_box(css("#chart")),
-    key: Screenshots.colors_at(name, swatches.map(middle_of)),
   }
+
+  tab.screenshot(picture.name)
+  swatches = Family.all.map(it => tab.bounding_box(css(".key .family-{it.name} .swatch")))
+  middles = swatches.map(it => (it.x + it.width / 2.0, it.y + it.height / 2.0))
+  Picture { ..picture, key: picture.colors_in_window(middles) }
 }
 
-fn pixel_at(x: F64, y: F64) -> Point {
-  Point(grid.rounded(x * pixel_ratio - 0.5), grid.rounded(y * pixel_ratio - 0.5))
-}
+// The places are in CSS pixels, as a bounding box is.
+fn Picture.colors_in_window(self, places: [(F64, F64)]) -> List<Color> {
+  pixels = places.map(((x, y)) => {
+    Point(grid.rounded(x * @pixel_ratio - 0.5), grid.rounded(y * @pixel_ratio - 0.5))
+  })
 
-fn middle_of(box: BoundingBox) -> Point {
-  pixel_at(box.x + box.width / 2.0, box.y + box.height / 2.0)
+  Screenshots.colors_at(@name, pixels)
 }
 
 // The points are in the chart's units. The browser paints the chart from a whole CSS pixel.
 fn Picture.colors_at(self, points: [Point]) -> List<Color> {
   (left, top, scale) = (@chart.x.round(), @chart.y.round(), @chart.width / 2240.0)
-  pixels = points.map(it => pixel_at(left + F64(it.x) * scale, top + F64(it.y) * scale))
-  Screenshots.colors_at(@name, pixels)
+  @colors_in_window(points.map(it => (left + F64(it.x) * scale, top + F64(it.y) * scale)))
 }
 
 // The points that aren't of such a color.
@@ -68,6 +72,9 @@ fn Picture.misses(self, points: [Point], is_right: fn(Color) -> Bool) -> List<Po
 
 // Rock and cushions are dark, and the dimmest salt isn't.
 fn Color.is_dark(self) -> Bool { max(@red, max(@green, @blue)) < 110 }
+
+// The lights are cream and the ring is white, and the palest salt is neither.
+fn Color.is_lit(self) -> Bool { @red > 240 and @green > 240 and @blue > 200 }
 
 // In radians. Mixing in white or black doesn't change it.
 fn Color.hue(self) -> F64 {
@@ -93,7 +100,7 @@ fn expect_salt_seen(picture: Picture, centers: [Point], points_of: fn(Point) -> 
     scoops =
       List.filled_by(centers.size, it => it).filter(it => invented.eater_of(it).family == family)
     points = scoops.flat_map(it => points_of(centers[it]))
-    expect points.size > 100
+    expect points.size > 50
     expect picture.misses(points, color => picture.family_of(color) == family) == []
   }
 }
@@ -119,4 +126,145 @@ test "every scoop fills its cell with its family's color, and the rock beside it
   (before, after) = (take_picture(tab, "{title} undug").colors_at(rock), dug.colors_at(rock))
   expect List.filled_by(rock.size, i => i).filter(i => before[i] != after[i]).map(i => rock[i])
     == []
+}
+
+// The points at these distances along each of a path's lines: `from`, and then every `gap`.
+fn points_along(tab: BrowserTab, selector: Str, gap: F64, from: F64 = 0.0) -> List<Point> {
+  var points = List<Point>()
+  if tab.count(css(selector)) == 0 { return points }
+  for line in lines_of(tab, selector) {
+    var ahead = from
+    for i in 1..line.size {
+      (start, length) = (line[i - 1], line[i - 1].distance_to(line[i]))
+      while ahead < length {
+        points.push(start.moved(start.bearing_to(line[i]), ahead))
+        ahead += gap
+      }
+
+      ahead -= length
+    }
+  }
+
+  points
+}
+
+// What's meant to be drawn over the lights and the salt, in the chart's units and with its outline.
+fn markers_on(tab: BrowserTab) -> List<BoundingBox> {
+  chart = tab.bounding_box(css("#chart"))
+  scale = 2240.0 / chart.width
+  boxes = tab.bounding_boxes(css("#chart :is(.name-tag, .edge, [id^=stop-], .halo, #traveler)"))
+  boxes.map(it => BoundingBox {
+    x: (it.x - chart.x) * scale - 10.0,
+    y: (it.y - chart.y) * scale - 10.0,
+    width: it.width * scale + 20.0,
+    height: it.height * scale + 20.0,
+  })
+}
+
+fn is_in_any(point: Point, boxes: [BoundingBox]) -> Bool {
+  boxes.any(
+    it => 0.0 <= F64(point.x) - it.x <= it.width and 0.0 <= F64(point.y) - it.y <= it.height
+  )
+}
+
+fn is_near_any(point: Point, dots: [Point]) -> Bool { dots.any(it => it.distance_to(point) < 14.0) }
+
+// The card opens on scoop 2,175.
+fn circle_on(tab: BrowserTab, radii: [F64]) -> List<Point> {
+  center = scoop_centers(tab)[2174]
+  radii.flat_map(radius => List.filled_by(12, hour => center.moved(F64(hour) * 0.5236, radius)))
+}
+
+// The ring is white from 18 to 24, on a dark halo, and its scoop shows through the middle.
+fn expect_ring_seen(tab: BrowserTab, picture: Picture) {
+  expect picture.misses(circle_on(tab, [20.0, 22.0]), it => it.is_lit()) == []
+  expect picture.misses(circle_on(tab, [16.0, 26.0]), it => it.is_dark()) == []
+  expect picture.misses(circle_on(tab, [0.0]), it => not it.is_dark()) == []
+}
+
+// The lights are dots 8 wide and 18 apart, on a dark strip. Side lights run under them.
+fn expect_lights_seen(tab: BrowserTab, picture: Picture) {
+  (markers, dots) = (markers_on(tab), points_along(tab, "#lights", 18.0))
+  in_the_open = dots.filter(it => not is_in_any(it, markers))
+  gaps = points_along(tab, "#lights", 18.0, from: 9.0).filter(it => not is_in_any(it, markers))
+  expect in_the_open.size > dots.size / 2
+  expect picture.misses(in_the_open.flat_map(it => cross_at(it, 2)), it => it.is_lit()) == []
+  expect picture.misses(gaps.flat_map(it => cross_at(it, 1)), it => it.is_dark()) == []
+
+  side_dots = points_along(tab, "#side-lights", 12.0)
+  uncovered = side_dots.filter(it => not is_in_any(it, markers) and not is_near_any(it, dots))
+  expect side_dots.is_empty() or uncovered.size > 30
+  expect picture.misses(uncovered, it => it.is_lit()) == []
+
+  // The lights dim the salt, but mustn't hide any that they don't run over.
+  all_dots = dots + side_dots
+  expect_salt_seen(picture, scoop_centers(tab), it => {
+    if is_in_any(it, markers) or is_near_any(it, all_dots) { [] } else { [it] }
+  })
+}
+
+test "the lights and the ring are seen before and after a walk, and are gone once they're off" {
+  browser_only()
+  set_time_limit(120s)
+  tab = open_card()
+  cave = take_picture(tab, "lit cave")
+  expect_lights_seen(tab, cave)
+  expect_ring_seen(tab, cave)
+
+  tab.click("Seating plan")
+  wait(3s)
+  (walk, markers) = (take_picture(tab, "lit walk"), markers_on(tab))
+  trail = points_along(tab, "#trail", 12.0).filter(it => not is_in_any(it, markers))
+  expect trail.size > 100 and walk.misses(trail, it => it.is_lit()) == []
+  expect_ring_seen(tab, walk)
+
+  // Walking scoops pass over each other, so the color may be another's, or a pile of outlines.
+  walkers =
+    scoop_centers(tab).filter(it => not is_in_any(it, markers) and not is_near_any(it, trail))
+  unseen = walk.misses(walkers, it => not it.is_dark())
+  expect walkers.size > 1000
+  for center in unseen {
+    expect walk.colors_at(cross_at(center, 3)).any(it => not it.is_dark())
+  }
+
+  wait(4s)
+  seats = take_picture(tab, "lit seats")
+  expect_lights_seen(tab, seats)
+  expect_ring_seen(tab, seats)
+
+  were_lit = points_along(tab, "#lights", 18.0) + circle_on(tab, [21.0])
+  tab.click("Lights off")
+  expect take_picture(tab, "unlit seats").misses(were_lit, it => not it.is_lit()) == []
+}
+
+test "on a phone, the salt, the lights and the ring are seen" {
+  browser_only()
+  set_time_limit(120s)
+  tab = open_card(width: 390)
+  picture = take_picture(tab, "lit phone")
+  expect_lights_seen(tab, picture)
+  expect_ring_seen(tab, picture)
+}
+
+test "on the pass, each bar is seen in its family's color, and each link across both of its bars" {
+  browser_only()
+  set_time_limit(120s)
+  tab = open_card()
+  picture = take_picture(tab, "pass")
+  (bars, links) = (tab.bounding_boxes(css(".life rect")), tab.bounding_boxes(css(".life path")))
+  names = tab.texts(css(".lessons .name"))
+  expect names.size == 15
+  for i, name in names {
+    elephant = invented.herd.members.first_where(it => it.name == name) else panic("a stranger")
+
+    // A link covers a little of the bar, and never both of its ends.
+    (bar, y) = (bars[i], bars[i].y + bars[i].height / 2.0)
+    ends = picture.colors_in_window([(bar.x + 1.0, y), (bar.x + bar.width - 1.0, y)])
+    expect ends.any(it => picture.family_of(it) == elephant.family)
+  }
+
+  for link in links {
+    ends = picture.colors_in_window([(link.x, link.y + 1.0), (link.x, link.y + link.height - 1.0)])
+    expect ends.all(it => it.is_dark())
+  }
 }
