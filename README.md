@@ -16,15 +16,6 @@ It's written in Stet, whose pages are experimental. It has only been tried in Ch
     stet test           # runs the tests, which need Node 22.15 or later, and Chromium
     stet release        # writes the site to site/dist
 
-## Open questions
-
-- Should a fork be marked before its other branch has been dug? Today it is. Twelve of the 19 look
-  like a plain tunnel at first, and Brenda's does from 1932 to 1958.
-- Outside the cave, may the lights cross a stranger's salt? Today they take the aisles and cut across
-  a chamber, and name the same elephants as in the cave.
-- Should the keyboard be able to pick a scoop by its place? Today it reaches any scoop, but only by
-  its eater's name and the order of eating.
-
 ## The rules that it keeps
 
 The proofs cover the rules' code, for any record, and for calls that return. They don't rule out a
@@ -58,8 +49,9 @@ tested, in each arrangement.
 - Tested: on the page, each elephant's salt is on the cushion that has her row's number and her letter.
 
 **A tunnel continues where a calf followed, and forks where she tried another wall.** Habits are
-judged by the finished cave, so in an earlier year a fork's other branch may be still to come. A calf
-who took a side wall at a tunnel's very end, where nobody else dug on, has carried that tunnel on.
+judged by the finished cave, and don't change with the year. So a fork is marked even before its other
+branch is dug. Twelve of the 19 look like a plain tunnel at first, and Brenda's does from 1932 to 1958.
+A calf who took a side wall at a tunnel's very end, where nobody else dug on, has carried that tunnel on.
 - Proved: a calf who followed has no salt that's fewer steps from the entrance than her teacher's
   deepest, and some that's more. Nobody is followed by two pupils. A calf who forked either didn't
   lengthen the tunnel in that way, or has a fellow pupil who followed.
@@ -82,7 +74,8 @@ who took a side wall at a tunnel's very end, where nobody else dug on, has carri
 - "Watch the cave grow" waits for the scoops to walk back to the cave. That's tested too.
 - If the device asks for reduced motion, the scoops and the ring move at once.
 
-**Every lit route passes through elephants whose lives overlapped.**
+**Every lit route passes through elephants whose lives overlapped.** Outside the cave, the lights may
+cross a stranger's salt. They're paint, and the route is the elephants that they name.
 - Proved: a route is an unbroken walk through the cave, from its scoop to the entrance, in salt that
   was eaten earlier. It names the eater, her teacher and so on back to the first elephant, and it
   crosses nobody else's salt. Each of them was alive at the same time as the next. In the cave, the
@@ -91,13 +84,16 @@ who took a side wall at a tunnel's very end, where nobody else dug on, has carri
   last scoop of all 90 elephants, in each arrangement. Outside the cave the same elephants are named,
   and the lights take the aisles from each one's scoop.
 
-**A click follows the scoop that the pass offers with "Click to follow".** Where pointing has lit
-nothing, a click or a tap follows the closest scoop. That's so for a finger, while the scoops walk,
-and just after a button has scrolled the chart into view. Dragging a zoomed chart follows no new scoop.
+**A click follows the scoop that the pass offers with "Click to follow".** Pointing lights nothing during
+a walk, or just after a panel's button or a passenger's name has scrolled the chart into view. Then, and
+always for a finger, a click or a tap follows the closest scoop. Dragging a zoomed chart follows no new scoop.
 If the chart scrolls, zooms or pans under a resting mouse, the offer stands until the mouse moves.
 A button on the pass takes the lights from a resting mouse.
 - Tested: clicks on the corners of scoops, in each arrangement, with the window, year and zoom drawn
   at random. Each of the other cases has an example.
+
+**The keyboard reaches any scoop by its eater's name and the order of eating.** It can't pick one by its
+place.
 
 **No name tag covers the EXIT sign, another tag or the lit scoop.** The name over a walking scoop
 slides aside to keep off the sign, and to stay on the chart.
