@@ -11,10 +11,13 @@ airline safety card. Ninety elephants eat 2,563 scoops between 1726 and 2025. No
 
 It's written in Stet, whose pages are experimental. It has only been tried in Chromium.
 
-    stet run --watch    # serves the page
-    stet prove          # proves the claims
-    stet test           # runs the tests, which need Node 22.15 or later, and Chromium
-    stet release        # writes the site to site/dist
+    stet run --watch       # serves the page
+    stet prove             # proves the claims
+    stet test --scripts    # runs the tests, which need Node 22.15 or later, and Chromium
+    stet release           # writes the site to site/dist
+
+Without `--scripts`, the tests that read screenshots are left out. test/pictures.sh runs just those. Stet
+lists them as "Not tested" either way, so look for that script's own line.
 
 ## The rules that it keeps
 
@@ -32,6 +35,15 @@ over each other while they walk between arrangements.
   the count for a year takes in just the scoops that were eaten by then. The lists that the chart
   draws from have each scoop once, under its eater.
 - Tested: the polygons on the page cover exactly that area, in each arrangement and in several years.
+
+**The salt, the lights and the ring can be seen where the card says that they are, and at that size.**
+Lights and name tags are drawn over the salt, and may cover some.
+- Tested by measuring, to within a pixel: each elephant's salt, the opening route's lights and its ring.
+  That's done in each arrangement and zoomed in, in a wide window and on a phone, and during a walk.
+- Tested in screenshots of 2025: with the lights off, in each arrangement, every scoop fills its cell with
+  its family's color, and the rock beside it is untouched. The opening route's lights and ring, and the
+  salt round them, are seen in the cave, during a walk, in the seating plan and on a phone. After "Lights
+  off", neither the lights nor the ring is.
 
 **A scoop goes to the chamber whose sign describes it, and a sign's count is its chamber's area.**
 - Proved: a scoop is in a chamber's cells just if the sign names its eater's family, her tusk or that
@@ -84,6 +96,11 @@ cross a stranger's salt. They're paint, and the route is the elephants that they
   last scoop of all 90 elephants, in each arrangement. Outside the cave the same elephants are named,
   and the lights take the aisles from each one's scoop.
 
+**On the pass, each lesson falls within both the teacher's bar and the calf's.** A bar is a life, and runs
+to 2025 for the living.
+- Tested: all 90 bars and 89 links are measured on the screen, in a wide window and on a phone. In a
+  screenshot, those of the opening route are painted.
+
 **A click follows the scoop that the pass offers with "Click to follow".** Pointing lights nothing during
 a walk, or just after a panel's button or a passenger's name has scrolled the chart into view. Then, and
 always for a finger, a click or a tap follows the closest scoop. Dragging a zoomed chart follows no new scoop.
@@ -115,7 +132,7 @@ with the same dates keep the list's usual order, in both directions. A search fi
 
 ## The code
 
-It's all in site/src.
+The page is all in site/src. So is screenshots.mjs, which only reads pictures for pictures.tests.
 
 | Part | Files |
 |-|-|
