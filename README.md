@@ -6,6 +6,7 @@ airline safety card. Ninety elephants eat 2,563 scoops between 1726 and 2025. No
 - **Drag through the years,** or press Play, to watch the cave grow.
 - **Point anywhere,** and floor lights lead to the exit, naming each elephant who taught the next.
 - **Click or tap a scoop** to follow it. Escape turns the lights off, unless it's closing a menu.
+- **Switch the pass to "Onward"** to see whom she taught, and what came of it.
 - **Regroup** by family, drought or tusk, or into a seating plan. Your scoop wears a ring as it walks.
 - Without a pointer, use the buttons on the boarding pass and the panels, or the passenger list.
 
@@ -101,11 +102,31 @@ to 2025 for the living.
 - Tested: all 90 bars and 89 links are measured on the screen, in a wide window and on a phone. In a
   screenshot, those of the opening route are painted.
 
+**"Onward" is about whoever ate the lit scoop, in the year shown.** Her pupils are the calves that she had
+taught by then, that year included. Her heirs are her pupils, their pupils, and so on, and her line is
+herself and her heirs. An elephant is living in the year of her death. "15 living" counts only heirs.
+
+**In "Onward", a scoop is bright just if its way out of the cave passes through her salt.** That holds in
+any year and arrangement, and during walks, when bright salt passes over dark. Other salt is darker, but
+keeps its place, size and family's hue. Tags name her and her pupils, and not her teachers. With the lights
+off, nothing is darkened or picked out, and the signs read as they do in "Way out".
+
+**The bright area equals the pass's count for her line.** The pass's rows add up to that count, and so do
+the signs' first numbers and the timeline's picked-out parts. Her line's share is rounded to the nearest
+percent, halves up, and zero reads "under 1%".
+
+**Flipping the switch never changes the followed scoop or the year, or disturbs a walk.** The card opens on
+"Way out", and only "Light all their names" returns it there. The switch stays on the pass while the lights
+are off.
+
+**The whole tree can be walked by keys.** A pupil's row, or "Back to", follows that elephant's last scoop
+by the year shown. The year doesn't change, and the focus stays in the pass.
+
 **A click follows the scoop that the pass offers with "Click to follow".** Pointing lights nothing during
 a walk, or just after a panel's button or a passenger's name has scrolled the chart into view. Then, and
 always for a finger, a click or a tap follows the closest scoop. Dragging a zoomed chart follows no new scoop.
 If the chart scrolls, zooms or pans under a resting mouse, the offer stands until the mouse moves.
-A button on the pass takes the lights from a resting mouse.
+A button on the pass takes the lights from a resting mouse. The switch picks no scoop, so it leaves them.
 - Tested: clicks on the corners of scoops, in each arrangement, with the window, year and zoom drawn
   at random. Each of the other cases has an example.
 
@@ -127,6 +148,11 @@ who died first comes first, and the living come last. Sorting the other way reve
 with the same dates keep the list's usual order, in both directions. A search finds the dates as they read.
 - Tested: the whole list, both ways, by the header and by a phone's "Sort by", under five mixes of search
   and filter.
+
+**The passenger list's Heirs cover the whole record,** whatever the year or the switch. They sort as numbers,
+and a search finds them, as it does Scoops.
+
+**Each sign is on the rock, and the key's six families share one line.**
 
 **The card says that its data is invented.** That's tested. So are the figures on its panels.
 
