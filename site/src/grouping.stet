@@ -45,7 +45,7 @@ table tusk_site(tusk: Tusk) -> (Point, Point) {
 }
 
 table drought_site(number: Int) -> (Point, Point) {
-  0    => (Point(497, 540), Point(497, 410))
+  0    => (Point(497, 540), Point(530, 422))
   1    => (Point(623, 828), Point(623, 970))
   2    => (Point(875, 396), Point(875, 220))
   3    => (Point(1239, 444), Point(1285, 305))

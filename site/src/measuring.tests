@@ -18,6 +18,18 @@ pub fn appears_at(tab: BrowserTab, selector: Str, wanted: [BoundingBox]) -> Bool
   })
 }
 
+// Where the matches appear, in the chart's units.
+pub fn boxes_on_chart(tab: BrowserTab, selector: Str) -> List<BoundingBox> {
+  chart = tab.bounding_box(css("#chart"))
+  scale = 2240.0 / chart.width
+  tab.bounding_boxes(css(selector)).map(it => BoundingBox {
+    x: (it.x - chart.x) * scale,
+    y: (it.y - chart.y) * scale,
+    width: it.width * scale,
+    height: it.height * scale,
+  })
+}
+
 // The smallest box that has the points in it, with this much to spare on each side.
 pub fn box_round(points: [Point], across: Int = 0, down: Int = 0) -> BoundingBox {
   (xs, ys) = (points.map(it => it.x).sorted(), points.map(it => it.y).sorted())

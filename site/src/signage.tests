@@ -1,7 +1,9 @@
-import test_tabs { BrowserTab, css, open_tab, wait }
+import test_tabs { BoundingBox, BrowserTab, css, open_tab, wait }
 import ./grid { Point }
 import ./invention { invented }
+import ./measuring { box_round_cells, boxes_on_chart }
 import ./reading { lines_of, point_of, point_on_chart, scoop_centers }
+import ./mountain
 
 with test_tabs
 
@@ -118,4 +120,40 @@ test "however the reader changes their mind, scoops arrive to the scenery and si
   }
 
   expect setting == setting_of(tab) and signs == tab.texts(css(".sign"))
+}
+
+// The grass reaches 6 below the skyline.
+fn is_under_grass(x: F64, y: F64) -> Bool {
+  next = mountain.skyline.find_where(it => F64(it.x) > x) else return false
+  (left, right) = (mountain.skyline[next - 1], mountain.skyline[next])
+  y > F64(left.y + 6) + F64(right.y - left.y) * (x - F64(left.x)) / F64(right.x - left.x)
+}
+
+fn is_on_rock(box: BoundingBox) -> Bool {
+  box.y + box.height <= 1200.0
+    and List
+      .filled_by(21, i => box.x + box.width * F64(i) / 20.0)
+      .all(x => is_under_grass(x, box.y))
+}
+
+fn expect_signs_in_the_clear(tab: BrowserTab) {
+  (words, boxes) = (tab.texts(css(".sign text")), boxes_on_chart(tab, ".sign text"))
+  cells = scoop_centers(tab).map(it => box_round_cells([it]))
+  misplaced = List.filled_by(boxes.size, i => i).filter(i => {
+    not is_on_rock(boxes[i]) or cells.any(it => it.overlaps(boxes[i]))
+  })
+
+  expect boxes.size >= 6 and misplaced.map(i => words[i]) == []
+}
+
+test "in any window, every sign is inside the mountain's edge, and off the salt" {
+  set_time_limit(120s)
+  (width, height) = each((390, 800), (1280, 640), (1440, 900))
+  tab = open_tab("/")
+  tab.resize(width, height)
+  tab.set_reduced_motion(true)
+  for title in ["By drought", "By family", "By tusk"] {
+    tab.click(title)
+    expect_signs_in_the_clear(tab)
+  }
 }
