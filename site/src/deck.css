@@ -26,11 +26,14 @@ section :global([role="tabpanel"]) { display: block; margin: 0; padding: 0; bord
 .key li { margin: 0 }
 .key .unit { flex-grow: 1 }
 
+/* The families close ranks before they wrap, and then they wrap together. */
+.families { display: flex; flex: 99 1 auto; gap: 0.3rem; justify-content: space-between; max-width: 30.5em; white-space: nowrap }
+
 @media (width < 64rem) {
   #deck { grid-template-columns: minmax(0, 1fr) }
 }
 
 @media (width < 40rem) {
   section :global([role="tabpanel"]) { margin: 0 calc(-1 * var(--margin)); border-radius: 0 }
-  .key { column-gap: 0.6rem; font-size: 0.72rem }
+  .key { column-gap: 0.6rem; font-size: min(0.72rem, 3.4vw) }
 }

@@ -56,9 +56,11 @@ view Key() {
     <li class="unit">
       <span class="swatch"></span>"One cell is one scoop of salt. Each patch is one elephant."
     </li>
-    for family in Family.all {
-      <li class="family-{family.name}"><span class="swatch"></span>{family.label}</li>
-    }
+    <li class="families">
+      for family in Family.all {
+        <span class="family-{family.name}"><span class="swatch"></span>{family.label}</span>
+      }
+    </li>
   </ul>
 }
 

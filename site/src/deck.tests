@@ -57,3 +57,19 @@ test "the followed scoop sits in the seat that its boarding pass gives" {
   letter_y = tab.attribute(css("#chart text", text: "C"), "y")?.to_int() else 0
   expect (ring_center(tab).x - row_x).abs() <= 42 and (ring_center(tab).y - letter_y).abs() <= 50
 }
+
+test "the key's six families share a line, which at 1280 by 640 is its only one" {
+  set_time_limit(120s)
+  tab = open_tab("/")
+  for (width, height) in [
+    (320, 640), (390, 800), (700, 900), (1024, 768), (1440, 900), (1280, 640),
+  ] {
+    tab.resize(width, height)
+    (key, families) =
+      (tab.bounding_box(css(".key")), tab.bounding_boxes(css(".key [class^=family]")))
+    expect families.size == 6 and families.all(it => it.y == families[0].y and it.height < 24.0)
+    expect families[5].x + families[5].width <= key.x + key.width
+  }
+
+  expect tab.bounding_box(css(".key .unit")).y == tab.bounding_box(css(".key .family-fig")).y
+}
