@@ -18,6 +18,7 @@ pub view Manifest() {
     column("tusk", "Favors", filter: true),
     column("seat", "Seat"),
     column("scoops", "Scoops", numeric: true),
+    column("heirs", "Heirs", numeric: true),
   ]
   live table = data_table.table(everyone, it => it.name, @columns, @query, on.query: @query = value)
 

@@ -15,6 +15,7 @@ test "a passenger's row has her details, and counts the scoops that the chart dr
     "Right tusk",
     "1F",
     "{salt_of(tab, 2).size}",
+    "13",
   ]
 }
 
@@ -136,5 +137,35 @@ test "sorted by Lived either way, the list is in order of birth, whatever is sea
   for (choice, direction) in [("Lived, ascending", 1), ("Lived, descending", -1)] {
     if is_phone { tab.type("Sort by", choice) } else { tab.click("Lived") }
     expect names_on(tab) == by_birth(usual, direction)
+  }
+}
+
+test "Heirs sorts as a number, and covers the whole record whatever the year" {
+  set_time_limit(120s)
+  is_phone = each(false, true)
+  tab = open_tab("/")
+  if is_phone { tab.resize(390, 800) }
+  tab.type("Year", "1850")
+  tab.type("Rows per page", "100")
+  if is_phone {
+    tab.type("Sort by", "Heirs, descending")
+  } else {
+    for _ in 0..2 { tab.click("Heirs") }
+  }
+
+  heirs = tab.texts(css("tbody tr > :nth-child(9)")).filter_map(it => it.to_int())
+  expect names_on(tab)[..7]
+    == ["Carol", "Chausiku", "Constance", "Ekua", "Bridget", "Bianca", "Binta"]
+  expect heirs[..7] == [89, 88, 59, 44, 29, 28, 14]
+  expect heirs == heirs.sorted().reversed() and heirs.size == 90 and heirs.find(0) == 70
+}
+
+test "the list fits the card in any window" {
+  set_time_limit(120s)
+  tab = open_tab("/")
+  for width in [360, 700, 768, 820, 960, 1024] {
+    tab.resize(width, 900)
+    wait(1s)
+    expect tab.bounding_box(css("table")).width <= tab.bounding_box(css("#manifest")).width
   }
 }

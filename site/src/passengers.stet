@@ -2,6 +2,7 @@
 import fields
 import ./cabin { seat_of }
 import ./herd { Elephant }
+import ./lineage { line_of }
 import ./record { Record }
 import ./years
 
@@ -17,6 +18,7 @@ pub data Passenger {
   tusk: Text,
   seat: Text,
   scoops: Int,
+  heirs: Int,
 }
 
 pub Passenger is fields.Fields
@@ -40,6 +42,7 @@ pub fn passengers_of(record: Record) -> List<Passenger> {
       tusk: elephant.tusk.label,
       seat: seat_of(record.herd, id).label(),
       scoops: record.scoops.count(it => it.eater == id),
+      heirs: line_of(record, id, years.last).heirs.size,
     }
   })
 }
