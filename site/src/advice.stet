@@ -1,4 +1,5 @@
 // The words of the safety instructions, whose figures come from the whole record.
+import ./legacy { percent }
 import ./record { Record }
 import ./years
 
@@ -60,5 +61,3 @@ pub fn deepest_scoop(record: Record) -> Int {
 }
 
 fn calves(count: Int) -> Text { count.with_noun("calf", "calves") }
-
-fn percent(part: Int, whole: Int) -> Int { (200 * part + whole) / (2 * whole) }
