@@ -1,6 +1,13 @@
-aside { display: grid; grid-template-columns: repeat(auto-fit, minmax(min(18rem, 100%), 1fr)); gap: 1rem; align-content: start; align-items: start }
+aside { display: flex; flex-wrap: wrap; gap: 1rem; align-content: start; align-items: start }
+.ticket, .lessons, .pupils { flex: 1 1 18rem; min-width: 0 }
 h2, p, dl, dd, ol, li { margin: 0; padding: 0 }
 h2 { font-size: 0.95rem; font-weight: 700 }
+
+/* The switch is level with the chart's tabs, and in their inks. */
+.segmented { display: flex; width: 100%; height: 2.4rem; margin-bottom: -0.4rem; padding: 0; border-radius: 0.5rem; background: #e6e9ee }
+.segmented button { flex: 1 1 0; height: 100%; border-radius: 0.5rem; color: var(--ink); font-size: 0.95rem; font-weight: 700 }
+.segmented button:hover { background: var(--yellow) }
+.segmented button[aria-pressed="true"] { background: var(--ink); box-shadow: none; color: white }
 
 .ticket { position: relative; border: 2px solid var(--ink); border-radius: 0.6rem; background: white; overflow: hidden }
 .ticket h2 { display: flex; align-items: baseline; justify-content: space-between; padding: 0.55rem 0.8rem; background: var(--family, var(--sky)) }
@@ -17,7 +24,7 @@ dd { font-size: 0.83rem; font-weight: 700; white-space: nowrap }
 .buttons .ghost { margin-left: auto }
 
 ol { margin: 0.35rem 0 0.5rem; list-style: none }
-li button { display: grid; grid-template-columns: 1.1rem 5.6rem 1fr 4rem; gap: 0.3rem; align-items: center; width: 100%; height: 1.5rem; min-height: 0; padding: 0; font-size: 0.85rem }
+li button, .own { display: grid; grid-template-columns: 1.1rem 5.6rem 1fr 4rem; gap: 0.3rem; align-items: center; width: 100%; height: 1.5rem; min-height: 0; padding: 0; font-size: 0.85rem }
 li button:hover { background: #17233b10 }
 .name { font-weight: 700; white-space: nowrap }
 .name :global(svg), .note :global(svg) { display: inline; width: 0.95em; height: 0.95em; margin-left: 0.2em; color: var(--red); vertical-align: -0.1em }
@@ -25,3 +32,16 @@ li button:hover { background: #17233b10 }
 .life { width: 100%; height: 1.5rem; overflow: visible }
 .life rect { fill: var(--family) }
 .life path { stroke: var(--ink); stroke-width: 2; stroke-linecap: round; vector-effect: non-scaling-stroke }
+
+.pupils { border-radius: 0.2rem; outline-offset: 0.25rem }
+#heirs { font-size: 1.45rem; font-weight: 700; line-height: 1.3; letter-spacing: -0.02em }
+#share { font-size: 0.85rem }
+.pupils ol { margin: 0.6rem 0; border-top: 1px solid #c9d1dc }
+.pupils li { border-bottom: 1px solid #c9d1dc }
+.pupils li button, .own { grid-template-columns: 5.6rem 2.2rem 1fr 2.5rem; height: 2.2rem }
+.own .name { grid-column: span 2; font-weight: 400 }
+.pupils button .name { text-decoration: underline; text-underline-offset: 0.15em }
+.portion { width: 100%; height: 1.5rem }
+.portion rect { fill: var(--family) }
+.count { font-weight: 700; font-variant-numeric: tabular-nums; text-align: right }
+.back { margin-bottom: 0.6rem }

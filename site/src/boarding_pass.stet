@@ -1,18 +1,22 @@
-// Says who ate the lit scoop, and lists the lessons that led to it.
+// Says who ate the lit scoop, and lists the lessons that led to it or that came after.
 import icons { Icon }
 import ./cabin { seat_of }
 import ./calendar
 import ./herd { Elephant }
 import ./invention { invented }
+import ./legacy
+import ./lineage { Line }
+import ./onward { Direction }
 import ./route { Route }
 import ./selection
 import ./years
 
 pub view BoardingPass() {
   <aside aria-label="Boarding pass">
+    <Switch/>
     if selection.lit_route is some(route) {
       <Ticket scoop={route.steps[0]}/>
-      <Lessons route={route}/>
+      if onward.line is some(line) { <Pupils line={line}/> } else { <Lessons route={route}/> }
     } else {
       <div class="ticket">
         <h2>"Floor lights are off"</h2>
@@ -27,6 +31,16 @@ pub view BoardingPass() {
       </div>
     }
   </aside>
+}
+
+view Switch() {
+  <div class="segmented" role="group" aria-label="Direction">
+    for direction in Direction.all {
+      <button aria-pressed={direction == onward.direction} on.click={onward.choose(direction)}>
+        {direction.label}
+      </button>
+    }
+  </div>
 }
 
 view Ticket(scoop: Int) {
@@ -87,9 +101,7 @@ view Lessons(route: Route) {
         <li class="family-{elephant.family.name}">
           <button class="plain" data-tip={lesson_of(elephant)} on.click={selection.follow(stop)}>
             <span class="order">"{i + 1}"</span>
-            <span class="name">
-              {elephant.name} if elephant.habit == :forked { <Icon name={icons.split}/> }
-            </span>
+            <Name elephant={elephant}/>
             <Life elephant={elephant}/>
             <span class="dates">{elephant.dates()}</span>
           </button>
@@ -102,6 +114,12 @@ view Lessons(route: Route) {
       " marks a calf who tried another wall."
     </p>
   </div>
+}
+
+view Name(elephant: Elephant) {
+  <span class="name">
+    {elephant.name} if elephant.habit == :forked { <Icon name={icons.split}/> }
+  </span>
 }
 
 // The link reaches up into the row above, which is her teacher's.
@@ -125,4 +143,55 @@ view Life(elephant: Elephant) {
 fn lesson_of(calf: Elephant) -> Text {
   teacher = calf.teacher else return "{calf.name} {calf.habit.label} in {calf.learned}."
   "{invented.herd.members[teacher].name} taught {calf.name} in {calf.learned}, and she {calf.habit.label}."
+}
+
+// A button keeps the focus as it passes from one elephant to the next. If it goes, the tabindex
+// keeps the focus in the pass.
+view Pupils(line: Line) {
+  live head = invented.herd.members[line.head]
+  live rows = legacy.rows_of(invented, line)
+
+  <div class="pupils" role="group" aria-labelledby="whom" tabindex="-1">
+    <h2 id="whom">"Whom she taught"</h2>
+    <p id="heirs">{legacy.heirs_text(invented, line)}</p>
+    <p id="share">{legacy.share_text(line.scoops.size, calendar.eaten)}</p>
+    <ol>
+      <li class="own family-{@head.family.name}">
+        <span class="name">"Her own"</span>
+        <Portion rows={@rows} row={0}/>
+      </li>
+      for i, id in line.pupils key i {
+        pupil = invented.herd.members[id]
+        <li class="family-{pupil.family.name}">
+          <button
+            class="plain"
+            data-tip={lesson_of(pupil)}
+            on.click={selection.follow_elephant_so_far(id)}
+          >
+            <Name elephant={pupil}/>
+            <span class="dates">"{pupil.learned}"</span>
+            <Portion rows={@rows} row={i + 1}/>
+          </button>
+        </li>
+      }
+    </ol>
+    if @head.teacher is some(teacher) {
+      <button class="small back" on.click={selection.follow_elephant_so_far(teacher)}>
+        <Icon name={icons.chevron_left}/>"Back to {invented.herd.members[teacher].name}"
+      </button>
+    }
+    <p class="note">
+      "Her line is herself, her pupils, their pupils and so on. A pupil's row has the year of her lesson, and her own line's scoops. "
+      <Icon name={icons.split}/>
+      " marks a calf who tried another wall."
+    </p>
+  </div>
+}
+
+// Each bar begins where the one above it ends, so that together they span her line's scoops.
+view Portion(rows: List<Int>, row: Int) {
+  <svg class="portion" viewBox="0 0 {rows.sum()} 20" preserveAspectRatio="none" aria-hidden="true">
+    <rect x={rows[..row].sum()} y="5" width={rows[row]} height="10"/>
+  </svg>
+  <span class="count">{rows[row].with_commas()}</span>
 }

@@ -4,6 +4,7 @@ import ./arrangement { Arrangement }
 import ./calendar
 import ./deck
 import ./invention { invented }
+import ./onward
 import ./scenes
 import ./selection
 import ./stage
@@ -69,7 +70,10 @@ fn demonstrate(topic: Advice) {
     :own_salt => selection.follow_elephant(advice.hungriest(invented))
     :follow => play_once_in_cave()
     :fork => show_first_fork()
-    :exit => selection.follow(advice.deepest_scoop(invented))
+    :exit => {
+      onward.choose(:way_out)
+      selection.follow(advice.deepest_scoop(invented))
+    }
     else => {}
   }
 

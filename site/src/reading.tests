@@ -89,3 +89,12 @@ pub fn click_on_chart(tab: BrowserTab, point: Point) {
   tab.pointer_down()
   tab.pointer_up()
 }
+
+// The rows of "Whom she taught", as in "Brenda forked 1932 84".
+pub fn pass_rows(tab: BrowserTab) -> List<Text> {
+  List.filled_by(tab.count(css(".pupils li")), i => {
+    row = ".pupils li:nth-child({i + 1})"
+    marks = List.filled(tab.count(css("{row} .name svg")), Text("forked"))
+    (tab.texts(css("{row} .name")) + marks + tab.texts(css("{row} :is(.dates, .count)"))).join(" ")
+  })
+}

@@ -55,6 +55,11 @@ pub fn follow_elephant(elephant: Int) {
   follow(invented.scoops.find_last_where(it => it.eater == elephant) else return)
 }
 
+// This follows the last scoop that she had eaten by the year shown, so the year stays as it is.
+pub fn follow_elephant_so_far(elephant: Int) {
+  follow(invented.scoops[..calendar.eaten].find_last_where(it => it.eater == elephant) else return)
+}
+
 pub fn follow_closest(point: Point) { @followed = grid.closest(stage.positions, point) }
 
 // A browser rounds a click to whole pixels but not a move, so the scoop that's closest to a click
