@@ -21,12 +21,12 @@
 html { background: #c9d1dc }
 body { padding: clamp(0rem, 2vw - 0.75rem, 0.9rem); background: none; color: var(--ink) }
 
-.family-acacia { --family: #ff7f73 }
-.family-baobab { --family: #f7bd45 }
-.family-cedar { --family: #45cdb0 }
-.family-doum { --family: #e58ae6 }
-.family-ebony { --family: #5fb0ff }
-.family-fig { --family: #a9d152 }
+.family-acacia { --family: #ff7f73; --darkened: #8b4843 }
+.family-baobab { --family: #f7bd45; --darkened: #725a28 }
+.family-cedar { --family: #45cdb0; --darkened: #27695b }
+.family-doum { --family: #e58ae6; --darkened: #7b4b7d }
+.family-ebony { --family: #5fb0ff; --darkened: #356292 }
+.family-fig { --family: #a9d152; --darkened: #52652c }
 
 /* The sky is the one part of the chart where buttons can't hide a scoop. */
 .zoomable-buttons { inset: 0.5rem auto auto 0.5rem }

@@ -8,4 +8,10 @@ svg { display: block; width: 100%; background: var(--sky); user-select: none; cu
 .salt .shade-1 { fill: color-mix(in srgb, var(--family) 50%, white) }
 .salt .shade-2 { fill: color-mix(in srgb, var(--family) 80%, black) }
 .dimmed path:not(.named) { fill-opacity: 0.78 }
+
+/* Darkened salt is solid, since scoops that were see-through would brighten as they piled up. */
+.salt .darkened { fill: var(--darkened) }
+.salt .darkened.shade-1 { fill: color-mix(in srgb, var(--darkened) 92%, white) }
+.salt .darkened.shade-2 { fill: color-mix(in srgb, var(--darkened) 88%, black) }
+
 .seams { stroke: var(--rock); stroke-width: 2.5; stroke-linecap: round }

@@ -5,6 +5,7 @@ import ./grid { Point, rounded }
 import ./invention { invented }
 import ./labels { exit_sign }
 import ./lights { Lights }
+import ./onward
 import ./paths
 import ./pictogram { ExitSign }
 import ./scenery { Mountain }
@@ -54,19 +55,29 @@ view Footprints() {
 
 // Each elephant's scoops are one path, which is far quicker to move than an element for each scoop.
 view Salt() {
-  live named = (selection.lit_route?.stops else []).map(stop => invented.scoops[stop].eater)
+  live named: List<Int> = if onward.line is none and selection.lit_route is some(route) {
+    route.stops.map(stop => invented.scoops[stop].eater)
+  } else {
+    []
+  }
+
+  // Bright salt is drawn last, so that dark salt can't hide it during a walk.
+  live order = List.filled_by(invented.herd.members.size, id => id).sorted_by(id => not is_dark(id))
 
   <g class="salt" class.dimmed={not @named.is_empty() and not stage.is_moving}>
-    for id, elephant in invented.herd.members key id {
+    for id in @order key id {
       <path
         id="salt-{id}"
-        class="family-{elephant.family.name} shade-{shade_by_eater[id]}"
+        class="family-{invented.herd.members[id].family.name} shade-{shade_by_eater[id]}"
         class.named={@named.has(id)}
+        class.darkened={is_dark(id)}
         d={paths.hexagons(scoops_by_eater[id].filter_map(scoop => stage.positions.get(scoop)))}
       />
     }
   </g>
 }
+
+fn is_dark(elephant: Int) -> Bool { onward.line is some(line) and not line.has(elephant) }
 
 view Seams() {
   live seams = seams_in(invented, stage.layout.hollow)

@@ -25,6 +25,11 @@ section :global([role="tabpanel"]) { display: block; margin: 0; padding: 0; bord
 .key { display: flex; flex-wrap: wrap; gap: 0.2rem 0.9rem; margin: 0; padding: 0.45rem 0.8rem; font-size: 0.8rem; list-style: none }
 .key li { margin: 0 }
 .key .unit { flex-grow: 1 }
+.brightness { display: flex; gap: 0.9rem }
+.swatch.darkened { background: #626a7a }
+
+/* It keeps its room, so that pointing doesn't move the slider. */
+.brightness.unlit { visibility: hidden }
 
 /* The families close ranks before they wrap, and then they wrap together. */
 .families { display: flex; flex: 99 1 auto; gap: 0.3rem; justify-content: space-between; max-width: 30.5em; white-space: nowrap }

@@ -4,6 +4,7 @@ import ./arrangement { Arrangement }
 import ./boarding_pass { BoardingPass }
 import ./chart { Chart }
 import ./herd { Family }
+import ./onward { Direction }
 import ./selection
 import ./stage
 import ./timeline { Timeline }
@@ -25,6 +26,11 @@ table announcement_for(shown: Arrangement) -> Str {
   :cabin              => "Each elephant is seated with all the salt that she ate. Light eaters enjoy extra legroom."
 }
 
+table invitation_for(direction: Direction) -> Str {
+  :way_out => "Point anywhere to light the way out."
+  :onward  => "Point anywhere to see who came after."
+}
+
 pub view Deck() {
   <div id="deck" tabindex="-1">
     <section aria-label="The chart">
@@ -40,7 +46,7 @@ pub view Deck() {
       <tabs.Panel id="arrangements">
         <p class="announcement">
           "{announcement_for(stage.chosen)} "
-          <strong>"Point anywhere to light the way out."</strong>
+          <strong>{invitation_for(onward.direction)}</strong>
         </p>
         <Chart/>
         <Key/>
@@ -56,6 +62,12 @@ view Key() {
     <li class="unit">
       <span class="swatch"></span>"One cell is one scoop of salt. Each patch is one elephant."
     </li>
+    if onward.direction == :onward {
+      <li class="brightness" class.unlit={onward.line is none}>
+        <span><span class="swatch"></span>"Bright: her line"</span>
+        <span><span class="swatch darkened"></span>"Darker: everyone else"</span>
+      </li>
+    }
     <li class="families">
       for family in Family.all {
         <span class="family-{family.name}"><span class="swatch"></span>{family.label}</span>

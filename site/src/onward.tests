@@ -1,7 +1,10 @@
 // The switch, and what the card shows in "Onward". The ticket's cases are numbered.
 import test_tabs { BrowserTab, css, open_tab, wait }
 import ./grid { Point }
-import ./reading { click_on_chart, pass_rows, point_on_chart }
+import ./invention { invented }
+import ./reading {
+  bright_scoops, click_on_chart, pass_rows, point_on_chart, ring_center, scoop_centers,
+}
 
 with test_tabs
 
@@ -34,6 +37,7 @@ test "1: Barika has no heirs yet, and the keyboard goes back three teachers to B
   tab.click("Onward")
   expect setting(tab) == ["Onward"] and tab.texts(css("aside h2"))[1..] == ["Whom she taught"]
   expect summary(tab) == ["No heirs yet", "Her line ate 24 of 2,563 scoops (1%)"]
+  expect bright_scoops(tab).map(it => invented.eater_of(it).name) == List.filled(24, Text("Barika"))
 
   tab.focus("Back to Beryl")
   for teacher in ["Beryl", "Brenda", "Bette"] {
@@ -57,11 +61,17 @@ test "2: nearly half the salt came of Ekua's lesson" {
 test "3: Ekua's line is followed into the droughts' chambers, until the lights go off" {
   set_time_limit(120s)
   tab = open_onward("Ekua")
+  bright = bright_scoops(tab)
+  expect bright.size == 1252
   tab.click("By drought")
-  wait(7s)
+  wait(3s)
+  expect tab.count(css("#trail")) == 1 and bright_scoops(tab) == bright
+  wait(4s)
+  expect tab.count(css("#trail")) == 0 and bright_scoops(tab) == bright
 
   tab.click("Lights off")
   expect setting(tab) == ["Onward"] and summary(tab) == []
+  expect bright_scoops(tab).size == 2563
 
   click_on_chart(tab, Point(1792, 648))
   expect setting(tab) == ["Onward"] and tab.is_visible("Whom she taught")
@@ -160,4 +170,38 @@ test "the focus stays in the pass when the button that had it goes" {
   // The row that has the focus is now another pupil's, and mustn't keep Ekua's tooltip.
   wait(1s)
   expect tab.texts(css(":popover-open")).all(it => not it.contains("Constance taught"))
+}
+
+test "the invitation and the key explain whichever way the switch is set" {
+  tab = open_tab("/")
+  expect tab.texts(css(".announcement strong")) == ["Point anywhere to light the way out."]
+  expect not tab.is_visible("Bright: her line") and tab.count(css(".darkened")) == 0
+  tab.click("Onward")
+  expect tab.texts(css(".announcement strong")) == ["Point anywhere to see who came after."]
+  expect tab.is_visible("Bright: her line") and tab.is_visible("Darker: everyone else")
+  tab.click("Lights off")
+  expect not tab.is_visible("Bright: her line")
+}
+
+test "flipping the switch changes nothing about a walk, the followed scoop or a year that's playing" {
+  set_time_limit(120s)
+  (flipped, untouched) = (open_tab("/"), open_tab("/"))
+  for tab in [flipped, untouched] {
+    tab.set_frame_rate(4)
+    tab.type("Year", "1780")
+    tab.click("Earlier scoop")
+    tab.click("By family")
+    tab.click("Play")
+  }
+
+  for choice in ["Onward", "Way out", "Onward"] {
+    wait(1010ms)
+    flipped.click(choice)
+    wait(500ms)
+    expect flipped.count(css("#trail")) == 1 and flipped.is_visible("Pause")
+    expect flipped.value("Year") == untouched.value("Year")
+    expect lit_scoop(flipped) == lit_scoop(untouched)
+    expect ring_center(flipped) == ring_center(untouched)
+    expect scoop_centers(flipped) == scoop_centers(untouched)
+  }
 }

@@ -76,6 +76,13 @@ fn Color.is_dark(self) -> Bool { max(@red, max(@green, @blue)) < 110 }
 // The lights are cream and the ring is white, and the palest salt is neither.
 fn Color.is_lit(self) -> Bool { @red > 240 and @green > 240 and @blue > 200 }
 
+// How light it looks, from 0 to 1, as WCAG has it.
+fn Color.luminance(self) -> F64 {
+  [red, green, blue] = [@red, @green, @blue].map(it => ((F64(it) / 255.0 + 0.055) / 1.055).pow(2.4))
+    else panic("a color has three parts")
+  0.2126 * red + 0.7152 * green + 0.0722 * blue
+}
+
 // In radians. Mixing in white or black doesn't change it.
 fn Color.hue(self) -> F64 {
   (3.0.sqrt() * F64(@green - @blue)).atan2(F64(2 * @red - @green - @blue))
@@ -170,8 +177,8 @@ fn is_in_any(point: Point, boxes: [BoundingBox]) -> Bool {
 fn is_near_any(point: Point, dots: [Point]) -> Bool { dots.any(it => it.distance_to(point) < 14.0) }
 
 // The card opens on scoop 2,175.
-fn circle_on(tab: BrowserTab, radii: [F64]) -> List<Point> {
-  center = scoop_centers(tab)[2174]
+fn circle_on(tab: BrowserTab, radii: [F64], scoop: Int = 2174) -> List<Point> {
+  center = scoop_centers(tab)[scoop]
   radii.flat_map(radius => List.filled_by(12, hour => center.moved(F64(hour) * 0.5236, radius)))
 }
 
@@ -266,5 +273,93 @@ test "on the pass, each bar is seen in its family's color, and each link across 
   for link in links {
     ends = picture.colors_in_window([(link.x, link.y + 1.0), (link.x, link.y + link.height - 1.0)])
     expect ends.all(it => it.is_dark())
+  }
+}
+
+fn is_of_ekuas_line(elephant: Int) -> Bool {
+  calf = invented.herd.members[elephant]
+  calf.name == "Ekua" or (calf.teacher is some(teacher) and is_of_ekuas_line(teacher))
+}
+
+// Darkened salt has to be well clear of both the bright salt and the cushions, which are at 0.04.
+fn Color.is_salt(self, is_bright: Bool) -> Bool {
+  if is_bright { @luminance() > 0.22 } else { 0.08 < @luminance() < 0.16 }
+}
+
+fn open_ekuas_line(width: Int = 1440) -> BrowserTab {
+  tab = open_card(width: width)
+  tab.click("Onward")
+  tab.click("Ekua")
+  wait(1s)
+  tab
+}
+
+test "in Onward, her line is seen bright, and other salt darker but in its own hue" {
+  browser_only()
+  set_time_limit(120s)
+  (title, width) = each(
+    ("The cave", 1440),
+    ("By family", 1440),
+    ("By drought", 390),
+    ("By tusk", 1440),
+    ("Seating plan", 1440),
+  )
+
+  tab = open_ekuas_line(width: width)
+  tab.set_reduced_motion(true)
+  tab.click(title)
+  wait(1s)
+  (picture, centers) = (take_picture(tab, "{title} onward"), scoop_centers(tab))
+  markers = markers_on(tab)
+  dots = points_along(tab, "#lights", 9.0) + points_along(tab, "#side-lights", 12.0)
+  in_the_open = List.filled_by(centers.size, it => it).filter(it => {
+    not is_in_any(centers[it], markers) and not is_near_any(centers[it], dots)
+  })
+
+  expect in_the_open.size > 2000
+  for family in Family.all {
+    for is_hers in [true, false] {
+      scoops = in_the_open.filter(it => {
+        invented.eater_of(it).family == family
+          and is_of_ekuas_line(invented.scoops[it].eater) == is_hers
+      })
+
+      wrong = picture.misses(scoops.flat_map(it => cross_at(centers[it], 4)), color => {
+        (picture.key[Int(family)].hue() - color.hue()).cos() > 0.96 and color.is_salt(is_hers)
+      })
+
+      expect wrong == []
+    }
+  }
+
+  expect picture.misses(circle_on(tab, [20.0, 22.0], scoop: 421), it => it.is_lit()) == []
+}
+
+test "in Onward, walking salt is as bright or as dark as it was, and the dark never hides the bright" {
+  browser_only()
+  set_time_limit(120s)
+  tab = open_ekuas_line()
+  tab.click("By drought")
+  wait(2s)
+  (picture, centers) = (take_picture(tab, "onward walk"), scoop_centers(tab))
+  (markers, trail) = (markers_on(tab), points_along(tab, "#trail", 12.0))
+  var hers = List<Point>(), others = List<Point>()
+  for scoop, center in centers {
+    if is_of_ekuas_line(invented.scoops[scoop].eater) {
+      hers.push(center)
+    } else {
+      others.push(center)
+    }
+  }
+
+  others.retain(it => not is_near_any(it, hers))
+  for (walkers, is_hers) in [(hers, true), (others, false)] {
+    in_the_open = walkers.filter(it => not is_in_any(it, markers) and not is_near_any(it, trail))
+    expect in_the_open.size > 500
+
+    // Another walker's outline may cross the center.
+    for center in picture.misses(in_the_open, it => it.is_salt(is_hers)) {
+      expect picture.colors_at(cross_at(center, 3)).any(it => it.is_salt(is_hers))
+    }
   }
 }

@@ -98,3 +98,16 @@ pub fn pass_rows(tab: BrowserTab) -> List<Text> {
     (tab.texts(css("{row} .name")) + marks + tab.texts(css("{row} :is(.dates, .count)"))).join(" ")
   })
 }
+
+// The numbers of the scoops on show that aren't darkened, counting from 0.
+pub fn bright_scoops(tab: BrowserTab) -> List<Int> {
+  var bright = List<Int>()
+  for elephant, hers in invented.scoops_by_eater() {
+    if tab.count(css("#salt-{elephant}.darkened")) > 0 { continue }
+    bright.extend(
+      hers[..(tab.attribute(css("#salt-{elephant}"), "d") else "").bytes.count(it => it == 'M')]
+    )
+  }
+
+  bright.sorted()
+}
