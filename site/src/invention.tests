@@ -26,3 +26,10 @@ test "a tunnel is continued at most once, so any other pupil makes a fork" {
   expect Set.of(followed).size == followed.size
   expect invented.herd.members.any(it => it.habit == :forked)
 }
+
+// The pass lists pupils by their positions, and a pupil's row and tag both need a scoop of hers.
+test "the elephants are in the order that they were taught, and each ate in the year of her lesson" {
+  lessons = invented.herd.members.map(it => it.learned)
+  expect lessons == lessons.sorted()
+  expect invented.scoops_by_eater().map(it => invented.scoops[it[0]].year) == lessons
+}

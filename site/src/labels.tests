@@ -31,3 +31,16 @@ test "every route's tags find room on the chart, off the seats, the signs and ea
     }
   }
 }
+
+// They're placed in order, so this covers the years when she had only some of her pupils.
+test "in Onward, every scoop's tags find room for its eater and all her pupils" {
+  set_time_limit(120s)
+  (shown, font_size) = (arrangement.all[each(0..arrangement.all.size)], each(26, 54))
+  (layout, taken) = (shown.lay_out(invented), taken_in(shown))
+  firsts = invented.scoops_by_eater().map(it => it[0])
+  for scoop, eaten in invented.scoops {
+    named = [scoop] + firsts.filter(it => invented.eater_of(it).teacher == eaten.eater)
+    tags = named.map(it => area_for(invented.eater_of(it).name, layout.center_of(it), font_size))
+    expect place(tags, taken, layout.hollow, layout.way_out(scoop)).size == named.size
+  }
+}

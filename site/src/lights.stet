@@ -4,6 +4,7 @@ import ./invention { invented }
 import ./labels
 import ./lettering
 import ./name_tags { NameTags }
+import ./onward
 import ./paths
 import ./route { Route }
 import ./selection
@@ -50,7 +51,7 @@ view FloorLights(route: Route) {
   live points = stage.layout.way_out(route.steps[0])
   live way = paths.line(@points)
 
-  if stage.shown != :cave { <SideLights route={route}/> }
+  if stage.shown != :cave and onward.line is none { <SideLights route={route}/> }
   <path class="strip" d={@way}/>
   <path id="lights" d={@way}/>
   <NameTags route={route} lit_points={@points} font_size={lettering.size}/>

@@ -176,3 +176,15 @@ test "the lights, the ring and the tags' dots appear in place, in every arrangem
     expect appears_at(tab, "[id^=stop-]", dots)
   }
 }
+
+test "in Onward, the lights from the lit scoop and the ring stay, and her teachers' lights go" {
+  set_time_limit(120s)
+  tab = open_tab("/")
+  tab.set_reduced_motion(true)
+  tab.click("By family")
+  (lights, ring) = (lines_of(tab, "#lights"), ring_center(tab))
+  expect tab.count(css("#side-lights, .side-strip")) == 2
+  tab.click("Onward")
+  expect lines_of(tab, "#lights") == lights and ring_center(tab) == ring
+  expect tab.count(css("#side-lights, .side-strip, .named")) == 0
+}

@@ -1,20 +1,44 @@
-// The names along a lit route, numbered from the first elephant.
+// The names along a lit route, numbered from the first elephant, or in "Onward" those of the eater
+// and her pupils.
 import ./aircraft
 import ./grid { Point }
 import ./invention { invented }
 import ./labels { Area }
+import ./lineage { Line }
+import ./onward
 import ./paths
 import ./route { Route }
 import ./signage
 import ./stage
 
+data Mention { text: Text, scoop: Int }
+
+fn teachers_on(route: Route) -> List<Mention> {
+  stops = route.stops.reversed()
+  List.filled_by(stops.size, i => Mention {
+    text: "{i + 1} {invented.eater_of(stops[i]).name}",
+    scoop: stops[i],
+  })
+}
+
+fn eater_and_pupils(lit: Int, line: Line) -> List<Mention> {
+  firsts = line.pupils.filter_map(
+    pupil => line.scoops.first_where(it => invented.scoops[it].eater == pupil)
+  )
+  ([lit] + firsts).map(scoop => Mention { text: invented.eater_of(scoop).name, scoop })
+}
+
 // `lit_points` are what the tags should try not to cover.
 pub view NameTags(route: Route, lit_points: List<Point>, font_size: Int) {
-  live stops = route.stops.reversed()
-  live texts = List.filled_by(@stops.size, i => "{i + 1} {invented.eater_of(@stops[i]).name}")
-  live wanted = List.filled_by(@stops.size, i => {
-    labels.area_for(@texts[i], stage.layout.center_of(@stops[i]), font_size)
-  })
+  live lit = route.steps[0]
+  live mentions = if onward.line is some(line) {
+    eater_and_pupils(@lit, line)
+  } else {
+    teachers_on(route)
+  }
+
+  live wanted =
+    @mentions.map(it => labels.area_for(it.text, stage.layout.center_of(it.scoop), font_size))
 
   live taken: List<Area> = if stage.shown == :cabin {
     [aircraft.seating]
@@ -34,11 +58,11 @@ pub view NameTags(route: Route, lit_points: List<Point>, font_size: Int) {
     for i, tag in @placed key i {
       <g
         class="name-tag"
-        class.eater={i == @placed.size - 1}
+        class.eater={@mentions[i].scoop == @lit}
         transform="translate({tag.center.x} {tag.center.y})"
       >
         <rect x={-tag.width / 2} y={-tag.height / 2} width={tag.width} height={tag.height} rx="7"/>
-        <text dy="0.35em">{@texts[i]}</text>
+        <text dy="0.35em">{@mentions[i].text}</text>
       </g>
     }
   </g>

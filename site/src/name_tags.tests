@@ -8,11 +8,11 @@ const titles = ["The cave", "By family", "By drought", "By tusk", "Seating plan"
 
 fn exit_sign(tab: BrowserTab) -> BoundingBox { tab.bounding_box(css("#chart .exit-sign")) }
 
-fn expect_tags_in_the_clear(tab: BrowserTab) {
+fn expect_tags_in_the_clear(tab: BrowserTab, is_onward: Bool = false) {
   (chart, sign) = (tab.bounding_box(css("#chart")), exit_sign(tab))
   tags = tab.bounding_boxes(css(".name-tag"))
-  expect tags.size == tab.count(css(".lessons li"))
-  lit_scoop = tab.bounding_box(css("#stop-{tags.size}"))
+  expect tags.size == tab.count(css(if is_onward { ".pupils li" } else { ".lessons li" }))
+  lit_scoop = tab.bounding_box(css("#stop-{if is_onward { 1 } else { tags.size }}"))
   for i, tag in tags {
     expect not tag.overlaps(sign) and not tag.overlaps(lit_scoop)
     expect not tags[..i].any(it => it.overlaps(tag))
@@ -122,4 +122,22 @@ test "on a phone, the name over the cave's highest scoop isn't cut off" {
   tab.click("By family")
   wait(1s)
   expect tab.bounding_box(css("#traveler")).y >= tab.bounding_box(css("#chart")).y
+}
+
+test "in Onward, the tags of Chausiku and her three pupils clear the signs and each other" {
+  set_time_limit(120s)
+  (width, height) = each((360, 740), (1440, 900))
+  tab = open_tab("/")
+  tab.resize(width, height)
+  tab.set_reduced_motion(true)
+  tab.click("Onward")
+  tab.click("Chausiku")
+  for title in titles {
+    tab.click(title)
+    expect tab.texts(css(".name-tag")) == ["Chausiku", "Flora", "Adia", "Constance"]
+    expect_tags_in_the_clear(tab, is_onward: true)
+    if not title.starts_with("By") { continue }
+    tags = tab.bounding_boxes(css(".name-tag"))
+    for sign in tab.bounding_boxes(css(".sign")) { expect not tags.any(it => it.overlaps(sign)) }
+  }
 }

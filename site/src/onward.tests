@@ -3,7 +3,7 @@ import test_tabs { BrowserTab, css, open_tab, wait }
 import ./grid { Point }
 import ./invention { invented }
 import ./reading {
-  bright_scoops, click_on_chart, pass_rows, point_on_chart, ring_center, scoop_centers,
+  bright_scoops, click_on_chart, pass_rows, point_on_chart, ring_center, scoop_centers, stop_center,
 }
 
 with test_tabs
@@ -38,6 +38,7 @@ test "1: Barika has no heirs yet, and the keyboard goes back three teachers to B
   expect setting(tab) == ["Onward"] and tab.texts(css("aside h2"))[1..] == ["Whom she taught"]
   expect summary(tab) == ["No heirs yet", "Her line ate 24 of 2,563 scoops (1%)"]
   expect bright_scoops(tab).map(it => invented.eater_of(it).name) == List.filled(24, Text("Barika"))
+  expect tab.texts(css(".name-tag")) == ["Barika"]
 
   tab.focus("Back to Beryl")
   for teacher in ["Beryl", "Brenda", "Bette"] {
@@ -56,6 +57,11 @@ test "2: nearly half the salt came of Ekua's lesson" {
   expect lit_scoop(tab) == ["Scoop 422", "Following"] and tab.is_visible("Back to Constance")
   expect summary(tab) == ["44 heirs, 15 living", "Her line ate 1,252 of 2,563 scoops (49%)"]
   expect pass_rows(tab) == ["Her own 29", "Bridget forked 1800 820", "Ethel 1814 403"]
+
+  expect tab.texts(css(".name-tag")) == ["Ekua", "Bridget", "Ethel"]
+  expect tab.texts(css(".name-tag.eater")) == ["Ekua"]
+  drawn = scoop_centers(tab)
+  for i, scoop in [422, 163, 218] { expect stop_center(tab, i + 1) == drawn[scoop - 1] }
 }
 
 test "3: Ekua's line is followed into the droughts' chambers, until the lights go off" {
@@ -98,10 +104,12 @@ test "5: Ethel is a pupil from the year of her lesson" {
   expect lit_scoop(tab)[0] == "Scoop 180" and tab.texts(css("#eaten-by strong")) == ["Ekua"]
   expect summary(tab) == ["1 heir, 1 living", "Her line ate 24 of 214 scoops (11%)"]
   expect tab.texts(css(".pupils .name")) == ["Her own", "Bridget"]
+  expect tab.texts(css(".name-tag")) == ["Ekua", "Bridget"]
 
   tab.type("Year", "1814")
   expect summary(tab) == ["2 heirs, 2 living", "Her line ate 26 of 218 scoops (12%)"]
   expect pass_rows(tab) == ["Her own 15", "Bridget forked 1800 10", "Ethel 1814 1"]
+  expect tab.texts(css(".name-tag")) == ["Ekua", "Bridget", "Ethel"]
 }
 
 test "6: Eshe's line ended in 1993, and Dagmar's has eaten under 1%" {
