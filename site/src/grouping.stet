@@ -2,6 +2,7 @@
 import ./chambers { Chamber }
 import ./grid { Point }
 import ./herd { Family, Tusk }
+import ./lineage { Line }
 import ./record { Record, Scoop }
 import ./years
 
@@ -118,6 +119,41 @@ pub fn Grouping.signs(self, record: Record, year: Int) -> List<Sign> {
   }
 
   signs
+}
+
+// The signs in "Onward", which give her line's scoops and then the whole chamber's.
+pub fn Grouping.signs_for(self, record: Record, line: Line) -> List<Sign> {
+  spec all = @chambers()
+  spec on_show = @homes(record)[..record.eaten_by(line.year)]
+  spec parts = line.tally(@homes(record), all.size)
+  claim result.size == all.size
+  claim every i in 0..all.size {
+    result[i].title == all[i].title
+      and result[i].at == all[i].sign
+      and gives_share(result[i].detail, parts[i], on_show.count(it => it == i))
+  }
+
+  (homes, chambers) = (@homes(record), @chambers())
+  hers = line.tally(homes, chambers.size)
+  List.filled_by(chambers.size, number => {
+    eaten = homes[..record.eaten_by(line.year)].count(home => home == number)
+    detail: Text = if eaten == 0 {
+      "none yet"
+    } else {
+      "{hers[number].with_commas()} of {eaten.with_noun("scoop", "scoops")}"
+    }
+
+    Sign { title: chambers[number].title, detail, at: chambers[number].sign }
+  })
+}
+
+pub spec fn gives_share(detail: Str, hers: Int, count: Int) -> Bool {
+  noun = if count == 1 { "scoop" } else { "scoops" }
+  if count == 0 {
+    detail == "none yet"
+  } else {
+    detail == decimal_with_commas(hers) + " of " + decimal_with_commas(count) + " " + noun
+  }
 }
 
 fn years_of_weather(weather: Int, until: Int) -> Int {

@@ -1,4 +1,5 @@
 import ./invention { invented }
+import ./lineage { line_of }
 import ./mountain
 import ./samples { small_record }
 
@@ -18,6 +19,14 @@ test "a drought's sign counts only the years that have passed" {
     == ["The Long Thirst: 1 scoop in 8 years", "Years of rain: 4 scoops in 53 years"]
   expect details(:drought, 2025)
     == ["The Long Thirst: 2 scoops in 11 years", "Years of rain: 5 scoops in 258 years"]
+}
+
+test "in Onward, a sign gives her line's share of the chamber, and no years" {
+  record = small_record()
+  expect Grouping.drought.signs_for(record, line_of(record, 1, 1786)).map(it => it.detail)
+    == ["0 of 1 scoop", "none yet", "none yet", "none yet", "none yet", "1 of 4 scoops"]
+  expect Grouping.tusk.signs_for(record, line_of(record, 1, 2025)).map(it => it.detail)
+    == ["2 of 6 scoops", "none yet", "1 of 1 scoop"]
 }
 
 test "the card's chambers are inside the mountain, and have walls between them" {

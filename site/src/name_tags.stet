@@ -43,7 +43,7 @@ pub view NameTags(route: Route, lit_points: List<Point>, font_size: Int) {
   live taken: List<Area> = if stage.shown == :cabin {
     [aircraft.seating]
   } else {
-    stage.signs.map(signage.area_of)
+    signage.on_show.map(signage.area_of)
   }
 
   live placed = labels.place(@wanted, @taken, stage.layout.hollow, lit_points)

@@ -28,6 +28,11 @@ fn lit_scoop(tab: BrowserTab) -> List<Text> { tab.texts(css(".ticket h2 span")) 
 
 fn summary(tab: BrowserTab) -> List<Text> { tab.texts(css("#heirs, #share")) }
 
+fn signs(tab: BrowserTab) -> List<Text> {
+  (titles, details) = (tab.texts(css(".sign .title")), tab.texts(css(".sign .detail")))
+  List.filled_by(titles.size, i => "{titles[i]}: {details[i]}")
+}
+
 fn press_pupil(tab: BrowserTab, name: Str) { tab.click(css(".pupils li button", showing: name)) }
 
 test "1: Barika has no heirs yet, and the keyboard goes back three teachers to Bette" {
@@ -74,10 +79,18 @@ test "3: Ekua's line is followed into the droughts' chambers, until the lights g
   expect tab.count(css("#trail")) == 1 and bright_scoops(tab) == bright
   wait(4s)
   expect tab.count(css("#trail")) == 0 and bright_scoops(tab) == bright
+  expect signs(tab) == [
+    "The Long Thirst: 0 of 67 scoops",
+    "The Dust Years: 26 of 72 scoops",
+    "The Great Delay: 106 of 205 scoops",
+    "The Brief Dry: 46 of 82 scoops",
+    "The Turbulence: 150 of 284 scoops",
+    "Years of rain: 924 of 1,853 scoops",
+  ]
 
   tab.click("Lights off")
   expect setting(tab) == ["Onward"] and summary(tab) == []
-  expect bright_scoops(tab).size == 2563
+  expect bright_scoops(tab).size == 2563 and signs(tab)[1] == "The Dust Years: 72 scoops in 7 years"
 
   click_on_chart(tab, Point(1792, 648))
   expect setting(tab) == ["Onward"] and tab.is_visible("Whom she taught")
@@ -91,6 +104,8 @@ test "4: in 1850, Bridget's row follows the last scoop that she had eaten by the
   tab.click("By tusk")
   expect summary(tab) == ["6 heirs, 6 living", "Her line ate 127 of 447 scoops (28%)"]
   expect pass_rows(tab) == ["Her own 29", "Bridget forked 1800 62", "Ethel 1814 36"]
+  expect signs(tab)
+    == ["Left tusk: 36 of 177 scoops", "No preference: none yet", "Right tusk: 91 of 270 scoops"]
 
   press_pupil(tab, "Bridget")
   expect lit_scoop(tab) == ["Scoop 430", "Following"] and tab.value("Year") == "1850"

@@ -1,18 +1,27 @@
 // The aisles and signs of the chambers. Aisles are only painted on, so they add no hollow area.
+import ./calendar
 import ./grid { rounded }
 import ./grouping { Grouping, Sign }
+import ./invention { invented }
 import ./labels { Area }
 import ./lettering
+import ./onward
 import ./paths
 import ./stage
 
 // Signs that were any larger would run into the chambers.
 live scale = min(lettering.scale, 1.5)
 
+pub live on_show: List<Sign> = match (stage.signposted, onward.line) {
+  (none, _) => []
+  (some(grouping), none) => grouping.signs(invented, calendar.year)
+  (some(grouping), some(line)) => grouping.signs_for(invented, line)
+}
+
 pub view Signage(grouping: Grouping) {
   <g>
     <path class="aisles" d={grouping.chambers().map(it => paths.line(it.aisle())).join("")}/>
-    for sign in stage.signs key sign.title {
+    for sign in @on_show key sign.title {
       <g class="sign" transform="translate({sign.at.x} {sign.at.y}) scale({@scale})">
         <text class="title" y="-4">{sign.title}</text>
         <text class="detail" y="30">{sign.detail}</text>

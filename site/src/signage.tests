@@ -152,8 +152,14 @@ test "in any window, every sign is inside the mountain's edge, and off the salt"
   tab = open_tab("/")
   tab.resize(width, height)
   tab.set_reduced_motion(true)
+
+  // Carol's line has the longest numbers.
+  tab.click("Carol")
   for title in ["By drought", "By family", "By tusk"] {
     tab.click(title)
-    expect_signs_in_the_clear(tab)
+    for direction in ["Way out", "Onward"] {
+      tab.click(direction)
+      expect_signs_in_the_clear(tab)
+    }
   }
 }

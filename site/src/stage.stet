@@ -1,7 +1,7 @@
 // Where the scoops are on the chart, at rest or on their way to another arrangement.
 import ./arrangement { Arrangement }
 import ./calendar
-import ./grouping { Sign }
+import ./grouping { Grouping }
 import ./invention { invented }
 import ./journey { Journey }
 import ./transit { Transit }
@@ -37,10 +37,10 @@ pub live positions = if @is_moving {
 // The signs wait until the scoops have cleared out from under them.
 live is_nearly_there = @transit.nearer_end() == @next_stop
 
-pub live signs: List<Sign> = if @is_nearly_there and @next_stop is :chambers(grouping) {
-  grouping.signs(invented, calendar.year)
+pub live signposted: Grouping? = if @is_nearly_there and @next_stop is :chambers(grouping) {
+  grouping
 } else {
-  []
+  none
 }
 
 pub fn choose(wanted: Arrangement) {
