@@ -181,7 +181,7 @@ view Pupils(line: Line) {
       </button>
     }
     <p class="note">
-      "Her line is herself, her pupils, their pupils and so on. A pupil's row has the year of her lesson, and her own line's scoops. "
+      "Her line is herself, her pupils, their pupils and so on. Its scoops are red on the timeline. A pupil's row has the year of her lesson, and her own line's scoops. "
       <Icon name={icons.split}/>
       " marks a calf who tried another wall."
     </p>

@@ -55,7 +55,8 @@ pub fn line_of(record: Record, head: Int, year: Int) -> Line {
 
 pub fn Line.has(self, elephant: Int) -> Bool { elephant == @head or @heirs.has(elephant) }
 
-// How many of her line's scoops are in each pile. `piles` gives the pile of every scoop in the record.
+// How many of her line's scoops are in each pile. `piles` gives the pile of every scoop in the
+// record.
 pub fn Line.tally(self, piles: [Int], count: Size) -> List<Int> {
   claim result.size == count and result.sum() == @scoops.size
   claim every pile in 0..count { result[pile] == @scoops.count(it => piles[it] == pile) }

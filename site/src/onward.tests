@@ -3,7 +3,8 @@ import test_tabs { BrowserTab, css, open_tab, wait }
 import ./grid { Point }
 import ./invention { invented }
 import ./reading {
-  bright_scoops, click_on_chart, pass_rows, point_on_chart, ring_center, scoop_centers, stop_center,
+  bars_of, bright_scoops, click_on_chart, pass_rows, point_on_chart, ring_center, scoop_centers,
+  stop_center,
 }
 
 with test_tabs
@@ -67,6 +68,7 @@ test "2: nearly half the salt came of Ekua's lesson" {
   expect tab.texts(css(".name-tag.eater")) == ["Ekua"]
   drawn = scoop_centers(tab)
   for i, scoop in [422, 163, 218] { expect stop_center(tab, i + 1) == drawn[scoop - 1] }
+  expect bars_of(tab, ".past")[1890] == 17 and bars_of(tab, ".hers")[1890] == 7
 }
 
 test "3: Ekua's line is followed into the droughts' chambers, until the lights go off" {
@@ -89,7 +91,7 @@ test "3: Ekua's line is followed into the droughts' chambers, until the lights g
   ]
 
   tab.click("Lights off")
-  expect setting(tab) == ["Onward"] and summary(tab) == []
+  expect setting(tab) == ["Onward"] and summary(tab) == [] and tab.count(css(".hers")) == 0
   expect bright_scoops(tab).size == 2563 and signs(tab)[1] == "The Dust Years: 72 scoops in 7 years"
 
   click_on_chart(tab, Point(1792, 648))

@@ -4,7 +4,7 @@ import test_tabs { BoundingBox, BrowserTab, browser_only, css, open_tab, wait }
 import ./grid { Point }
 import ./herd { Family }
 import ./invention { invented }
-import ./reading { lines_of, scoop_centers }
+import ./reading { bars_of, lines_of, scoop_centers }
 
 data Color { red: Int, green: Int, blue: Int }
 
@@ -362,4 +362,20 @@ test "in Onward, walking salt is as bright or as dark as it was, and the dark ne
       expect picture.colors_at(cross_at(center, 3)).any(it => it.is_salt(is_hers))
     }
   }
+}
+
+test "in Onward, the timeline's bar for 1890 is seen red for 7 of its 17 scoops" {
+  browser_only()
+  set_time_limit(120s)
+  tab = open_ekuas_line()
+  (picture, bars) = (take_picture(tab, "onward timeline"), tab.bounding_box(css(".bars svg")))
+  tallest = F64(bars_of(tab, ".past").values().max() else 0)
+  x = bars.x + bars.width * (1890.5 - 1726.0) / 300.0
+  heights = [1.0, 6.0, 8.0, 16.0, 19.0]
+  colors =
+    picture.colors_in_window(heights.map(it => (x, bars.y + bars.height * (1.0 - it / tallest))))
+
+  // The rest of the bar is gray, and above it is a drought's yellow band.
+  expect colors.map(it => it.red > 2 * it.green) == [true, true, false, false, false]
+  expect colors.map(it => it.blue > it.red) == [false, false, true, true, false]
 }

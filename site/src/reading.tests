@@ -111,3 +111,12 @@ pub fn bright_scoops(tab: BrowserTab) -> List<Int> {
 
   bright.sorted()
 }
+
+// The heights of one of the timeline's sets of bars, by year.
+pub fn bars_of(tab: BrowserTab, selector: Str) -> Map<Int, Int> {
+  path = tab.attribute(css(".bars {selector}"), "d") else panic("there are no such bars")
+  Map.of(path.split('M').list()[1..], bar => {
+    Point { x, y } = point_of(bar.replace(" 0v-", " ").replace("h1V0z", ""))
+    (x, y)
+  })
+}

@@ -9,6 +9,8 @@ p { margin: 0 }
 .bars svg { position: absolute; width: 100%; height: 100% }
 .to-come { fill: #c9d1dc }
 .past { fill: var(--ink) }
+.past:has(+ .hers) { fill: #8e9cad }
+.hers { fill: var(--red) }
 .drought { position: absolute; height: 100%; background: #ffe9a3 }
 .drought span { position: absolute; bottom: 100%; left: 50%; translate: -50%; font-size: 0.72rem; white-space: nowrap }
 .drought.current { background: var(--yellow); font-weight: 700 }

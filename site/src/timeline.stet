@@ -2,10 +2,14 @@
 import icons { Icon }
 import ./calendar
 import ./invention { invented }
+import ./onward
 import ./years
 
 const eaten_each_year =
   List.filled_by(years.count, i => invented.scoops.count(it => it.year == years.first + i))
+
+// Which bar each scoop is in.
+const bar_by_scoop = invented.scoops.map(it => it.year - years.first)
 
 const tallest = eaten_each_year.max() else 1
 
@@ -60,19 +64,20 @@ view Bars() {
       </div>
     }
     <svg viewBox="{years.first} {0 - tallest} {years.count} {tallest}" preserveAspectRatio="none">
-      <path class="to-come" d={bars_until(years.last)}/>
-      <path class="past" d={bars_until(calendar.year)}/>
+      <path class="to-come" d={bars_until(years.last, eaten_each_year)}/>
+      <path class="past" d={bars_until(calendar.year, eaten_each_year)}/>
+      if onward.line is some(line) {
+        <path class="hers" d={bars_until(line.year, line.tally(bar_by_scoop, years.count))}/>
+      }
     </svg>
   </div>
 }
 
 fn percent(length: Int) -> F64 { F64(length) * 100.0 / F64(years.count) }
 
-fn bars_until(last: Int) -> Text {
+fn bars_until(last: Int, heights: [Int]) -> Text {
   var path = ""
-  for year in years.first..=last {
-    path.add("M{year} 0v-{eaten_each_year[year - years.first]}h1V0z")
-  }
+  for year in years.first..=last { path.add("M{year} 0v-{heights[year - years.first]}h1V0z") }
 
   path
 }
