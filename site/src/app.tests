@@ -30,10 +30,33 @@ test "on a phone the card fits, its names can be read, and a tap follows a scoop
   expect ring_center(tab) == Point(196, 648)
 }
 
+test "on a phone Onward fits too, and taps walk down the tree and back" {
+  set_time_limit(120s)
+  tab = open_blank_tab()
+  tab.add_touch_screen()
+  tab.resize(360, 740)
+  tab.visit("/")
+  tab.tap("Onward")
+  tab.tap("Carol")
+  wait(1s)
+  for (control, eater) in [
+    (css(".pupils li button"), "Chausiku"),
+    (css(".pupils li:last-child button"), "Constance"),
+    ("Back to Chausiku", "Chausiku"),
+  ] {
+    tab.tap(control)
+    wait(1s)
+    expect tab.texts(css("#eaten-by strong")) == [eater]
+    expect not tab.overflows_horizontally(css("html"))
+    expect tab.bounding_boxes(css(".pupils :is(.name, .count)")).all(it => it.x + it.width <= 360.0)
+  }
+}
+
 test "nothing that's clicked or typed at random breaks the card" {
   set_time_limit(120s)
   tab = open_tab("/")
   tab.set_frame_rate(4)
+  if each(false, true) { tab.click("Onward") }
   tab.run_random_steps(40)
 }
 

@@ -9,6 +9,11 @@ h2 { font-size: 0.95rem; font-weight: 700 }
 .segmented button:hover { background: var(--yellow) }
 .segmented button[aria-pressed="true"] { background: var(--ink); box-shadow: none; color: white }
 
+/* Where the pass has two columns, a switch across both would read as their headings. */
+@media (40rem <= width < 64rem) {
+  .segmented { width: calc(50% - 0.5rem); margin-right: 50% }
+}
+
 .ticket { position: relative; border: 2px solid var(--ink); border-radius: 0.6rem; background: white; overflow: hidden }
 .ticket h2 { display: flex; align-items: baseline; justify-content: space-between; padding: 0.55rem 0.8rem; background: var(--family, var(--sky)) }
 #why-lit { font-size: 0.8rem }
@@ -33,7 +38,7 @@ li button:hover { background: #17233b10 }
 .life rect { fill: var(--family) }
 .life path { stroke: var(--ink); stroke-width: 2; stroke-linecap: round; vector-effect: non-scaling-stroke }
 
-.pupils { border-radius: 0.2rem; outline-offset: 0.25rem }
+.pupils:focus-visible { border-radius: 0.2rem; outline: 2px solid var(--red); outline-offset: 0.25rem }
 #heirs { font-size: 1.45rem; font-weight: 700; line-height: 1.3; letter-spacing: -0.02em }
 #share { font-size: 0.85rem }
 .pupils ol { margin: 0.6rem 0; border-top: 1px solid #c9d1dc }

@@ -162,3 +162,14 @@ test "every bar is its elephant's life, and every lesson is within her teacher's
 
   expect seen.size == 90
 }
+
+test "in Onward, the rows' bars lie end to end, and each is as long as its share of her line" {
+  set_time_limit(120s)
+  tab = open_tab("/")
+  tab.click("Onward")
+  tab.click("Chausiku")
+  (scale, bars) = (tab.bounding_boxes(css(".portion"))[0], tab.bounding_boxes(css(".portion rect")))
+  edges = bars.flat_map(it => [it.x, it.x + it.width])
+  expect edges.map(x => grid.rounded((x - scale.x) / scale.width * 2528.0))
+    == [0, 35, 35, 431, 431, 836, 836, 2528]
+}

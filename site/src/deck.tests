@@ -58,7 +58,7 @@ test "the followed scoop sits in the seat that its boarding pass gives" {
   expect (ring_center(tab).x - row_x).abs() <= 42 and (ring_center(tab).y - letter_y).abs() <= 50
 }
 
-test "the key's six families share a line, which at 1280 by 640 is its only one" {
+test "the key's six families share a line, which at 1280 by 640 is its only one in Way out" {
   set_time_limit(120s)
   tab = open_tab("/")
   for (width, height) in [
@@ -72,4 +72,9 @@ test "the key's six families share a line, which at 1280 by 640 is its only one"
   }
 
   expect tab.bounding_box(css(".key .unit")).y == tab.bounding_box(css(".key .family-fig")).y
+
+  // Onward needs a second line, and the families go down to it together.
+  tab.click("Onward")
+  expect tab.bounding_box(css(".key .family-acacia")).y
+    == tab.bounding_box(css(".key .family-fig")).y
 }

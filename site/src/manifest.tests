@@ -140,7 +140,7 @@ test "sorted by Lived either way, the list is in order of birth, whatever is sea
   }
 }
 
-test "Heirs sorts as a number, and covers the whole record whatever the year" {
+test "Heirs sorts as a number, and covers the whole record whatever the year or the switch" {
   set_time_limit(120s)
   is_phone = each(false, true)
   tab = open_tab("/")
@@ -148,6 +148,7 @@ test "Heirs sorts as a number, and covers the whole record whatever the year" {
   tab.type("Year", "1850")
   tab.type("Rows per page", "100")
   if is_phone {
+    tab.click("Onward")
     tab.type("Sort by", "Heirs, descending")
   } else {
     for _ in 0..2 { tab.click("Heirs") }
