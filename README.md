@@ -93,7 +93,7 @@ cross a stranger's salt. They're paint, and the route is the elephants that they
   was eaten earlier. It names the eater, her teacher and so on back to the first elephant, and it
   crosses nobody else's salt. Each of them was alive at the same time as the next. In the cave, the
   way out that the lights are given is that route, cell by cell.
-- Tested: the lights, name tags and boarding pass show that route. They're read back for the first and
+- Tested: in "Way out", the lights, tags and pass show that route. They're read back for the first and
   last scoop of all 90 elephants, in each arrangement. Outside the cave the same elephants are named,
   and the lights take the aisles from each one's scoop.
 
@@ -105,22 +105,36 @@ to 2025 for the living.
 **"Onward" is about whoever ate the lit scoop, in the year shown.** Her pupils are the calves that she had
 taught by then, that year included. Her heirs are her pupils, their pupils, and so on, and her line is
 herself and her heirs. An elephant is living in the year of her death. "15 living" counts only heirs.
+- Proved: for any elephant and year, her pupils and heirs are just those. Her line has ended just if all of
+  it died before that year, and the year that's found is the last death.
+- Tested: the number living, the order of her pupils, and the pass's words.
 
 **In "Onward", a scoop is bright just if its way out of the cave passes through her salt.** That holds in
 any year and arrangement, and during walks, when bright salt passes over dark. Other salt is darker, but
 keeps its place, size and family's hue. Tags name her and her pupils, and not her teachers. With the lights
 off, nothing is darkened or picked out, and the signs read as they do in "Way out".
+- Proved: a scoop that has been eaten is her line's just if its route has a scoop of hers on it.
+- Tested: that the chart keeps just that salt bright, and where the tags point. That's read back for every
+  elephant taught so far, in five years, each with its own arrangement. In screenshots of Ekua's line, each
+  uncovered scoop is bright or darker, and in its family's hue, in each arrangement. During a walk, just
+  its brightness is read.
 
 **The bright area equals the pass's count for her line.** The pass's rows add up to that count, and so do
 the signs' first numbers and the timeline's picked-out parts. Her line's share is rounded to the nearest
 percent, halves up, and zero reads "under 1%".
+- Proved: a pupil's row is her own line's scoops, and the rows add up to the line's. The signs' first numbers
+  and the timeline's parts come from one tally, which counts each of the line's scoops once, in the chamber
+  or bar that it's told. A sign's second number is its whole chamber's. The percent is rounded in that way.
+- Tested: that the page shows those numbers, and that each scoop is in its year's bar. They're added up for
+  the same elephants and years. The bar for 1890 is also read from a screenshot.
 
 **Flipping the switch never changes the followed scoop or the year, or disturbs a walk.** The card opens on
 "Way out", and only "Light all their names" returns it there. The switch stays on the pass while the lights
-are off.
+are off. That's all tested, with flips during a walk and while the years play.
 
 **The whole tree can be walked by keys.** A pupil's row, or "Back to", follows that elephant's last scoop
-by the year shown. The year doesn't change, and the focus stays in the pass.
+by the year shown. The year doesn't change, and the focus stays in the pass. That's tested, down to all 90
+elephants and back.
 
 **A click follows the scoop that the pass offers with "Click to follow".** Pointing lights nothing during
 a walk, or just after a panel's button or a passenger's name has scrolled the chart into view. Then, and
@@ -139,9 +153,9 @@ slides aside to keep off the sign, and to stay on the chart.
   the sign and the lit scoop. None is dropped or shrunk. Each spot is checked on every call, and placing
   panics if a tag finds none. A walking name ends up outside the sign's room, and on the chart if it's
   no larger than 2000 by 1000.
-- Tested: that they find room, for every route in each arrangement, at the smallest and the largest
-  lettering. The sign is drawn inside its room. On the page, sample routes are measured in windows from
-  360 to 1920 wide.
+- Tested: that they find room, for every route and every eater's pupils, in each arrangement, at the
+  smallest and the largest lettering. The sign is drawn inside its room. On the page, sample routes are
+  measured in windows from 360 to 1920 wide.
 
 **Sorted by Lived, the passenger list is in order of birth.** Of two who were born in one year, the one
 who died first comes first, and the living come last. Sorting the other way reverses that. Elephants
@@ -150,9 +164,10 @@ with the same dates keep the list's usual order, in both directions. A search fi
   and filter.
 
 **The passenger list's Heirs cover the whole record,** whatever the year or the switch. They sort as numbers,
-and a search finds them, as it does Scoops.
+and a search finds them, as it does Scoops. The sorted column is tested, in a wide window and on a phone.
 
-**Each sign is on the rock, and the key's six families share one line.**
+**Each sign is on the rock, and the key's six families share one line.** Both are measured on a phone, at
+1280 by 640 and at 1440 by 900.
 
 **The card says that its data is invented.** That's tested. So are the figures on its panels.
 
@@ -162,13 +177,14 @@ The page is all in site/src. So is screenshots.mjs, which only reads pictures fo
 
 | Part | Files |
 |-|-|
-| The rules | grid, hollow, herd, record, habits, route, layout, grouping, chambers, cabin, arrangement, journey, transit |
+| The rules | grid, hollow, herd, record, habits, route, lineage, legacy, layout, grouping, chambers, cabin, arrangement, journey, transit |
 | Making up the record, from a seed, at build time | invention, digging, mountain, years, names |
 | Other plain functions | labels, shades, paths, advice, passengers |
-| The page's state | calendar, stage, selection, viewport, lettering |
+| The page's state | calendar, stage, selection, onward, viewport, lettering |
 | The views | app, deck, chart, timeline, lights, name_tags, signage, boarding_pass, instructions, manifest |
 | The drawings | pictogram, scenes, scenery, aircraft |
 
 The page uses Stet's look, tabs, tooltips, icons, zoomable and data_table. It leaves out tree_view,
 since the cave is itself the family tree and a route is one line of it; combobox, since the table's
-search already finds an elephant; and shortcuts, since Escape is the only one.
+search already finds an elephant; and shortcuts, since Escape is the only one. The pass's switch is the
+look's segmented control and not tabs, since it changes the chart and the timeline too, and has no one panel.
