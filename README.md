@@ -17,8 +17,8 @@ It's written in Stet, whose pages are experimental. It has only been tried in Ch
     stet test --scripts    # runs the tests, which need Node 22.15 or later, and Chromium
     stet release           # writes the site to site/dist
 
-Without `--scripts`, the tests that read screenshots are left out. test/pictures.sh runs just those. Stet
-lists them as "Not tested" either way, so look for that script's own line.
+Without `--scripts`, the tests that read screenshots are left out. The two scripts in test/ run just
+those. Stet lists them as "Not tested" either way, so look for the scripts' own line.
 
 ## The rules that it keeps
 
@@ -173,7 +173,7 @@ and a search finds them, as it does Scoops. The sorted column is tested, in a wi
 
 ## The code
 
-The page is all in site/src. So is screenshots.mjs, which only reads pictures for pictures.tests.
+The page is all in site/src. So is screenshots.mjs, which only reads pictures for the tests.
 
 | Part | Files |
 |-|-|

@@ -4,11 +4,11 @@ import test_tabs { BoundingBox, BrowserTab, browser_only, css, open_tab, wait }
 import ./grid { Point }
 import ./herd { Family }
 import ./invention { invented }
-import ./reading { bars_of, lines_of, scoop_centers }
+import ./reading { lines_of, scoop_centers }
 
-data Color { red: Int, green: Int, blue: Int }
+pub data Color { red: Int, green: Int, blue: Int }
 
-port Screenshots {
+pub port Screenshots {
   colors_at(name: Str, pixels: [Point]) -> List<Color>
 }
 
@@ -21,7 +21,7 @@ fn pixel_ratio_for(width: F64) -> F64 {
   if width < 640.0 { 5.0 } else { 3.0 }
 }
 
-fn open_card(width: Int = 1440) -> BrowserTab {
+pub fn open_card(width: Int = 1440) -> BrowserTab {
   tab = open_tab("/")
   tab.resize(width, 900, pixel_ratio: pixel_ratio_for(F64(width)))
   tab.set_frame_rate(5)
@@ -29,10 +29,10 @@ fn open_card(width: Int = 1440) -> BrowserTab {
 }
 
 // `key` has the color that the card's key gives each family.
-data Picture { name: Text, pixel_ratio: F64, chart: BoundingBox, key: List<Color> = [] }
+pub data Picture { name: Text, pixel_ratio: F64, chart: BoundingBox, key: List<Color> = [] }
 
 // Tests run side by side, so no two pictures may have the same name.
-fn take_picture(tab: BrowserTab, title: Str) -> Picture {
+pub fn take_picture(tab: BrowserTab, title: Str) -> Picture {
   picture = Picture {
     name: title.lower_ascii().replace(" ", "-"),
     pixel_ratio: pixel_ratio_for(tab.bounding_box(css("html")).width),
@@ -46,7 +46,7 @@ fn take_picture(tab: BrowserTab, title: Str) -> Picture {
 }
 
 // The places are in CSS pixels, as a bounding box is.
-fn Picture.colors_in_window(self, places: [(F64, F64)]) -> List<Color> {
+pub fn Picture.colors_in_window(self, places: [(F64, F64)]) -> List<Color> {
   pixels = places.map(((x, y)) => {
     Point(grid.rounded(x * @pixel_ratio - 0.5), grid.rounded(y * @pixel_ratio - 0.5))
   })
@@ -55,13 +55,13 @@ fn Picture.colors_in_window(self, places: [(F64, F64)]) -> List<Color> {
 }
 
 // The points are in the chart's units. The browser paints the chart from a whole CSS pixel.
-fn Picture.colors_at(self, points: [Point]) -> List<Color> {
+pub fn Picture.colors_at(self, points: [Point]) -> List<Color> {
   (left, top, scale) = (@chart.x.round(), @chart.y.round(), @chart.width / 2240.0)
   @colors_in_window(points.map(it => (left + F64(it.x) * scale, top + F64(it.y) * scale)))
 }
 
 // The points that aren't of such a color.
-fn Picture.misses(self, points: [Point], is_right: fn(Color) -> Bool) -> List<Point> {
+pub fn Picture.misses(self, points: [Point], is_right: fn(Color) -> Bool) -> List<Point> {
   var misses = List<Point>()
   for i, color in @colors_at(points) {
     if not is_right(color) { misses.push(points[i]) }
@@ -74,17 +74,17 @@ fn Picture.misses(self, points: [Point], is_right: fn(Color) -> Bool) -> List<Po
 fn Color.is_dark(self) -> Bool { max(@red, max(@green, @blue)) < 110 }
 
 // The lights are cream and the ring is white, and the palest salt is neither.
-fn Color.is_lit(self) -> Bool { @red > 240 and @green > 240 and @blue > 200 }
+pub fn Color.is_lit(self) -> Bool { @red > 240 and @green > 240 and @blue > 200 }
 
 // How light it looks, from 0 to 1, as WCAG has it.
-fn Color.luminance(self) -> F64 {
+pub fn Color.luminance(self) -> F64 {
   [red, green, blue] = [@red, @green, @blue].map(it => ((F64(it) / 255.0 + 0.055) / 1.055).pow(2.4))
     else panic("a color has three parts")
   0.2126 * red + 0.7152 * green + 0.0722 * blue
 }
 
 // In radians. Mixing in white or black doesn't change it.
-fn Color.hue(self) -> F64 {
+pub fn Color.hue(self) -> F64 {
   (3.0.sqrt() * F64(@green - @blue)).atan2(F64(2 * @red - @green - @blue))
 }
 
@@ -95,7 +95,7 @@ fn Picture.family_of(self, color: Color) -> Family? {
 }
 
 // The center, and four points round it.
-fn cross_at(center: Point, reach: Int) -> List<Point> {
+pub fn cross_at(center: Point, reach: Int) -> List<Point> {
   [(0, 0), (reach, 0), (-reach, 0), (0, reach), (0, -reach)].map(
     ((across, down)) => Point(center.x + across, center.y + down)
   )
@@ -136,7 +136,7 @@ test "every scoop fills its cell with its family's color, and the rock beside it
 }
 
 // The points at these distances along each of a path's lines: `from`, and then every `gap`.
-fn points_along(tab: BrowserTab, selector: Str, gap: F64, from: F64 = 0.0) -> List<Point> {
+pub fn points_along(tab: BrowserTab, selector: Str, gap: F64, from: F64 = 0.0) -> List<Point> {
   var points = List<Point>()
   if tab.count(css(selector)) == 0 { return points }
   for line in lines_of(tab, selector) {
@@ -156,7 +156,7 @@ fn points_along(tab: BrowserTab, selector: Str, gap: F64, from: F64 = 0.0) -> Li
 }
 
 // What's meant to be drawn over the lights and the salt, in the chart's units and with its outline.
-fn markers_on(tab: BrowserTab) -> List<BoundingBox> {
+pub fn markers_on(tab: BrowserTab) -> List<BoundingBox> {
   chart = tab.bounding_box(css("#chart"))
   scale = 2240.0 / chart.width
   boxes = tab.bounding_boxes(css("#chart :is(.name-tag, .edge, [id^=stop-], .halo, #traveler)"))
@@ -168,16 +168,18 @@ fn markers_on(tab: BrowserTab) -> List<BoundingBox> {
   })
 }
 
-fn is_in_any(point: Point, boxes: [BoundingBox]) -> Bool {
+pub fn is_in_any(point: Point, boxes: [BoundingBox]) -> Bool {
   boxes.any(
     it => 0.0 <= F64(point.x) - it.x <= it.width and 0.0 <= F64(point.y) - it.y <= it.height
   )
 }
 
-fn is_near_any(point: Point, dots: [Point]) -> Bool { dots.any(it => it.distance_to(point) < 14.0) }
+pub fn is_near_any(point: Point, dots: [Point]) -> Bool {
+  dots.any(it => it.distance_to(point) < 14.0)
+}
 
 // The card opens on scoop 2,175.
-fn circle_on(tab: BrowserTab, radii: [F64], scoop: Int = 2174) -> List<Point> {
+pub fn circle_on(tab: BrowserTab, radii: [F64], scoop: Int = 2174) -> List<Point> {
   center = scoop_centers(tab)[scoop]
   radii.flat_map(radius => List.filled_by(12, hour => center.moved(F64(hour) * 0.5236, radius)))
 }
@@ -274,108 +276,4 @@ test "on the pass, each bar is seen in its family's color, and each link across 
     ends = picture.colors_in_window([(link.x, link.y + 1.0), (link.x, link.y + link.height - 1.0)])
     expect ends.all(it => it.is_dark())
   }
-}
-
-fn is_of_ekuas_line(elephant: Int) -> Bool {
-  calf = invented.herd.members[elephant]
-  calf.name == "Ekua" or (calf.teacher is some(teacher) and is_of_ekuas_line(teacher))
-}
-
-// Darkened salt has to be well clear of both the bright salt and the cushions, which are at 0.04.
-fn Color.is_salt(self, is_bright: Bool) -> Bool {
-  if is_bright { @luminance() > 0.22 } else { 0.08 < @luminance() < 0.16 }
-}
-
-fn open_ekuas_line(width: Int = 1440) -> BrowserTab {
-  tab = open_card(width: width)
-  tab.click("Onward")
-  tab.click("Ekua")
-  wait(1s)
-  tab
-}
-
-test "in Onward, her line is seen bright, and other salt darker but in its own hue" {
-  browser_only()
-  set_time_limit(120s)
-  (title, width) = each(
-    ("The cave", 1440),
-    ("By family", 1440),
-    ("By drought", 390),
-    ("By tusk", 1440),
-    ("Seating plan", 1440),
-  )
-
-  tab = open_ekuas_line(width: width)
-  tab.set_reduced_motion(true)
-  tab.click(title)
-  wait(1s)
-  (picture, centers) = (take_picture(tab, "{title} onward"), scoop_centers(tab))
-  markers = markers_on(tab)
-  dots = points_along(tab, "#lights", 9.0) + points_along(tab, "#side-lights", 12.0)
-  in_the_open = List.filled_by(centers.size, it => it).filter(it => {
-    not is_in_any(centers[it], markers) and not is_near_any(centers[it], dots)
-  })
-
-  expect in_the_open.size > 2000
-  for family in Family.all {
-    for is_hers in [true, false] {
-      scoops = in_the_open.filter(it => {
-        invented.eater_of(it).family == family
-          and is_of_ekuas_line(invented.scoops[it].eater) == is_hers
-      })
-
-      wrong = picture.misses(scoops.flat_map(it => cross_at(centers[it], 4)), color => {
-        (picture.key[Int(family)].hue() - color.hue()).cos() > 0.96 and color.is_salt(is_hers)
-      })
-
-      expect wrong == []
-    }
-  }
-
-  expect picture.misses(circle_on(tab, [20.0, 22.0], scoop: 421), it => it.is_lit()) == []
-}
-
-test "in Onward, walking salt is as bright or as dark as it was, and the dark never hides the bright" {
-  browser_only()
-  set_time_limit(120s)
-  tab = open_ekuas_line()
-  tab.click("By drought")
-  wait(2s)
-  (picture, centers) = (take_picture(tab, "onward walk"), scoop_centers(tab))
-  (markers, trail) = (markers_on(tab), points_along(tab, "#trail", 12.0))
-  var hers = List<Point>(), others = List<Point>()
-  for scoop, center in centers {
-    if is_of_ekuas_line(invented.scoops[scoop].eater) {
-      hers.push(center)
-    } else {
-      others.push(center)
-    }
-  }
-
-  others.retain(it => not is_near_any(it, hers))
-  for (walkers, is_hers) in [(hers, true), (others, false)] {
-    in_the_open = walkers.filter(it => not is_in_any(it, markers) and not is_near_any(it, trail))
-    expect in_the_open.size > 500
-
-    // Another walker's outline may cross the center.
-    for center in picture.misses(in_the_open, it => it.is_salt(is_hers)) {
-      expect picture.colors_at(cross_at(center, 3)).any(it => it.is_salt(is_hers))
-    }
-  }
-}
-
-test "in Onward, the timeline's bar for 1890 is seen red for 7 of its 17 scoops" {
-  browser_only()
-  set_time_limit(120s)
-  tab = open_ekuas_line()
-  (picture, bars) = (take_picture(tab, "onward timeline"), tab.bounding_box(css(".bars svg")))
-  tallest = F64(bars_of(tab, ".past").values().max() else 0)
-  x = bars.x + bars.width * (1890.5 - 1726.0) / 300.0
-  heights = [1.0, 6.0, 8.0, 16.0, 19.0]
-  colors =
-    picture.colors_in_window(heights.map(it => (x, bars.y + bars.height * (1.0 - it / tallest))))
-
-  // The rest of the bar is gray, and above it is a drought's yellow band.
-  expect colors.map(it => it.red > 2 * it.green) == [true, true, false, false, false]
-  expect colors.map(it => it.blue > it.red) == [false, false, true, true, false]
 }
