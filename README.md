@@ -3,7 +3,7 @@
 An invented record of elephants digging for salt, charted as the cave they ate and explained like an
 airline safety card. Ninety elephants eat 2,563 scoops between 1726 and 2025. None of it happened.
 
-- **Drag through the years,** or press Play, to watch the cave grow.
+- **Drag through the years,** or press Play, to watch the cave grow. That year's fresh salt sparkles.
 - **Point anywhere,** and floor lights lead to the exit, naming each elephant who taught the next.
 - **Click or tap a scoop** to follow it. Escape turns the lights off, unless it's closing a menu.
 - **Switch the pass to "Onward"** to see whom she taught, and what came of it.
@@ -136,6 +136,14 @@ are off. That's all tested, with flips during a walk and while the years play.
 by the year shown. The year doesn't change, and the focus stays in the pass. That's tested, down to all 90
 elephants and back.
 
+**A scoop is shown as fresh just if it was eaten in the year shown.** It wears a sparkle, which can be found
+without zooming, on a phone too. That holds in every arrangement, with the lights on or off, during walks and
+while the years play. Nothing blinks, and only the followed scoop has a ring.
+
+**The count under the year is the number of fresh scoops on the chart, and the height of that year's bar.**
+An elephant who ate twice that year counts once. With no scoops it reads "Nobody came this year". The slider
+stays still as the words change.
+
 **A click follows the scoop that the pass offers with "Click to follow".** Pointing lights nothing during
 a walk, or just after a panel's button or a passenger's name has scrolled the chart into view. Then, and
 always for a finger, a click or a tap follows the closest scoop. Dragging a zoomed chart follows no new scoop.
@@ -168,6 +176,8 @@ and a search finds them, as it does Scoops. The sorted column is tested, in a wi
 
 **Each sign is on the rock, and the key's six families share one line.** Both are measured on a phone, at
 1280 by 640 and at 1440 by 900.
+
+**Flipping the switch moves neither the timeline nor the switch, and the droughts' names have clear gaps.**
 
 **The card says that its data is invented.** That's tested. So are the figures on its panels.
 
