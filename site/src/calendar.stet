@@ -1,4 +1,5 @@
 // The year that the card shows.
+import ./fresh { fresh_in }
 import ./invention { invented }
 import ./years
 
@@ -9,6 +10,7 @@ pub var is_playing = false
 
 // The scoops on show are those numbered below this.
 pub live eaten = invented.eaten_by(@year)
+pub live fresh = fresh_in(invented, @year)
 
 pub fn go_to(wanted: Int) {
   @is_playing = false

@@ -3,6 +3,7 @@ p { margin: 0 }
 .play { width: 6rem; height: 2.9rem; font-weight: 700 }
 .now { width: 10.2rem; font-size: 0.8rem; font-variant-numeric: tabular-nums; white-space: nowrap }
 .now strong { display: block; font-size: 2.4rem; font-weight: 700; line-height: 1; letter-spacing: -0.03em }
+.now span { display: block; line-height: 1.35 }
 
 .track { position: relative; flex: 1 1 20rem; padding-top: 1.1rem; container-type: inline-size }
 .bars { position: relative; height: 2.8rem; border-bottom: 2px solid var(--ink) }

@@ -1,12 +1,12 @@
 // The slider for the year, which lies over a bar for each year's salt.
 import icons { Icon }
 import ./calendar
+import ./fresh
 import ./invention { invented }
 import ./onward
 import ./years
 
-const eaten_each_year =
-  List.filled_by(years.count, i => invented.scoops.count(it => it.year == years.first + i))
+const eaten_each_year = fresh.eaten_each_year(invented)
 
 // Which bar each scoop is in.
 const bar_by_scoop = invented.scoops.map(it => it.year - years.first)
@@ -31,6 +31,7 @@ pub view Timeline() {
       <span id="tally">
         "{calendar.eaten.with_noun("scoop", "scoops")}, {@elephants.with_noun("elephant", "elephants")}"
       </span>
+      <span id="fresh-tally">{calendar.fresh.summary()}</span>
     </p>
     <div class="track">
       <Bars/>

@@ -19,6 +19,32 @@ test "an elephant is counted from her first visit" {
   expect tab.texts(css("#tally"))[0].ends_with(", 2 elephants")
 }
 
+test "the line under the totals counts that year's scoops, and each of their eaters once" {
+  tab = open_tab("/")
+  expect tab.texts(css(".now span")) == ["2,563 scoops, 90 elephants", "11 fresh, by 11 elephants"]
+  tab.type("Year", "1890")
+  expect tab.texts(css("#fresh-tally")) == ["17 fresh, by 14 elephants"]
+  tab.type("Year", "1730")
+  expect tab.texts(css(".now span")) == ["4 scoops, 1 elephant", "Nobody came this year"]
+}
+
+test "the slider stays still as the words under the year change, and they keep off it" {
+  set_time_limit(120s)
+  tab = open_tab("/")
+  for (width, height) in [(320, 640), (390, 800), (820, 1100), (1280, 640), (1440, 900)] {
+    tab.resize(width, height)
+    tab.type("Year", "2025")
+    slider = tab.bounding_box("Year")
+    for year in ["1729", "1730", "2001"] {
+      tab.type("Year", year)
+      (totals, line) = (tab.bounding_box(css("#tally")), tab.bounding_box(css("#fresh-tally")))
+      expect tab.bounding_box("Year") == slider and not line.overlaps(slider)
+      expect line.y > totals.y and line.height == totals.height
+      expect not tab.overflows_horizontally(css(".now"))
+    }
+  }
+}
+
 test "a drought's band covers just its own years" {
   tab = open_tab("/")
   tab.type("Year", "1943")
