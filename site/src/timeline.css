@@ -17,6 +17,12 @@ p { margin: 0 }
 .drought.current { background: var(--yellow); font-weight: 700 }
 .axis { display: flex; gap: 1rem; justify-content: space-between; color: var(--faint-ink); font-size: 0.75rem; text-align: center }
 
+/* The first three droughts are close together, so two names lean into the room on their left. */
+@container (30rem <= width < 38rem) {
+  .drought:nth-of-type(1) span { translate: -82% }
+  .drought:nth-of-type(2) span { translate: -62% }
+}
+
 @container (width < 30rem) {
   .drought:not(.current) span { display: none }
   .drought:last-of-type span { translate: -70% }

@@ -98,3 +98,23 @@ test "dragging the slider takes over from Play" {
   wait(1s)
   expect tab.value("Year") == "1900" and tab.is_visible("Play")
 }
+
+test "the droughts' names have clear gaps and stay over their bands, whichever is bold" {
+  set_time_limit(120s)
+  tab = open_tab("/")
+
+  // At 813 the track is just wide enough for all five names, and at 952 for none to lean.
+  for width in [813, 820, 952, 1440] {
+    tab.resize(width, 1100)
+    for year in ["1730", "1785", "1835", "1890", "1945", "2001"] {
+      tab.type("Year", year)
+      (names, bands) =
+        (tab.bounding_boxes(css(".drought span")), tab.bounding_boxes(css(".drought")))
+      expect names.size == 5
+      for i, name in names {
+        expect name.x <= bands[i].x and bands[i].x + bands[i].width <= name.x + name.width
+        if i > 0 { expect name.x - (names[i - 1].x + names[i - 1].width) >= 8.0 }
+      }
+    }
+  }
+}
