@@ -19,17 +19,18 @@ section :global([role="tab"]:hover) { background: var(--yellow) }
 section :global([role="tab"][aria-selected="true"]) { background: var(--ink); color: white }
 section :global([role="tabpanel"]) { display: block; margin: 0; padding: 0; border-radius: 0 0 0.5rem 0.5rem; background: var(--ink); color: white }
 
-.announcement { margin: 0; padding: 0.55rem 0.8rem; font-size: 0.9rem }
+.announcement { display: grid; padding: 0.55rem 0.8rem; font-size: 0.9rem }
+.announcement p { grid-area: 1 / 1; margin: 0 }
 .announcement strong { color: var(--yellow) }
 
 .key { display: flex; flex-wrap: wrap; gap: 0.2rem 0.9rem; margin: 0; padding: 0.45rem 0.8rem; font-size: 0.8rem; list-style: none }
 .key li { margin: 0 }
 .key .unit { flex-grow: 1 }
 .brightness { display: flex; gap: 0.9rem }
-.swatch.darkened { background: #626a7a }
+.swatch.darker { background: #626a7a }
 
-/* It keeps its room, so that pointing doesn't move the slider. */
-.brightness.unlit { visibility: hidden }
+/* It keeps its room, so that neither pointing nor the switch moves what's below it. */
+.unseen { visibility: hidden }
 
 /* The families close ranks before they wrap, and then they wrap together. */
 .families { display: flex; flex: 99 1 auto; gap: 0.3rem; justify-content: space-between; max-width: 30.5em; white-space: nowrap }

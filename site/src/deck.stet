@@ -44,10 +44,7 @@ pub view Deck() {
         view label(shown) { {title_of(shown)} }
       </tabs.Tabs>
       <tabs.Panel id="arrangements">
-        <p class="announcement">
-          "{announcement_for(stage.chosen)} "
-          <strong>{invitation_for(onward.direction)}</strong>
-        </p>
+        <Announcement/>
         <Chart/>
         <Key/>
       </tabs.Panel>
@@ -57,21 +54,31 @@ pub view Deck() {
   </div>
 }
 
+// Both wordings are laid out, one of them unseen, so that the switch can't change the height.
+view Announcement() {
+  <div class="announcement">
+    for direction in Direction.all {
+      <p class.unseen={direction != onward.direction}>
+        "{announcement_for(stage.chosen)} "
+        <strong>{invitation_for(direction)}</strong>
+      </p>
+    }
+  </div>
+}
+
 view Key() {
   <ul class="key" aria-label="Key">
     <li class="unit">
       <span class="swatch"></span>"One cell is one scoop of salt. Each patch is one elephant."
     </li>
-    if onward.direction == :onward {
-      <li class="brightness" class.unlit={onward.line is none}>
-        <span><span class="swatch"></span>"Bright: her line"</span>
-        <span><span class="swatch darkened"></span>"Darker: everyone else"</span>
-      </li>
-    }
     <li class="families">
       for family in Family.all {
         <span class="family-{family.name}"><span class="swatch"></span>{family.label}</span>
       }
+    </li>
+    <li class="brightness" class.unseen={onward.line is none}>
+      <span><span class="swatch"></span>"Bright: her line"</span>
+      <span><span class="swatch darker"></span>"Darker: everyone else"</span>
     </li>
   </ul>
 }

@@ -58,7 +58,7 @@ test "the followed scoop sits in the seat that its boarding pass gives" {
   expect (ring_center(tab).x - row_x).abs() <= 42 and (ring_center(tab).y - letter_y).abs() <= 50
 }
 
-test "the key's six families share a line, which at 1280 by 640 is its only one in Way out" {
+test "the key's six families share a line, which at 1280 by 640 is its first" {
   set_time_limit(120s)
   tab = open_tab("/")
   for (width, height) in [
@@ -73,8 +73,28 @@ test "the key's six families share a line, which at 1280 by 640 is its only one 
 
   expect tab.bounding_box(css(".key .unit")).y == tab.bounding_box(css(".key .family-fig")).y
 
-  // Onward needs a second line, and the families go down to it together.
   tab.click("Onward")
   expect tab.bounding_box(css(".key .family-acacia")).y
     == tab.bounding_box(css(".key .family-fig")).y
+}
+
+test "flipping the switch moves neither it nor the timeline, in any window or arrangement" {
+  set_time_limit(120s)
+  (width, height) = each((320, 640), (390, 800), (600, 900), (820, 1100), (1280, 640), (1440, 900))
+  tab = open_tab("/")
+  tab.resize(width, height)
+  tab.set_reduced_motion(true)
+  tab.type("Year", "1730")
+  for title in ["The cave", "By family", "By drought", "By tusk", "Seating plan"] {
+    tab.click(title)
+
+    // This scrolls to the switch, as a reader would have to.
+    tab.click("Way out")
+    places = tab.bounding_boxes(css("#chart, .timeline, aside .segmented"))
+    expect places.size == 3
+    for direction in ["Onward", "Way out"] {
+      tab.click(direction)
+      expect tab.bounding_boxes(css("#chart, .timeline, aside .segmented")) == places
+    }
+  }
 }
