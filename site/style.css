@@ -12,6 +12,7 @@
   --faint-ink: #556078;
   --red: #c8202f;
   --yellow: #ffd23f;
+  --fresh: #fff200;
   --green: #0b8043;
   --sky: #d9ecf5;
   --rock: #1b2944;

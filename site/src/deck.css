@@ -26,7 +26,8 @@ section :global([role="tabpanel"]) { display: block; margin: 0; padding: 0; bord
 .key { display: flex; flex-wrap: wrap; gap: 0.2rem 0.9rem; margin: 0; padding: 0.45rem 0.8rem; font-size: 0.8rem; list-style: none }
 .key li { margin: 0 }
 .key .unit { flex-grow: 1 }
-.brightness { display: flex; gap: 0.9rem }
+.fresh svg { display: inline-block; width: 1rem; height: 1rem; margin: -0.2rem 0.2rem -0.2rem -0.15rem; vertical-align: 0; fill: var(--fresh) }
+.emphasis, .brightness { display: flex; flex-wrap: wrap; gap: inherit }
 .swatch.darker { background: #626a7a }
 
 /* It keeps its room, so that neither pointing nor the switch moves what's below it. */
@@ -42,4 +43,5 @@ section :global([role="tabpanel"]) { display: block; margin: 0; padding: 0; bord
 @media (width < 40rem) {
   section :global([role="tabpanel"]) { margin: 0 calc(-1 * var(--margin)); border-radius: 0 }
   .key { column-gap: 0.6rem; font-size: min(0.72rem, 3.4vw) }
+  .emphasis { column-gap: 0.4rem; font-size: 0.68rem }
 }

@@ -3,8 +3,10 @@ import widgets/tabs
 import ./arrangement { Arrangement }
 import ./boarding_pass { BoardingPass }
 import ./chart { Chart }
+import ./grid { Point }
 import ./herd { Family }
 import ./onward { Direction }
+import ./paths
 import ./selection
 import ./stage
 import ./timeline { Timeline }
@@ -76,9 +78,17 @@ view Key() {
         <span class="family-{family.name}"><span class="swatch"></span>{family.label}</span>
       }
     </li>
-    <li class="brightness" class.unseen={onward.line is none}>
-      <span><span class="swatch"></span>"Bright: her line"</span>
-      <span><span class="swatch darker"></span>"Darker: everyone else"</span>
+    <li class="emphasis">
+      <span class="fresh">
+        <svg viewBox="-8 -8 16 16" aria-hidden="true">
+          <path d={paths.sparkle(Point(0, 0), 8)}/>
+        </svg>
+        "Fresh: eaten this year"
+      </span>
+      <span class="brightness" class.unseen={onward.line is none}>
+        <span><span class="swatch"></span>"Bright: her line"</span>
+        <span><span class="swatch darker"></span>"Darker: everyone else"</span>
+      </span>
     </li>
   </ul>
 }

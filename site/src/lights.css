@@ -8,6 +8,8 @@ path, circle { fill: none; stroke-linecap: round; stroke-linejoin: round }
 #traveler { fill: var(--yellow); stroke: #0b1222; stroke-width: 10; stroke-linejoin: round; paint-order: stroke; font-weight: 700; text-anchor: middle }
 .halo { stroke: #0b1222; stroke-width: 13 }
 .ring { stroke: white; stroke-width: 6 }
+.wide .halo { stroke-width: 20 }
+.wide .ring { stroke-width: 9 }
 
 @keyframes toward-exit {
   to { stroke-dashoffset: -18 }

@@ -1,4 +1,5 @@
-// The floor lights, and the ring round the scoop that's being followed.
+// What's painted over the salt: the floor lights, the sparkles, and the followed scoop's ring.
+import ./calendar
 import ./grid { Point }
 import ./invention { invented }
 import ./labels
@@ -8,7 +9,12 @@ import ./onward
 import ./paths
 import ./route { Route }
 import ./selection
+import ./sparkles { Sparkles }
 import ./stage
+
+// The ring widens to go round a sparkle, where it would otherwise be lost.
+live is_ring_wide = selection.followed is some(scoop) and calendar.fresh.scoops.has(scoop)
+live ring_radius = if @is_ring_wide { sparkles.reach + 6 } else { 21 }
 
 pub view Lights() {
   if selection.lit_route is some(route) {
@@ -18,15 +24,21 @@ pub view Lights() {
       <FloorLights key={route.steps[0]} route={route}/>
     }
   }
+
+  // No light or tag can hide a sparkle, and no sparkle can hide the walker's name or the ring.
+  <Sparkles/>
+  if stage.is_moving and selection.lit is some(scoop) and stage.positions.get(scoop) is some(at) {
+    <TravelerName name={invented.eater_of(scoop).name} over={at}/>
+  }
   if selection.followed is some(scoop) and stage.positions.get(scoop) is some(at) {
-    <g id="followed" transform="translate({at.x} {at.y})">
-      <circle class="halo" r="21"/>
-      <circle class="ring" r="21"/>
+    <g id="followed" class.wide={@is_ring_wide} transform="translate({at.x} {at.y})">
+      <circle class="halo" r={@ring_radius}/>
+      <circle class="ring" r={@ring_radius}/>
     </g>
   }
 }
 
-// While the scoops regroup, the lit one shows its whole walk, and carries its eater's name.
+// While the scoops regroup, the lit one shows its whole walk.
 view Trail(scoop: Int) {
   journey = stage.journeys.get(scoop) else return
   at = stage.positions.get(scoop) else return
@@ -34,12 +46,11 @@ view Trail(scoop: Int) {
   <path class="side-strip" d={paths.line(journey.corners)}/>
   <path id="trail" d={paths.line(journey.corners)}/>
   <path class="traveler" d={paths.hexagons([at])}/>
-  <TravelerName name={invented.eater_of(scoop).name} over={at}/>
 }
 
 view TravelerName(name: Str, over: Point) {
   font_size = lettering.size * 4 / 3
-  middle = Point(over.x, over.y - 40 - font_size / 3)
+  middle = Point(over.x, over.y - @ring_radius - 19 - font_size / 3)
   room = labels.area_for(name, middle, font_size).in_the_clear()
 
   <text id="traveler" x={room.center.x} y={room.center.y} dy="0.35em" font-size={font_size}>

@@ -4,7 +4,8 @@ import test_tabs { BoundingBox, BrowserTab, browser_only, css, open_tab, wait }
 import ./grid { Point }
 import ./herd { Family }
 import ./invention { invented }
-import ./reading { lines_of, scoop_centers }
+import ./measuring { box_round }
+import ./reading { lines_of, scoop_centers, sparkles_on }
 
 pub data Color { red: Int, green: Int, blue: Int }
 
@@ -123,13 +124,19 @@ test "every scoop fills its cell with its family's color, and the rock beside it
   (dug, centers) = (take_picture(tab, "{title} dug"), scoop_centers(tab))
 
   // A cell reaches 7 from its center, but its outline or a seam takes up to 1.25 of that.
-  expect_salt_seen(dug, centers, it => cross_at(it, 5))
+  // Sparkles are painted over the cells beside the fresh ones, but never over those.
+  (paint, fresh) = (sparkle_paint(tab), centers[2552..])
+  expect_salt_seen(dug, centers, center => {
+    cross_at(center, 5).filter(it => fresh.has(center) or not is_in_any(it, paint))
+  })
 
   var wall = Set.of(centers.flat_map(it => grid.cell_near(it).neighbors()).map(it => it.center()))
   for center in centers { _ = wall.swap_remove(center) }
   var rock = List<Point>()
   for center in wall { rock.append(cross_at(center, 5)) }
   tab.type("Year", "1726")
+  all_paint = paint + sparkle_paint(tab)
+  rock.retain(it => not is_in_any(it, all_paint))
   (before, after) = (take_picture(tab, "{title} undug").colors_at(rock), dug.colors_at(rock))
   expect List.filled_by(rock.size, i => i).filter(i => before[i] != after[i]).map(i => rock[i])
     == []
@@ -160,11 +167,20 @@ pub fn markers_on(tab: BrowserTab) -> List<BoundingBox> {
   chart = tab.bounding_box(css("#chart"))
   scale = 2240.0 / chart.width
   boxes = tab.bounding_boxes(css("#chart :is(.name-tag, .edge, [id^=stop-], .halo, #traveler)"))
-  boxes.map(it => BoundingBox {
+  sparkle_paint(tab) + boxes.map(it => BoundingBox {
     x: (it.x - chart.x) * scale - 10.0,
     y: (it.y - chart.y) * scale - 10.0,
     width: it.width * scale + 20.0,
     height: it.height * scale + 20.0,
+  })
+}
+
+// Two narrow boxes for each sparkle, which cross, and take in its outline.
+fn sparkle_paint(tab: BrowserTab) -> List<BoundingBox> {
+  sparkles_on(tab).flat_map(corners => {
+    [0, 2].map(tip => {
+      box_round([tip, tip + 4, 1, 5].map(it => corners[it]), across: 5, down: 5)
+    })
   })
 }
 

@@ -120,3 +120,35 @@ pub fn bars_of(tab: BrowserTab, selector: Str) -> Map<Int, Int> {
     (x, y)
   })
 }
+
+// The drawn cells that are joined to the one that's closest to the sign.
+pub fn chamber_by(sign: Point, drawn: [Point]) -> Set<Point> {
+  var rest = Set.of(drawn), chamber = Set<Point>()
+  var edge: List<Point> = [drawn.min_by(it => it.distance_to(sign)) else sign]
+  while edge.pop() is some(here) {
+    if not rest.swap_remove(here) { continue }
+    _ = chamber.add(here)
+    edge.append(grid.cell_near(here).neighbors().map(it => it.center()))
+  }
+
+  chamber
+}
+
+pub fn sign_centers(tab: BrowserTab) -> List<Point> {
+  List.filled_by(tab.count(css(".sign")), i => {
+    transform = tab.attribute(css(".sign:nth-of-type({i + 1})"), "transform") else ""
+    point_of(transform.replace("translate(", "").cut(')').0)
+  })
+}
+
+// The eight corners of each sparkle.
+pub fn sparkles_on(tab: BrowserTab) -> List<List<Point>> {
+  List.filled_by(tab.count(css(".sparkle")), i => {
+    path = tab.attribute(css(".sparkle:nth-child({i + 1})"), "d") else panic("it has no path")
+    path.replace("M", "").replace("z", "").split('L').list().map(point_of)
+  })
+}
+
+pub fn sparkle_centers(tab: BrowserTab) -> List<Point> {
+  sparkles_on(tab).map(corners => Point(corners.sum(it => it.x) / 8, corners.sum(it => it.y) / 8))
+}

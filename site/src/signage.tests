@@ -2,30 +2,10 @@ import test_tabs { BoundingBox, BrowserTab, css, open_tab, wait }
 import ./grid { Point }
 import ./invention { invented }
 import ./measuring { box_round_cells, boxes_on_chart }
-import ./reading { lines_of, point_of, point_on_chart, scoop_centers }
+import ./reading { chamber_by, lines_of, point_on_chart, scoop_centers, sign_centers }
 import ./mountain
 
 with test_tabs
-
-// The drawn cells that are joined to the one that's closest to the sign.
-fn chamber_by(sign: Point, drawn: [Point]) -> Set<Point> {
-  var rest = Set.of(drawn), chamber = Set<Point>()
-  var edge: List<Point> = [drawn.min_by(it => it.distance_to(sign)) else sign]
-  while edge.pop() is some(here) {
-    if not rest.swap_remove(here) { continue }
-    _ = chamber.add(here)
-    edge.append(grid.cell_near(here).neighbors().map(it => it.center()))
-  }
-
-  chamber
-}
-
-fn sign_centers(tab: BrowserTab) -> List<Point> {
-  List.filled_by(tab.count(css(".sign")), i => {
-    transform = tab.attribute(css(".sign:nth-of-type({i + 1})"), "transform") else ""
-    point_of(transform.replace("translate(", "").cut(')').0)
-  })
-}
 
 table weather_in(year: Int) -> Str {
   1779..=1789 => "The Long Thirst"
