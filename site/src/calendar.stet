@@ -8,6 +8,9 @@ const time_per_year = 50ms
 pub var year = years.last
 pub var is_playing = false
 
+// The last year that the card stopped on. It lags while the years play or are dragged through.
+pub var resting_year = years.last
+
 // The scoops on show are those numbered below this.
 pub live eaten = invented.eaten_by(@year)
 pub live fresh = fresh_in(invented, @year)
@@ -31,4 +34,11 @@ task play {
   }
 
   @is_playing = false
+}
+
+task come_to_rest {
+  restart on @year
+
+  await sleep(300ms)
+  @resting_year = @year
 }

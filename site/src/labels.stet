@@ -58,8 +58,15 @@ fn Area.off_exit_sign(self) -> Area {
 }
 
 // Each tag comes centered on what it names, and is moved aside. It will go some way to avoid
-// covering the hollow or the lights, which begin at the lit scoop.
-pub fn place(tags: [Area], taken: [Area], hollow: Hollow, lights: [Point]) -> List<Area> {
+// covering the hollow or the lights, which begin at the lit scoop. It keeps off the `marks` too,
+// unless that would leave it no room.
+pub fn place(
+  tags: [Area],
+  taken: [Area],
+  hollow: Hollow,
+  lights: [Point],
+  marks: [Area] = [],
+) -> List<Area> {
   // No tag covers the EXIT sign, and none is dropped or shrunk to make room.
   claim every spot in result { are_apart(spot, exit_sign) }
   claim result.size == tags.size
@@ -80,8 +87,9 @@ pub fn place(tags: [Area], taken: [Area], hollow: Hollow, lights: [Point]) -> Li
     every spot in result { are_apart(spot, ring_round(lit)) }
   }
 
-  var placed = List<Area>(), crowded = taken.map(with_margin) + [with_margin(exit_sign)]
-  if lights.first() is some(lit) { crowded.push(ring_round(lit)) }
+  var reserved = taken.map(with_margin) + [with_margin(exit_sign)]
+  if lights.first() is some(lit) { reserved.push(ring_round(lit)) }
+  var placed = List<Area>(), crowded = copy reserved
   for tag in tags {
     invariant every done in placed { done.is_on_chart() and crowded.has(with_margin(done)) }
     invariant every i in 0..placed.size {
@@ -94,6 +102,15 @@ pub fn place(tags: [Area], taken: [Area], hollow: Hollow, lights: [Point]) -> Li
     spot = found else panic("the chart has no room for a name tag")
     crowded.push(with_margin(spot))
     placed.push(spot)
+  }
+
+  // The marks come last, once every tag has a spot, so that they can't crowd one off the chart.
+  for i, tag in tags {
+    if not marks.any(it => it.overlaps(placed[i])) { continue }
+    var in_the_way = (placed[..i] + placed[i + 1..]).map(with_margin)
+    in_the_way.extend(reserved)
+    in_the_way.extend(marks)
+    placed[i] = best_spot(tag, in_the_way, hollow, lights, 32) else continue
   }
 
   placed
@@ -146,4 +163,15 @@ test "tags that want the same corner all find room on the chart" {
     expect spot.is_on_chart() and not spot.overlaps(tag)
     expect not placed[..i].any(it => it.overlaps(spot))
   }
+}
+
+test "only a tag that's on a mark moves off it, and one with nowhere to go stays" {
+  tags = [Point(600, 600), Point(1600, 600)].map(it => area_for("1 Carol", it, 26))
+  usual = place(tags, [], Hollow(), [])
+  mark = Area { center: usual[0].center, width: 56, height: 56 }
+  moved = place(tags, [], Hollow(), [], marks: [mark])
+  expect not moved[0].overlaps(mark) and moved[1] == usual[1]
+
+  everywhere = Area { center: Point(1120, 600), width: grid.width, height: grid.height }
+  expect place(tags, [], Hollow(), [], marks: [everywhere]) == usual
 }

@@ -12,9 +12,8 @@ import ./selection
 import ./sparkles { Sparkles }
 import ./stage
 
-// The ring widens to go round a sparkle, where it would otherwise be lost.
 live is_ring_wide = selection.followed is some(scoop) and calendar.fresh.scoops.has(scoop)
-live ring_radius = if @is_ring_wide { sparkles.reach + 6 } else { 21 }
+live ring_radius = if @is_ring_wide { sparkles.ring_radius } else { 21 }
 
 pub view Lights() {
   if selection.lit_route is some(route) {

@@ -9,6 +9,7 @@ import ./onward
 import ./paths
 import ./route { Route }
 import ./signage
+import ./sparkles
 import ./stage
 
 data Mention { text: Text, scoop: Int }
@@ -46,7 +47,8 @@ pub view NameTags(route: Route, lit_points: List<Point>, font_size: Int) {
     signage.on_show.map(signage.area_of)
   }
 
-  live placed = labels.place(@wanted, @taken, stage.layout.hollow, lit_points)
+  live placed =
+    labels.place(@wanted, @taken, stage.layout.hollow, lit_points, marks: sparkles.at_rest)
 
   <g font-size={font_size}>
     for i, tag in @placed key i {

@@ -141,3 +141,39 @@ test "in Onward, the tags of Chausiku and her three pupils clear the signs and e
     for sign in tab.bounding_boxes(css(".sign")) { expect not tags.any(it => it.overlaps(sign)) }
   }
 }
+
+test "once the year stops, the tags step off the sparkles, and off the ring round one" {
+  set_time_limit(120s)
+  (width, height) = each((390, 800), (1440, 900))
+  tab = open_tab("/")
+  tab.resize(width, height)
+  tab.set_reduced_motion(true)
+  for title in titles {
+    tab.click(title)
+    for year in ["1890", "2001", "2025"] {
+      tab.type("Year", year)
+      wait(400ms)
+      marks = tab.bounding_boxes(css(".sparkle, .wide .halo"))
+      expect marks.size >= 11
+      for tag in tab.bounding_boxes(css(".name-tag")) {
+        expect not marks.any(it => it.overlaps(tag))
+      }
+
+      expect_tags_in_the_clear(tab)
+    }
+  }
+}
+
+test "on a phone, the tags keep still while the years play" {
+  set_time_limit(120s)
+  tab = open_tab("/")
+  tab.resize(390, 800)
+  tab.type("Year", "2002")
+  wait(1s)
+  tags = tab.bounding_boxes(css(".name-tag"))
+  tab.click("Play")
+  for _ in 0..10 {
+    wait(100ms)
+    expect tab.is_visible("Pause") and tab.bounding_boxes(css(".name-tag")) == tags
+  }
+}
