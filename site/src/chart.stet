@@ -11,7 +11,7 @@ import ./pictogram { ExitSign }
 import ./scenery { Mountain }
 import ./selection
 import ./shades { seams_in, shades_of }
-import ./signage { Signage }
+import ./signage { Aisles }
 import ./stage
 import ./viewport { Viewport }
 
@@ -33,7 +33,7 @@ pub view Chart() {
     >
       <g class="backdrop" class.away={stage.next_stop == :cabin}><Mountain/></g>
       <g class="backdrop" class.away={stage.next_stop != :cabin}><Aircraft/></g>
-      if stage.next_stop is :chambers(grouping) { <Signage key={grouping} grouping={grouping}/> }
+      if stage.next_stop is :chambers(grouping) { <Aisles key={grouping} grouping={grouping}/> }
       <ExitSign x={exit_sign.center.x} y={exit_sign.center.y} size={1.9}/>
       if stage.is_moving { <Footprints/> }
       <Salt/>

@@ -1,4 +1,4 @@
-// What's painted over the salt: the floor lights, the sparkles, and the followed scoop's ring.
+// What's painted over the salt: the lights, sparkles and signs, and the followed scoop's ring.
 import ./calendar
 import ./grid { Point }
 import ./invention { invented }
@@ -9,6 +9,7 @@ import ./onward
 import ./paths
 import ./route { Route }
 import ./selection
+import ./signage { Signs }
 import ./sparkles { Sparkles }
 import ./stage
 
@@ -24,8 +25,10 @@ pub view Lights() {
     }
   }
 
-  // No light or tag can hide a sparkle, and no sparkle can hide the walker's name or the ring.
+  // No light or tag can hide a sparkle, and no sparkle can hide a sign, a walker's name or the
+  // ring.
   <Sparkles/>
+  <Signs/>
   if stage.is_moving and selection.lit is some(scoop) and stage.positions.get(scoop) is some(at) {
     <TravelerName name={invented.eater_of(scoop).name} over={at}/>
   }

@@ -18,9 +18,12 @@ pub live on_show: List<Sign> = match (stage.signposted, onward.line) {
   (some(grouping), some(line)) => grouping.signs_for(invented, line)
 }
 
-pub view Signage(grouping: Grouping) {
+pub view Aisles(grouping: Grouping) {
+  <path class="aisles" d={grouping.chambers().map(it => paths.line(it.aisle())).join("")}/>
+}
+
+pub view Signs() {
   <g>
-    <path class="aisles" d={grouping.chambers().map(it => paths.line(it.aisle())).join("")}/>
     for sign in @on_show key sign.title {
       <g class="sign" transform="translate({sign.at.x} {sign.at.y}) scale({@scale})">
         <text class="title" y="-4">{sign.title}</text>
