@@ -2,13 +2,82 @@
 import test_tabs { BrowserTab, browser_only, css, wait }
 import ./grid { Point }
 import ./measuring { boxes_on_chart }
-import ./pictures { Screenshots, open_card, take_picture }
+import ./pictures { Color, Picture, Screenshots, circle_on, open_card, take_picture }
+import ./reading { scoop_centers }
 
 with test_tabs, Screenshots = process("screenshots.mjs")
+
+// No family's salt is as yellow as this, and nor is the sun or the eater's tag.
+fn is_sparkle(color: Color) -> Bool { color.red > 235 and color.green > 225 and color.blue < 60 }
 
 fn go_to(tab: BrowserTab, year: Int) {
   tab.type("Year", "{year}")
   wait(1s)
+}
+
+// The scoops, counting from 1, that are seen with a sparkle's yellow beside their cells.
+fn sparkling(picture: Picture, centers: [Point], first: Int, last: Int) -> List<Int> {
+  List.filled_by(last - first + 1, i => first + i).filter(scoop => {
+    points = List.filled_by(4, i => centers[scoop - 1].moved(F64(i) * 1.5708, 15.0))
+    picture.colors_at(points).any(is_sparkle)
+  })
+}
+
+// How much of the chart is a sparkle's yellow, in square pixels of the window, roughly.
+fn yellow_area(picture: Picture) -> F64 {
+  points = List.filled_by(320 * 171, i => Point(i % 320 * 7 + 3, i / 320 * 7 + 3))
+  F64(picture.colors_at(points).count(is_sparkle)) * (7.0 * picture.chart.width / 2240.0).pow(2.0)
+}
+
+test "on a phone, the six sparkles of 1850 are seen everywhere, and are many times a cell's size" {
+  browser_only()
+  set_time_limit(120s)
+  tab = open_card(width: 390)
+  go_to(tab, 1850)
+  for (title, time, button) in [
+    ("The cave", 1s, "Way out"),
+    ("By family", 3s, "Onward"),
+    ("By family", 4s, "Onward"),
+    ("By drought", 7s, "Way out"),
+    ("By tusk", 7s, "Lights off"),
+    ("Seating plan", 7s, "Way out"),
+  ] {
+    tab.click(button)
+    tab.click(title)
+    wait(time)
+    picture = take_picture(tab, "fresh {title} {time.ms()}")
+    expect sparkling(picture, scoop_centers(tab), 442, 447) == [442, 443, 444, 445, 446, 447]
+
+    // Six cells would be 30.
+    expect yellow_area(picture) > 150.0
+  }
+}
+
+test "a sparkle holds steady, and is gone in the first picture of the next year" {
+  browser_only()
+  set_time_limit(120s)
+  tab = open_card()
+  go_to(tab, 1729)
+  first = take_picture(tab, "fresh 1729")
+  expect sparkling(first, scoop_centers(tab), 4, 4) == [4]
+  wait(700ms)
+  expect yellow_area(take_picture(tab, "fresh 1729 again")) == yellow_area(first)
+  tab.type("Year", "1730")
+  expect yellow_area(take_picture(tab, "fresh 1730")) == 0.0
+}
+
+test "on a phone in 2001, the white ring is seen whole among the sparkles, with its own inside" {
+  browser_only()
+  set_time_limit(120s)
+  tab = open_card(width: 390)
+  tab.set_reduced_motion(true)
+  title = each("The cave", "By drought")
+  tab.click(title)
+  go_to(tab, 2001)
+  picture = take_picture(tab, "fresh ring {title}")
+  expect picture.misses(circle_on(tab, [42.0, 46.0]), it => it.is_lit()) == []
+  expect picture.misses(circle_on(tab, [37.0, 51.0]), it => it.is_dark()) == []
+  expect sparkling(picture, scoop_centers(tab), 2175, 2175) == [2175]
 }
 
 test "on a phone, a sparkle that reaches a sign hides none of its words" {

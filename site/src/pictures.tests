@@ -72,7 +72,7 @@ pub fn Picture.misses(self, points: [Point], is_right: fn(Color) -> Bool) -> Lis
 }
 
 // Rock and cushions are dark, and the dimmest salt isn't.
-fn Color.is_dark(self) -> Bool { max(@red, max(@green, @blue)) < 110 }
+pub fn Color.is_dark(self) -> Bool { max(@red, max(@green, @blue)) < 110 }
 
 // The lights are cream and the ring is white, and the palest salt is neither.
 pub fn Color.is_lit(self) -> Bool { @red > 240 and @green > 240 and @blue > 200 }
