@@ -20,7 +20,6 @@ pub fn fresh_in(record: Record, year: Int) -> Fresh {
 
   var scoops = List<Int>(), came = List.filled(record.herd.members.size, false)
   for id, scoop in record.scoops {
-    invariant came.size == record.herd.members.size
     invariant if scoops.last() is some(last) { 0 <= last < id and came[record.scoops[last].eater] }
     invariant every elephant in 0..came.size {
       came[elephant] == record.scoops[..id].any(it => it.eater == elephant and it.year == year)
