@@ -17,7 +17,7 @@ It's written in Stet, whose pages are experimental. It has only been tried in Ch
     stet test --scripts    # runs the tests, which need Node 22.15 or later, and Chromium
     stet release           # writes the site to site/dist
 
-Without `--scripts`, the tests that read screenshots are left out. The two scripts in test/ run just
+Without `--scripts`, the tests that read screenshots are left out. The three scripts in test/ run just
 those. Stet lists them as "Not tested" either way, so look for the scripts' own line.
 
 ## The rules that it keeps
@@ -30,7 +30,7 @@ The record checks each lesson and scoop as it's made up, at build time, and refu
 have happened. It's proved that none gets past that check, and tested that the card's all pass it.
 
 **The hollowed area equals the salt eaten, in every arrangement.** One scoop is one cell of a
-honeycomb. Aisles, seats, seams and lights are paint, and don't count as hollow. Scoops may pass
+honeycomb. Aisles, seats, seams, lights and sparkles are paint, and don't count as hollow. Scoops may pass
 over each other while they walk between arrangements.
 - Proved: every arrangement gives each scoop a cell of its own, different cells never overlap, and
   the count for a year takes in just the scoops that were eaten by then. The lists that the chart
@@ -38,13 +38,13 @@ over each other while they walk between arrangements.
 - Tested: the polygons on the page cover exactly that area, in each arrangement and in several years.
 
 **The salt, the lights and the ring can be seen where the card says that they are, and at that size.**
-Lights and name tags are drawn over the salt, and may cover some.
+Lights, name tags and sparkles are drawn over the salt, and may cover some. Walkers pass under the signs.
 - Tested by measuring, to within a pixel: each elephant's salt, the opening route's lights and its ring.
   That's done in each arrangement and zoomed in, in a wide window and on a phone, and during a walk.
 - Tested in screenshots of 2025: with the lights off, in each arrangement, every scoop fills its cell with
-  its family's color, and the rock beside it is untouched. The opening route's lights and ring, and the
-  salt round them, are seen in the cave, during a walk, in the seating plan and on a phone. After "Lights
-  off", neither the lights nor the ring is.
+  its family's color, and the rock beside it is untouched, except under a neighbor's sparkle. The opening
+  route's lights and ring, and the salt round them, are seen in the cave, during a walk, in the seating plan
+  and on a phone. After "Lights off", neither the lights nor the ring is.
 
 **A scoop goes to the chamber whose sign describes it, and a sign's count is its chamber's area.**
 - Proved: a scoop is in a chamber's cells just if the sign names its eater's family, her tusk or that
@@ -138,11 +138,21 @@ elephants and back.
 
 **A scoop is shown as fresh just if it was eaten in the year shown.** It wears a sparkle, which can be found
 without zooming, on a phone too. That holds in every arrangement, with the lights on or off, during walks and
-while the years play. Nothing blinks, and only the followed scoop has a ring.
+while the years play. Nothing blinks, and only the followed scoop has a ring. If that scoop is fresh, its ring
+widens to go round the sparkle. A fresh cell keeps its own color, so in "Onward" it can be darker and still
+sparkle. Sparkles are drawn over the lights and tags, and under the signs. They take no clicks.
+- Proved: the list that the sparkles are drawn from has just that year's scoops, each once, and all of them
+  have been dug by then.
+- Tested: that the sparkles are on those scoops. That's read back for all 300 years in the cave, and for
+  sample years during walks to the other arrangements, with the years playing. In screenshots, those of 1850
+  are seen on a phone in each arrangement and during a walk, and the ring is seen among the 36 of 2001.
 
 **The count under the year is the number of fresh scoops on the chart, and the height of that year's bar.**
 An elephant who ate twice that year counts once. With no scoops it reads "Nobody came this year". The slider
 stays still as the words change.
+- Proved: the height that's worked out for a year's bar is the size of that same list. The number of elephants
+  is how many ate that year, and it's zero just if nothing is fresh.
+- Tested: the words, the sparkles and the bar on the page, in all 300 years. The slider is measured in five windows.
 
 **A click follows the scoop that the pass offers with "Click to follow".** Pointing lights nothing during
 a walk, or just after a panel's button or a passenger's name has scrolled the chart into view. Then, and
@@ -165,6 +175,11 @@ slides aside to keep off the sign, and to stay on the chart.
   smallest and the largest lettering. The sign is drawn inside its room. On the page, sample routes are
   measured in windows from 360 to 1920 wide.
 
+**Name tags step off the sparkles, once the year has stood still for 0.3 seconds.** They don't dodge while the
+years play or are dragged through, or they'd jump about. A tag with nowhere to go stays, under the sparkle.
+- The proof above covers where they end up. That they get off the sparkles is only tested: on the page in three
+  years, and for a route of each elephant in the busiest year, in each arrangement.
+
 **Sorted by Lived, the passenger list is in order of birth.** Of two who were born in one year, the one
 who died first comes first, and the living come last. Sorting the other way reverses that. Elephants
 with the same dates keep the list's usual order, in both directions. A search finds the dates as they read.
@@ -178,6 +193,8 @@ and a search finds them, as it does Scoops. The sorted column is tested, in a wi
 1280 by 640 and at 1440 by 900.
 
 **Flipping the switch moves neither the timeline nor the switch, and the droughts' names have clear gaps.**
+The key and the announcement keep room for both settings. The flip is measured in each arrangement, in six windows
+from 320 to 1440 wide. The gaps are at least 8 pixels in four windows from 813 to 1440 wide, whichever name is bold.
 
 **The card says that its data is invented.** That's tested. So are the figures on its panels.
 
@@ -187,11 +204,11 @@ The page is all in site/src. So is screenshots.mjs, which only reads pictures fo
 
 | Part | Files |
 |-|-|
-| The rules | grid, hollow, herd, record, habits, route, lineage, legacy, layout, grouping, chambers, cabin, arrangement, journey, transit |
+| The rules | grid, hollow, herd, record, fresh, habits, route, lineage, legacy, layout, grouping, chambers, cabin, arrangement, journey, transit |
 | Making up the record, from a seed, at build time | invention, digging, mountain, years, names |
 | Other plain functions | labels, shades, paths, advice, passengers |
 | The page's state | calendar, stage, selection, onward, viewport, lettering |
-| The views | app, deck, chart, timeline, lights, name_tags, signage, boarding_pass, instructions, manifest |
+| The views | app, deck, chart, timeline, lights, sparkles, name_tags, signage, boarding_pass, instructions, manifest |
 | The drawings | pictogram, scenes, scenery, aircraft |
 
 The page uses Stet's look, tabs, tooltips, icons, zoomable and data_table. It leaves out tree_view,
