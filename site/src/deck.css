@@ -43,5 +43,5 @@ section :global([role="tabpanel"]) { display: block; margin: 0; padding: 0; bord
 @media (width < 40rem) {
   section :global([role="tabpanel"]) { margin: 0 calc(-1 * var(--margin)); border-radius: 0 }
   .key { column-gap: 0.6rem; font-size: min(0.72rem, 3.4vw) }
-  .emphasis { column-gap: 0.4rem; font-size: 0.68rem }
+  .emphasis { font-size: 0.68rem }
 }
