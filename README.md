@@ -17,7 +17,7 @@ It's written in Stet, whose pages are experimental. It has only been tried in Ch
     stet test --scripts    # runs the tests, which need Node 22.15 or later, and Chromium
     stet release           # writes the site to site/dist
 
-Without `--scripts`, the tests that read screenshots are left out. The three scripts in test/ run just
+Without `--scripts`, the tests that read screenshots are left out. The four scripts in test/ run just
 those. Stet lists them as "Not tested" either way, so look for the scripts' own line.
 
 ## The rules that it keeps

@@ -15,8 +15,6 @@ pub port Screenshots {
 
 with test_tabs, Screenshots = process("screenshots.mjs")
 
-const titles = ["The cave", "By family", "By drought", "By tusk", "Seating plan"]
-
 // This makes a pixel about as small as one of the chart's units.
 fn pixel_ratio_for(width: F64) -> F64 {
   if width < 640.0 { 5.0 } else { 3.0 }
@@ -103,7 +101,7 @@ pub fn cross_at(center: Point, reach: Int) -> List<Point> {
 }
 
 // `points_of` gives the points where a scoop with this center should show its eater's color.
-fn expect_salt_seen(picture: Picture, centers: [Point], points_of: fn(Point) -> List<Point>) {
+pub fn expect_salt_seen(picture: Picture, centers: [Point], points_of: fn(Point) -> List<Point>) {
   for family in Family.all {
     scoops =
       List.filled_by(centers.size, it => it).filter(it => invented.eater_of(it).family == family)
@@ -111,35 +109,6 @@ fn expect_salt_seen(picture: Picture, centers: [Point], points_of: fn(Point) -> 
     expect points.size > 50
     expect picture.misses(points, color => picture.family_of(color) == family) == []
   }
-}
-
-test "every scoop fills its cell with its family's color, and the rock beside it is untouched" {
-  browser_only()
-  set_time_limit(120s)
-  title = titles[each(0..titles.size)]
-  tab = open_card()
-  tab.set_reduced_motion(true)
-  tab.click(title)
-  tab.click("Lights off")
-  (dug, centers) = (take_picture(tab, "{title} dug"), scoop_centers(tab))
-
-  // A cell reaches 7 from its center, but its outline or a seam takes up to 1.25 of that.
-  // Sparkles are painted over the cells beside the fresh ones, but never over those.
-  (paint, fresh) = (sparkle_paint(tab), centers[2552..])
-  expect_salt_seen(dug, centers, center => {
-    cross_at(center, 5).filter(it => fresh.has(center) or not is_in_any(it, paint))
-  })
-
-  var wall = Set.of(centers.flat_map(it => grid.cell_near(it).neighbors()).map(it => it.center()))
-  for center in centers { _ = wall.swap_remove(center) }
-  var rock = List<Point>()
-  for center in wall { rock.append(cross_at(center, 5)) }
-  tab.type("Year", "1726")
-  all_paint = paint + sparkle_paint(tab)
-  rock.retain(it => not is_in_any(it, all_paint))
-  (before, after) = (take_picture(tab, "{title} undug").colors_at(rock), dug.colors_at(rock))
-  expect List.filled_by(rock.size, i => i).filter(i => before[i] != after[i]).map(i => rock[i])
-    == []
 }
 
 // The points at these distances along each of a path's lines: `from`, and then every `gap`.
@@ -176,7 +145,7 @@ pub fn markers_on(tab: BrowserTab) -> List<BoundingBox> {
 }
 
 // Two narrow boxes for each sparkle, which cross, and take in its outline.
-fn sparkle_paint(tab: BrowserTab) -> List<BoundingBox> {
+pub fn sparkle_paint(tab: BrowserTab) -> List<BoundingBox> {
   sparkles_on(tab).flat_map(corners => {
     [0, 2].map(tip => {
       box_round([tip, tip + 4, 1, 5].map(it => corners[it]), across: 5, down: 5)

@@ -1,0 +1,40 @@
+// Reads every scoop's cell in screenshots. test/salt_pictures.sh runs this.
+import test_tabs { browser_only }
+import ./grid { Point }
+import ./pictures {
+  Screenshots, cross_at, expect_salt_seen, is_in_any, open_card, sparkle_paint, take_picture,
+}
+import ./reading { scoop_centers }
+
+with test_tabs, Screenshots = process("screenshots.mjs")
+
+const titles = ["The cave", "By family", "By drought", "By tusk", "Seating plan"]
+
+test "every scoop fills its cell with its family's color, and the rock beside it is untouched" {
+  browser_only()
+  set_time_limit(120s)
+  title = titles[each(0..titles.size)]
+  tab = open_card()
+  tab.set_reduced_motion(true)
+  tab.click(title)
+  tab.click("Lights off")
+  (dug, centers) = (take_picture(tab, "{title} dug"), scoop_centers(tab))
+
+  // A cell reaches 7 from its center, but its outline or a seam takes up to 1.25 of that.
+  // Sparkles are painted over the cells beside the fresh ones, but never over those.
+  (paint, fresh) = (sparkle_paint(tab), centers[2552..])
+  expect_salt_seen(dug, centers, center => {
+    cross_at(center, 5).filter(it => fresh.has(center) or not is_in_any(it, paint))
+  })
+
+  var wall = Set.of(centers.flat_map(it => grid.cell_near(it).neighbors()).map(it => it.center()))
+  for center in centers { _ = wall.swap_remove(center) }
+  var rock = List<Point>()
+  for center in wall { rock.append(cross_at(center, 5)) }
+  tab.type("Year", "1726")
+  all_paint = paint + sparkle_paint(tab)
+  rock.retain(it => not is_in_any(it, all_paint))
+  (before, after) = (take_picture(tab, "{title} undug").colors_at(rock), dug.colors_at(rock))
+  expect List.filled_by(rock.size, i => i).filter(i => before[i] != after[i]).map(i => rock[i])
+    == []
+}
