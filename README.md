@@ -22,12 +22,13 @@ those. Stet lists them as "Not tested" either way, so look for the scripts' own 
 
 ## The rules that it keeps
 
-The proofs cover the rules' code, for any record, and for calls that return. They don't rule out a
-panic, such as an index that's out of range. The page's state, and what it draws, are only tested, and
-only with the card's own record.
+"Proved" is about the code that works out places, routes and counts, and holds for any record. It doesn't
+rule out that code stopping with an error (a panic). How the page uses those answers, and what it draws and
+says, are only tested, and only with the card's own record. REVIEWS.md lists the known bugs.
 
-The record checks each lesson and scoop as it's made up, at build time, and refuses one that couldn't
-have happened. It's proved that none gets past that check, and tested that the card's all pass it.
+The record is made up at build time. It refuses a lesson unless teacher and calf were both alive, and a scoop
+unless its eater was alive, knew the way and could reach it. It's proved that nothing gets past those checks,
+and tested that the card's own record passes them.
 
 **The hollowed area equals the salt eaten, in every arrangement.** One scoop is one cell of a
 honeycomb. Aisles, seats, seams, lights and sparkles are paint, and don't count as hollow. Scoops may pass
@@ -47,43 +48,43 @@ Lights, name tags and sparkles are drawn over the salt, and may cover some. Walk
   and on a phone. After "Lights off", neither the lights nor the ring is.
 
 **A scoop goes to the chamber whose sign describes it, and a sign's count is its chamber's area.**
-- Proved: a scoop is in a chamber's cells just if the sign names its eater's family, her tusk or that
-  year's weather. In any year, the sign's number of scoops is how many of those cells are hollow.
-- Tested: where those cells are. The card's chambers are inside the mountain, with walls between
-  them. On the page, every sign is compared with the patch of salt that's closest to it, in six years.
+- Proved: a scoop is in a chamber just if the sign names its eater's family, her tusk or its year's weather.
+  In any year, the sign's number of scoops is how many of that chamber's cells are hollow.
+- Tested: where the chambers are. They're inside the mountain, with walls between them. On the page, every
+  sign is compared with the patch of salt that's closest to it, in six years.
   The number of years on a drought's sign is only tested too.
 
 **Each patch is one elephant.** Where two elephants' salt meets in one color, a seam parts them. That's
 tested, in each arrangement.
 
 **Each elephant is seated with all her salt.** A seat holds 42 scoops, and the record refuses her 43rd.
-- Proved: every scoop is in its eater's seat, and no cell is in two seats. Her seat is in her family's
-  line, behind the relatives who come before her in the record.
-- Tested: on the page, each elephant's salt is on the cushion that has her row's number and her letter.
+- Proved: every scoop is in its eater's seat, and no cell is in two seats. Each family's seats are numbered
+  from 1, in the record's order.
+- Tested: where the seats are. Each elephant's salt is on the cushion that has her row's number and her
+  family's letter.
 
 **A tunnel continues where a calf followed, and forks where she tried another wall.** Habits are
 judged by the finished cave, and don't change with the year. So a fork is marked even before its other
 branch is dug. Twelve of the 19 look like a plain tunnel at first, and Brenda's does from 1932 to 1958.
 A calf who took a side wall at a tunnel's very end, where nobody else dug on, has carried that tunnel on.
-- Proved: a calf who followed has no salt that's fewer steps from the entrance than her teacher's
-  deepest, and some that's more. Nobody is followed by two pupils. A calf who forked either didn't
-  lengthen the tunnel in that way, or has a fellow pupil who followed.
-- Tested: that it shows. In the drawn cave, each tunnel that's carried on gains at least five cells,
-  both ways at each fork are at least that long, and the cave has one more end than the panel has forks.
-  Two elephants' salt meets only if one taught the other.
+- Proved: a calf who followed began at least as deep as her teacher ever got, and went deeper, counting steps
+  from the entrance. If several pupils did that, just one counts as following. Every other calf counts as forking.
+- Tested: that the cave really branches where a calf forked. Both ways at each fork are at least five cells
+  long, and the cave has one more end than the panel has forks. Each tunnel that's carried on gains at least
+  five cells. Two elephants' salt meets only if one taught the other.
 
 **Any scoop can be followed through a transition.**
-- Proved: each scoop's walk begins at its old place and ends at its new one. The size of the crowd
-  changes only when it sets off. Left alone, a regrouping keeps to the usual pace. Choosing another
-  arrangement partway can only hurry or reverse it, at up to four times that pace, and never skips
-  or stalls it.
-- Tested: from any arrangement to any other, no scoop moves more than three cells in any 16 ms at the
-  usual pace. That's tried for every scoop in the crowd of 2025, and for a few in each other year's.
+- Proved: each scoop's walk begins at its old place and ends at its new one. Its path and speed don't depend
+  on how many others are walking. A regrouping's clock runs steadily, and never skips or stalls. Choosing
+  another arrangement partway can only hurry or reverse that clock, at up to four times the usual pace.
+- Tested: that no scoop jumps on the way. From any arrangement to any other, none moves more than three cells
+  in 16 ms at the usual pace. That's tried for every scoop in 2025, and for a few in each other year.
   They set off one after another, and each keeps to its trail. On the page none goes missing, and the
   ring stays on its scoop and keeps to that pace. After a change of mind, the scenery and signs are
   those of the arrangement that the scoops will stop in.
 - Regrouping zooms out, as do the panels' buttons and the passenger list. The pass's buttons pan to
-  their scoop instead. It's tested that each leaves the lit scoop in the frame.
+  their scoop instead. It's tested that each leaves the lit scoop in the frame, if pressed while the scoops
+  are at rest. During a walk, the pass's buttons can miss it (see REVIEWS.md).
 - "Watch the cave grow" waits for the scoops to walk back to the cave. That's tested too.
 - If the device asks for reduced motion, the scoops and the ring move at once.
 
@@ -92,7 +93,7 @@ cross a stranger's salt. They're paint, and the route is the elephants that they
 - Proved: a route is an unbroken walk through the cave, from its scoop to the entrance, in salt that
   was eaten earlier. It names the eater, her teacher and so on back to the first elephant, and it
   crosses nobody else's salt. Each of them was alive at the same time as the next. In the cave, the
-  way out that the lights are given is that route, cell by cell.
+  path that's worked out for the lights is that route, cell by cell.
 - Tested: in "Way out", the lights, tags and pass show that route. They're read back for the first and
   last scoop of all 90 elephants, in each arrangement. Outside the cave the same elephants are named,
   and the lights take the aisles from each one's scoop.
@@ -105,15 +106,15 @@ to 2025 for the living.
 **"Onward" is about whoever ate the lit scoop, in the year shown.** Her pupils are the calves that she had
 taught by then, that year included. Her heirs are her pupils, their pupils, and so on, and her line is
 herself and her heirs. An elephant is living in the year of her death. "15 living" counts only heirs.
-- Proved: for any elephant and year, her pupils and heirs are just those. Her line has ended just if all of
-  it died before that year, and the year that's found is the last death.
+- Proved: for any elephant and year, exactly those pupils and heirs are found. Her line counts as ended just
+  if all of it died before that year, and it ended in the year of the last death.
 - Tested: the number living, the order of her pupils, and the pass's words.
 
 **In "Onward", a scoop is bright just if its way out of the cave passes through her salt.** That holds in
 any year and arrangement, and during walks, when bright salt passes over dark. Other salt is darker, but
 keeps its place, size and family's hue. Tags name her and her pupils, and not her teachers. With the lights
 off, nothing is darkened or picked out, and the signs read as they do in "Way out".
-- Proved: a scoop that has been eaten is her line's just if its route has a scoop of hers on it.
+- Proved: her line's scoops are exactly those, of the ones eaten so far, whose way out passes through her salt.
 - Tested: that the chart keeps just that salt bright, and where the tags point. That's read back for every
   elephant taught so far, in five years, each with its own arrangement. In screenshots of Ekua's line, each
   uncovered scoop is bright or darker, and in its family's hue, in each arrangement. During a walk, just
@@ -122,11 +123,10 @@ off, nothing is darkened or picked out, and the signs read as they do in "Way ou
 **The bright area equals the pass's count for her line.** The pass's rows add up to that count, and so do
 the signs' first numbers and the timeline's picked-out parts. Her line's share is rounded to the nearest
 percent, halves up, and zero reads "under 1%".
-- Proved: a pupil's row is her own line's scoops, and the rows add up to the line's. The signs' first numbers
-  and the timeline's parts come from one tally, which counts each of the line's scoops once, in the chamber
-  or bar that it's told. A sign's second number is its whole chamber's. The percent is rounded in that way.
-- Tested: that the page shows those numbers, and that each scoop is in its year's bar. They're added up for
-  the same elephants and years. The bar for 1890 is also read from a screenshot.
+- Proved: a pupil's row counts the scoops of that pupil's line, and the rows add up to the whole line's. A sign
+  gives the line's scoops in its chamber, and then all the scoops there. Percents are rounded with halves up.
+- Tested: the timeline's picked-out parts, the words "under 1%", and that the page shows the right numbers.
+  They're added up for every elephant taught so far, in five years. The bar for 1890 is also read from a screenshot.
 
 **Flipping the switch never changes the followed scoop or the year, or disturbs a walk.** The card opens on
 "Way out", and only "Light all their names" returns it there. The switch stays on the pass while the lights
@@ -150,8 +150,8 @@ sparkle. Sparkles are drawn over the lights and tags, and under the signs. They 
 **The count under the year is the number of fresh scoops on the chart, and the height of that year's bar.**
 An elephant who ate twice that year counts once. With no scoops it reads "Nobody came this year". The slider
 stays still as the words change.
-- Proved: the height that's worked out for a year's bar is the size of that same list. The number of elephants
-  is how many ate that year, and it's zero just if nothing is fresh.
+- Proved: the height that's worked out for a year's bar is its number of fresh scoops. The number in "by 14
+  elephants" is how many ate that year, and it's zero just if nothing is fresh.
 - Tested: the words, the sparkles and the bar on the page, in all 300 years. The slider is measured in five windows.
 
 **A click follows the scoop that the pass offers with "Click to follow".** Pointing lights nothing during
@@ -167,18 +167,20 @@ place.
 
 **No name tag covers the EXIT sign, another tag or the lit scoop.** The name over a walking scoop
 slides aside to keep off the sign, and to stay on the chart.
-- Proved: tags that are placed are on the chart, off each other, and out of the room that's kept for
-  the sign and the lit scoop. None is dropped or shrunk. Each spot is checked on every call, and placing
-  panics if a tag finds none. A walking name ends up outside the sign's room, and on the chart if it's
-  no larger than 2000 by 1000.
-- Tested: that they find room, for every route and every eater's pupils, in each arrangement, at the
+- Checked on every call: a tag takes a spot only if it's on the chart, off the other tags, and out of the room
+  that's kept for the sign and the lit scoop. If it finds no such spot, placing panics.
+- Proved: no tag gets past that check, and none is dropped or shrunk. A walking name keeps out of the sign's
+  room, and stays on the chart unless it's nearly as large as the chart. Both proofs go by a name's estimated
+  size, and not by its drawn letters.
+- Tested: that tags find room, for every route and every eater's pupils, in each arrangement, at the
   smallest and the largest lettering. The sign is drawn inside its room. On the page, sample routes are
   measured in windows from 360 to 1920 wide.
 
 **Name tags step off the sparkles, once the year has stood still for 0.3 seconds.** They don't dodge while the
 years play or are dragged through, or they'd jump about. A tag with nowhere to go stays, under the sparkle.
-- The proof above covers where they end up. That they get off the sparkles is only tested: on the page in three
-  years, and for a route of each elephant in the busiest year, in each arrangement.
+- Proved: a tag that steps aside still keeps off the EXIT sign, the other tags and the lit scoop, as above.
+- Tested: that tags get off the sparkles and the wide ring, on the page in three years. A route of each elephant
+  is also tried against the busiest year's sparkles, in each arrangement.
 
 **Sorted by Lived, the passenger list is in order of birth.** Of two who were born in one year, the one
 who died first comes first, and the living come last. Sorting the other way reverses that. Elephants
