@@ -1,0 +1,70 @@
+// A finger on the timeline either picks a year or scrolls the page.
+import test_tabs { BrowserTab, css, open_blank_tab, wait }
+
+with test_tabs
+
+fn open_phone() -> BrowserTab {
+  tab = open_blank_tab()
+  tab.add_touch_screen()
+  tab.resize(390, 800)
+  tab.visit("/")
+  tab
+}
+
+// `x` is from the screen's left, and `rise` is from the middle of the slider.
+fn put_finger(tab: BrowserTab, x: F64) {
+  slider = tab.bounding_box("Year")
+  tab.finger_down("Year", x - slider.x, slider.height / 2.0)
+}
+
+fn move_finger(tab: BrowserTab, x: F64, rise: F64 = 0.0) {
+  slider = tab.bounding_box("Year")
+  tab.finger_move("Year", x - slider.x, slider.height / 2.0 - rise)
+}
+
+fn scrolled(tab: BrowserTab) -> F64 { -tab.bounding_box(css("html")).y }
+
+// The handle has to agree with the rest of the card.
+fn year_on(tab: BrowserTab) -> Int {
+  expect tab.texts(css("#year")) == [tab.value("Year")]
+  tab.value("Year").to_int() else panic("not a year")
+}
+
+test "a swipe up from the timeline scrolls the page, and leaves the year and the pass" {
+  tab = open_phone()
+  put_finger(tab, 120.0)
+  move_finger(tab, 120.0, rise: 290.0)
+  tab.finger_up()
+  expect scrolled(tab) > 200.0 and year_on(tab) == 2025
+  expect tab.texts(css(".ticket h2 span")) == ["Scoop 2,175", "Following"]
+}
+
+test "the years play on through a swipe up from the timeline" {
+  set_time_limit(120s)
+  tab = open_phone()
+  tab.tap("Play")
+  wait(1020ms)
+  put_finger(tab, 120.0)
+  wait(200ms)
+  move_finger(tab, 120.0, rise: 290.0)
+  tab.finger_up()
+  expect scrolled(tab) > 200.0 and tab.is_visible("Pause")
+  reached = year_on(tab)
+  wait(500ms)
+  expect 1750 <= reached <= 1760 and year_on(tab) == reached + 10
+}
+
+test "a tap on the timeline picks a year, and so does each move of a sideways drag" {
+  tab = open_phone()
+  put_finger(tab, 120.0)
+  tab.finger_up()
+  expect year_on(tab) == 1814
+
+  put_finger(tab, 120.0)
+  move_finger(tab, 185.0)
+  expect year_on(tab) == 1867
+  move_finger(tab, 250.0)
+  expect year_on(tab) == 1920
+  tab.finger_up()
+  expect year_on(tab) == 1920 and scrolled(tab) == 0.0
+}
