@@ -162,6 +162,11 @@ A button on the pass takes the lights from a resting mouse. The switch picks no 
 - Tested: clicks on the corners of scoops, in each arrangement, with the window, year and zoom drawn
   at random. Each of the other cases has an example.
 
+**Scrolling the page leaves the year and Play as they were,** even if the swipe starts on the timeline. A finger
+there picks a year when it lifts, or once it has dragged sideways.
+- Tested: taps, drags and swipes in thirteen directions, on an emulated phone. A pen is treated as a finger,
+  and isn't tested.
+
 **The keyboard reaches any scoop by its eater's name and the order of eating.** It can't pick one by its
 place.
 

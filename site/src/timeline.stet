@@ -35,14 +35,7 @@ pub view Timeline() {
     </p>
     <div class="track">
       <Bars/>
-      <input
-        type="range"
-        aria-label="Year"
-        min={years.first}
-        max={years.last}
-        value={calendar.year}
-        on.input={calendar.go_to(value)}
-      />
+      <Slider/>
       <p class="axis">
         <span>"{years.first}"</span>
         <span>"Drag through the years. Bars are scoops eaten, and bands are droughts."</span>
@@ -50,6 +43,40 @@ pub view Timeline() {
       </p>
     </div>
   </div>
+}
+
+// Where a finger landed, and the year that it would pick.
+data Touch { x: F64, y: F64, year: Int? = none }
+
+// In pixels. By this far, the browser has decided whether a finger is scrolling.
+const drag_distance = 16.0
+
+fn Touch.is_drag_to(self, event: PointerEvent) -> Bool {
+  (event.client_x - @x).abs() > max(drag_distance, (event.client_y - @y).abs())
+}
+
+// The browser moves a slider as soon as a finger lands, even if it goes on to scroll the page. So
+// that year is held back until the finger lifts or drags sideways. A scroll has no pointerup, and
+// may move the slider until its touchend.
+view Slider() {
+  var undecided: Touch? = none
+
+  <input
+    type="range"
+    aria-label="Year"
+    min={years.first}
+    max={years.last}
+    value={calendar.year}
+    on.input={if edit @undecided is some(touch) { touch.year = value } else { calendar.go_to(value) }}
+    on.pointerdown={
+      is_mouse = not event.touch and not event.pen
+      @undecided = if is_mouse { none } else { Touch { x: event.client_x, y: event.client_y } }
+    }
+    on.pointermove={if @undecided is some(touch) and touch.is_drag_to(event) { @undecided = none }}
+    on.pointerup={if @undecided.take()?.year is some(year) { calendar.go_to(year) }}
+    on.touchend={@undecided = none}
+    on.touchcancel={@undecided = none}
+  />
 }
 
 view Bars() {
