@@ -75,3 +75,32 @@ test "the pass pans a zoomed chart without zooming out, and never shifts a whole
   expect (zoomed.width / whole.width).round() == 4.0 and is_in_frame(tab, "#followed")
   expect (zoomed.x + zoomed.width).round() == (whole.x + whole.width).round()
 }
+
+// The frame takes a moment to glide, as it does for any zoom.
+fn expect_ring_in_frame_until_rest(tab: BrowserTab) {
+  wait(400ms)
+  expect tab.count(css("#trail")) == 1
+  while tab.count(css("#trail")) == 1 {
+    expect is_in_frame(tab, "#followed")
+    wait(200ms)
+  }
+
+  wait(1s)
+  expect is_in_frame(tab, "#followed")
+}
+
+test "Later keeps its scoop in the frame during a walk, with or without a change of mind" {
+  set_time_limit(120s)
+  change_of_mind: Duration? = each(2s, 4800ms, none)
+  tab = open_card()
+  tab.click("By family")
+  if change_of_mind is some(time) {
+    wait(time)
+    tab.click("The cave")
+  }
+
+  tab.click("Zoom in")
+  tab.click("Later scoop")
+  expect tab.texts(css(".ticket h2 span")) == ["Scoop 2,176", "Following"]
+  expect_ring_in_frame_until_rest(tab)
+}
