@@ -104,3 +104,42 @@ test "Later keeps its scoop in the frame during a walk, with or without a change
   expect tab.texts(css(".ticket h2 span")) == ["Scoop 2,176", "Following"]
   expect_ring_in_frame_until_rest(tab)
 }
+
+// A third arrangement makes two walks, one after the other.
+test "whichever button on the pass picks a scoop, at any stage of a walk, it stays in the frame" {
+  set_time_limit(120s)
+  (first, button, titles, time, zooms): (Text, Text, List<Text>, Duration, Int) = each(
+    ("Way out", "Earlier scoop", ["Seating plan"], 0s, 3),
+    ("Way out", css(".lessons li:first-child button"), ["By tusk"], 1s, 2),
+    ("Lights off", "Follow the latest scoop", ["By drought", "By tusk"], 1s, 2),
+    ("Onward", "Back to Beryl", ["By family", "Seating plan"], 3500ms, 3),
+    ("Onward", css(".pupils li:nth-child(2) button"), ["Seating plan", "The cave"], 2500ms, 3),
+  )
+
+  tab = open_card()
+  if button.contains("pupils") { tab.click("Ekua") }
+  tab.click(first)
+  tab.click(titles[0])
+  wait(time)
+  tab.click(titles[titles.size - 1])
+  for _ in 0..zooms { tab.click("Zoom in") }
+  tab.click(button)
+  for _ in 0..20 {
+    wait(400ms)
+    expect is_in_frame(tab, "#followed")
+  }
+
+  expect tab.count(css("#lights")) == 1
+}
+
+test "a reader who zooms in again during the walk keeps that view" {
+  set_time_limit(120s)
+  tab = open_card()
+  tab.click("By family")
+  tab.click("Later scoop")
+  tab.click("Zoom in")
+  wait(1s)
+  (zoomed, frame) = (tab.bounding_box(css("#chart")), tab.bounding_box(css(".zoomable-frame")))
+  wait(6s)
+  expect tab.bounding_box(css("#chart")) == zoomed and (zoomed.width / frame.width).round() == 2.0
+}
