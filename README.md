@@ -82,9 +82,9 @@ A calf who took a side wall at a tunnel's very end, where nobody else dug on, ha
   They set off one after another, and each keeps to its trail. On the page none goes missing, and the
   ring stays on its scoop and keeps to that pace. After a change of mind, the scenery and signs are
   those of the arrangement that the scoops will stop in.
-- Regrouping zooms out, as do the panels' buttons and the passenger list. The pass's buttons pan to
-  their scoop instead. It's tested that each leaves the lit scoop in the frame, if pressed while the scoops
-  are at rest. During a walk, the pass's buttons can miss it (see REVIEWS.md).
+- Regrouping zooms out, as do the panels' buttons and the passenger list. The pass's buttons pan to their
+  scoop if it's at rest, and zoom out during a walk. It's tested that each leaves the lit scoop in the frame,
+  and that one picked on the pass during a walk stays there, once the frame has glided out.
 - "Watch the cave grow" waits for the scoops to walk back to the cave. That's tested too.
 - If the device asks for reduced motion, the scoops and the ring move at once.
 

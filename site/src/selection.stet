@@ -42,11 +42,11 @@ pub action ignore_pointer() {
 }
 
 // A button can choose a scoop that's out of sight, so this pans to it, and goes forward in time if
-// it hasn't been eaten yet.
+// it hasn't been eaten yet. A scoop that's walking, or about to, needs the whole chart.
 pub fn follow(scoop: Int) {
   @followed = scoop
   @pointer = none  // A mouse that was left on the chart would keep the lights.
-  viewport.center_on(stage.layout.center_of(scoop))
+  if stage.is_settled { viewport.center_on(stage.layout.center_of(scoop)) } else { viewport.show_all() }
   if scoop >= calendar.eaten { calendar.go_to(invented.scoops[scoop].year) }
 }
 
