@@ -1,5 +1,6 @@
 // In a short window, only part of the chart is on the screen.
 import test_tabs { BrowserTab, css, open_blank_tab, wait }
+import ./invention { invented }
 
 with test_tabs
 
@@ -34,4 +35,69 @@ test "on a phone held sideways, so are Emeline's after Light all their names" {
   wait(1s)
   expect tab.texts(css(".ticket h2 span, .eater")) == ["15 Emeline", "Scoop 2,563", "Following"]
   expect are_ring_and_tag_on_screen(tab, height)
+}
+
+test "every passenger's ring and tag are on the screen once she's chosen, in each arrangement" {
+  set_time_limit(240s)
+  (title, width, height) = each(
+    ("The cave", 844, 390),
+    ("By family", 667, 375),
+    ("By drought", 568, 320),
+    ("By tusk", 1440, 320),
+    ("Seating plan", 1023, 320),
+  )
+
+  tab = open_card(width, height)
+  tab.set_reduced_motion(true)
+  tab.click(title)
+  tab.type("Rows per page", "100")
+  var lost = List<Text>()
+  for elephant in invented.herd.members {
+    tab.press_in(css("tbody button", text: elephant.name), "enter")
+    if not are_ring_and_tag_on_screen(tab, height) { lost.push(elephant.name) }
+  }
+
+  expect lost == []
+}
+
+test "whatever was still moving when a scoop was picked, its ring and tag end up on the screen" {
+  set_time_limit(120s)
+  (year, controls): (Text, List<Text>) = each(
+    ("2025", ["By tusk", "Light all their names"]),
+    ("1750", ["Seating plan", "Zoom in", "Show the first fork"]),
+    ("1750", ["By drought", "Zoom in", "Show her salt"]),
+    ("1750", ["Onward", "By family", "Seating plan", "Flora"]),
+    ("1980", ["Zoom in", "Zoom in", "Play", "Faye"]),
+  )
+
+  tab = open_card(900, 320)
+  tab.type("Year", year)
+  for control in controls {
+    wait(1s)
+    tab.click(control)
+  }
+
+  wait(8s)
+  expect are_ring_and_tag_on_screen(tab, 320)
+}
+
+test "a reader who scrolls away during the walk isn't pulled back" {
+  set_time_limit(120s)
+  tab = open_card(844, 390)
+  tab.click("By tusk")
+  tab.click("Ekua")
+  wait(1s)
+  tab.scroll_by(css("#chart"), 0.0, 900.0)
+  wait(400ms)
+  deck = tab.bounding_box(css("#deck"))
+  wait(6s)
+  expect deck.y < -800.0 and tab.bounding_box(css("#deck")).y == deck.y
+}
+
+test "where the whole chart fits, choosing a passenger brings the tabs to the top" {
+  tab = open_card(1440, 900)
+  for _ in 0..2 { tab.click("Zoom in") }
+  tab.click("Faye")
+  wait(1s)
+  expect tab.bounding_box(css("#deck")).y.abs() < 1.0
 }
