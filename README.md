@@ -167,6 +167,13 @@ there picks a year when it lifts, or once it has dragged sideways.
 - Tested: taps, drags and swipes in thirteen directions, on an emulated phone. A pen is treated as a finger,
   and isn't tested.
 
+**A scoop that's picked by a passenger's name or a panel's button ends up on the screen,** with its ring and its
+eater's tag, in windows from 320 high. The page scrolls to the tabs, and then as much further as it must. It keeps
+up while the scoop walks or the years play, and lets go if the reader scrolls, zooms in or follows another scoop.
+- Proved: the distance that's worked out to scroll shows anything that fits on the screen.
+- Tested: measuring the ring and the tag, that they fit, and the scrolling itself. All 90 passengers are tried
+  in each arrangement, each in its own short window. A few picks are made during walks, Play and zooming.
+
 **The keyboard reaches any scoop by its eater's name and the order of eating.** It can't pick one by its
 place.
 
@@ -213,7 +220,7 @@ The page is all in site/src. So is screenshots.mjs, which only reads pictures fo
 |-|-|
 | The rules | grid, hollow, herd, record, fresh, habits, route, lineage, legacy, layout, grouping, chambers, cabin, arrangement, journey, transit |
 | Making up the record, from a seed, at build time | invention, digging, mountain, years, names |
-| Other plain functions | labels, shades, paths, advice, passengers |
+| Other plain functions | labels, shades, paths, advice, passengers, scrolling |
 | The page's state | calendar, stage, selection, onward, viewport, lettering |
 | The views | app, deck, chart, timeline, lights, sparkles, name_tags, signage, boarding_pass, instructions, manifest |
 | The drawings | pictogram, scenes, scenery, aircraft |

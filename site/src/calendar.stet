@@ -10,6 +10,7 @@ pub var is_playing = false
 
 // The last year that the card stopped on. It lags while the years play or are dragged through.
 pub var resting_year = years.last
+pub live is_at_rest = not @is_playing and @resting_year == @year
 
 // The scoops on show are those numbered below this.
 pub live eaten = invented.eaten_by(@year)

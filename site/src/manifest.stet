@@ -42,7 +42,7 @@ view Name(passenger: Passenger) {
     class="link family-{invented.herd.members[passenger.id].family.name}"
     on.click={
       selection.follow_elephant(passenger.id)
-      deck.bring_into_view()
+      deck.bring_scoop_into_view()
     }
   >
     <span class="swatch"></span>
