@@ -105,7 +105,8 @@ pub fn bring_into_view() {
 }
 
 // A short window can't show the whole chart, so this goes on to the followed scoop. It keeps up
-// until the ring and the tag have stopped moving, unless the reader scrolls, zooms or picks another.
+// until the ring and the tag have stopped moving, unless the reader scrolls, zooms or picks
+// another.
 pub action bring_scoop_into_view() {
   restart if running
 

@@ -77,7 +77,11 @@ fn demonstrate(topic: Advice) {
     else => {}
   }
 
-  if topic is :own_salt | :fork | :exit { deck.bring_scoop_into_view() } else { deck.bring_into_view() }
+  if topic is :own_salt | :fork | :exit {
+    deck.bring_scoop_into_view()
+  } else {
+    deck.bring_into_view()
+  }
 }
 
 // This gives up if the reader picks an arrangement or a year while the scoops are walking back.

@@ -46,7 +46,12 @@ pub action ignore_pointer() {
 pub fn follow(scoop: Int) {
   @followed = scoop
   @pointer = none  // A mouse that was left on the chart would keep the lights.
-  if stage.is_settled { viewport.center_on(stage.layout.center_of(scoop)) } else { viewport.show_all() }
+  if stage.is_settled {
+    viewport.center_on(stage.layout.center_of(scoop))
+  } else {
+    viewport.show_all()
+  }
+
   if scoop >= calendar.eaten { calendar.go_to(invented.scoops[scoop].year) }
 }
 

@@ -67,7 +67,9 @@ view Slider() {
     min={years.first}
     max={years.last}
     value={calendar.year}
-    on.input={if edit @undecided is some(touch) { touch.year = value } else { calendar.go_to(value) }}
+    on.input={
+      if edit @undecided is some(touch) { touch.year = value } else { calendar.go_to(value) }
+    }
     on.pointerdown={
       is_mouse = not event.touch and not event.pen
       @undecided = if is_mouse { none } else { Touch { x: event.client_x, y: event.client_y } }
