@@ -2,6 +2,7 @@
 // test/font_size_*.sh run these.
 import test_tabs { BoundingBox, BrowserTab, browser_only, css, open_blank_tab }
 import ./settings { Settings }
+import ./grid
 
 with test_tabs, Settings = process("settings.mjs")
 
@@ -54,4 +55,60 @@ test "on a phone, the five tabs, the six families, the weather and Lights off ar
   tab.tap("Seating plan")
   expect tab.texts(css("[role=tab][aria-selected=true]")) == ["Seating plan"]
   expect tab.count(css(".backdrop:not(.away) .fuselage")) > 0
+}
+
+// Every smallest part of the tabs, the key and the pass. Only the ticket's are in a box of their
+// own.
+const ticket_parts = ".ticket :is(h2 span, p, dt, dd, button)"
+
+const parts = "[role=tab], .key .unit, .key li > span:not(.brightness), .brightness > span, "
+  + "aside .segmented button, {ticket_parts}, :is(.lessons, .pupils) > :not(ol), "
+  + "aside li :is(.order, .name, .life, .dates, .portion, .count)"
+
+// Neighbors share an edge, give or take the browser's rounding.
+fn inside_of(box: BoundingBox) -> BoundingBox {
+  BoundingBox { x: box.x + 0.5, y: box.y + 0.5, width: box.width - 1.0, height: box.height - 1.0 }
+}
+
+fn expect_all_whole(tab: BrowserTab) {
+  expect_whole(tab, parts)
+  expect_whole(tab, ticket_parts, within: ".ticket")
+  expect not tab.overflows_horizontally(css("html, .key, .ticket, aside li"))
+  boxes = tab.bounding_boxes(css(parts)).map(inside_of)
+  for i, box in boxes { expect boxes[..i].filter(it => it.overlaps(box)) == [] }
+
+  // Nothing makes room by shrinking: not the words, and not a bar down to a sliver.
+  for box in tab.bounding_boxes(css(".families > span, aside :is(h2, dd, .name)")) {
+    expect box.height >= 0.9 * font_size()
+  }
+
+  if tab.count(css(".life, .portion")) > 0 {
+    expect tab.bounding_boxes(css(".life, .portion")).all(it => it.width >= 64.0)
+  }
+}
+
+test "at any width, whatever the pass says, no part of the tabs, key or pass is cut or covered" {
+  browser_only()
+  set_time_limit(120s)
+
+  // These have the longest name, weather, heading and rows.
+  (name, year, button) = each(
+    ("Barika", "1786", "Way out"),
+    ("Barika", "2025", "Way out"),
+    ("Constance", "2025", "Onward"),
+    ("Chausiku", "2025", "Onward"),
+    ("Barika", "2025", "Lights off"),
+  )
+
+  tab = open_phone(320, 640)
+  if name != "Barika" { tab.click(name) }
+  tab.type("Year", year)
+  tab.click(button)
+
+  // The layout changes at 20, 40 and 64rem, and is tightest just past each.
+  changes = [20.0, 40.0, 64.0].map(rems => grid.rounded(rems * font_size()))
+  for width in [320, 350, 390, 440, 560] + changes {
+    tab.resize(width, 640)
+    expect_all_whole(tab)
+  }
 }
