@@ -203,8 +203,12 @@ with the same dates keep the list's usual order, in both directions. A search fi
 **The passenger list's Heirs cover the whole record,** whatever the year or the switch. They sort as numbers,
 and a search finds them, as it does Scoops. The sorted column is tested, in a wide window and on a phone.
 
-**Each sign is on the rock, and the key's six families share one line.** Both are measured on a phone, at
-1280 by 640 and at 1440 by 900.
+**Each sign is on the rock, and the key's six families share one line at the usual font size.** Both are
+measured on a phone, at 1280 by 640 and at 1440 by 900.
+
+**The tabs, key and pass are whole, from 320 wide and at font sizes from 16 to 24.** They wrap where they don't
+fit, and their text grows with the font size. Under 20rem wide, the families take two lines and the pass stacks.
+- Tested: at 16, 20 and 24, in eight widths, no part of them is cut, covered or off the screen.
 
 **Flipping the switch moves neither the timeline nor the switch, and the droughts' names have clear gaps.**
 The key and the announcement keep room for both settings. The flip is measured in each arrangement, in six windows

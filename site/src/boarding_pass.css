@@ -15,9 +15,10 @@ h2 { font-size: 0.95rem; font-weight: 700 }
 }
 
 .ticket { position: relative; border: 2px solid var(--ink); border-radius: 0.6rem; background: white; overflow: hidden }
-.ticket h2 { display: flex; align-items: baseline; justify-content: space-between; padding: 0.55rem 0.8rem; background: var(--family, var(--sky)) }
+.ticket h2 { display: flex; flex-wrap: wrap; column-gap: 0.5rem; align-items: baseline; justify-content: space-between; padding: 0.55rem 0.8rem; background: var(--family, var(--sky)) }
 #why-lit { font-size: 0.8rem }
 #eaten-by, .hint { padding: 0.6rem 0.8rem }
+#eaten-by { margin-right: 3rem; padding-right: 0 }
 #eaten-by strong { font-size: 1.45rem; font-weight: 700; letter-spacing: -0.02em }
 .seat { position: absolute; top: 3rem; right: 0.8rem; color: var(--faint-ink); font-size: 0.72rem; line-height: 1.25; text-align: right }
 .seat strong { display: block; color: var(--ink); font-size: 1.1rem; font-weight: 700 }
@@ -25,7 +26,7 @@ dl { display: grid; grid-template-columns: 3.3rem 5.9rem 1fr; gap: 0.4rem; paddi
 dl div { display: block }
 dt { color: var(--faint-ink); font-size: 0.72rem }
 dd { font-size: 0.83rem; font-weight: 700; white-space: nowrap }
-.buttons { display: flex; gap: 0.4rem; padding: 0.55rem 0.8rem; border-top: 2px dashed #c9d1dc }
+.buttons { display: flex; flex-wrap: wrap; gap: 0.4rem; padding: 0.55rem 0.8rem; border-top: 2px dashed #c9d1dc }
 .buttons .ghost { margin-left: auto }
 
 ol { margin: 0.35rem 0 0.5rem; list-style: none }
@@ -50,3 +51,21 @@ li button:hover { background: #17233b10 }
 .portion rect { fill: var(--family) }
 .count { font-weight: 700; font-variant-numeric: tabular-nums; text-align: right }
 .back { margin-bottom: 0.6rem }
+
+/* With large text on a phone, what was side by side is stacked, and each bar keeps some room. */
+@media (width < 20rem) {
+  #eaten-by { margin-right: 0.8rem; padding-bottom: 0.2rem }
+  .seat { position: static; padding: 0 0.8rem 0.5rem; text-align: left }
+  .seat strong { display: inline }
+  dl { display: flex; flex-wrap: wrap; column-gap: 1rem }
+
+  .lessons li button { grid-template: "order name bar" 1fr "order dates bar" 1fr / 1.1rem 5.6rem 1fr; row-gap: 0; height: 2.6rem }
+  .pupils li button, .own { grid-template: "name bar count" 1fr "dates bar count" 1fr / 5.6rem 1fr 2.3rem; row-gap: 0; height: 2.6rem }
+  .order { grid-area: order; align-self: start; line-height: 1.3rem }
+  .name { grid-area: name }
+  .own .name { grid-area: name / name / dates }
+  .dates { grid-area: dates; align-self: start }
+  .life, .portion { grid-area: bar }
+  .life { height: 2.6rem }
+  .count { grid-area: count }
+}

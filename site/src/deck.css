@@ -1,6 +1,6 @@
 #deck { outline: none; display: grid; grid-template-columns: minmax(0, 1fr) 19.5rem; gap: var(--margin); padding: 0.9rem var(--margin) var(--margin) }
 
-section :global([role="tablist"]) { display: flex; gap: 0.25rem; margin: 0; padding: 0; border: 0; box-shadow: none; overflow: visible }
+section :global([role="tablist"]) { display: flex; flex-wrap: wrap; gap: 0.25rem; margin: 0; padding: 0; border: 0; box-shadow: none; overflow: visible }
 section :global([role="tab"]) {
   flex: 1 1 auto;
   justify-content: center;
@@ -12,7 +12,8 @@ section :global([role="tab"]) {
   box-shadow: none;
   background: #e6e9ee;
   color: var(--ink);
-  font-size: clamp(0.72rem, 2.4vw, 1rem);
+  /* The middle term grows with the reader's font size, as well as with the window. */
+  font-size: clamp(0.72rem, 2.4vw + 1rem - 16px, 1rem);
   font-weight: 700;
 }
 section :global([role="tab"]:hover) { background: var(--yellow) }
@@ -34,7 +35,7 @@ section :global([role="tabpanel"]) { display: block; margin: 0; padding: 0; bord
 .unseen { visibility: hidden }
 
 /* The families close ranks before they wrap, and then they wrap together. */
-.families { display: flex; flex: 99 1 auto; gap: 0.3rem; justify-content: space-between; max-width: 30.5em; white-space: nowrap }
+.families { display: flex; flex: 99 1 auto; flex-wrap: wrap; gap: 0.3rem; justify-content: space-between; max-width: 30.5em; white-space: nowrap }
 
 @media (width < 64rem) {
   #deck { grid-template-columns: minmax(0, 1fr) }
@@ -42,6 +43,11 @@ section :global([role="tabpanel"]) { display: block; margin: 0; padding: 0; bord
 
 @media (width < 40rem) {
   section :global([role="tabpanel"]) { margin: 0 calc(-1 * var(--margin)); border-radius: 0 }
-  .key { column-gap: 0.6rem; font-size: min(0.72rem, 3.4vw) }
+  .key { column-gap: 0.6rem; font-size: clamp(0.68rem, 3.4vw, 0.72rem) }
+  .families { gap: 0.2rem }
   .emphasis { font-size: 0.68rem }
+}
+
+@media (width < 20rem) {
+  .families { display: grid; grid-template-columns: repeat(3, auto) }
 }

@@ -61,7 +61,7 @@ test "on a phone, the five tabs, the six families, the weather and Lights off ar
 // own.
 const ticket_parts = ".ticket :is(h2 span, p, dt, dd, button)"
 
-const parts = "[role=tab], .key .unit, .key li > span:not(.brightness), .brightness > span, "
+const parts = "[role=tab], .key .unit, .families > span, .fresh, .brightness > span, "
   + "aside .segmented button, {ticket_parts}, :is(.lessons, .pupils) > :not(ol), "
   + "aside li :is(.order, .name, .life, .dates, .portion, .count)"
 
