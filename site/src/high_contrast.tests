@@ -20,7 +20,7 @@ data Sight { picture: Picture, page: Color }
 fn look_at(tab: BrowserTab, theme: Str, title: Str) -> Sight {
   wait(1s)
   picture = take_picture(tab, "{theme} {title}")
-  page = picture.colors_in_window([(picture.chart.x - 10.0, picture.chart.y)])[0]
+  page = picture.colors_in_window([(5.0, 5.0)])[0]
   expect page.red == page.blue and page.is_dark() == (theme == "dark")
   Sight { picture, page }
 }
@@ -119,4 +119,23 @@ test "in Onward, her line's part of a bar can be told from the rest, and Bright 
   [bright, darker] = tab.bounding_boxes(css(".brightness .swatch")).map(it => sight.middle_of(it))
     else panic("there are two")
   expect bright.luminance() > darker.luminance() and contrast(bright, darker) >= 3.0
+}
+
+test "every mark in the key, the timeline and the pass stands out, and so does what's selected" {
+  browser_only()
+  set_time_limit(120s)
+  theme = Settings.get("HIGH_CONTRAST") else return
+  (direction, width) = each(("Way out", 1440), ("Onward", 1440), ("Onward", 390))
+  tab = open_card(width: width)
+  tab.click("Ekua")
+  tab.click(direction)
+  tab.resize(width, 1500, pixel_ratio: if width == 390 { 5.0 } else { 3.0 })
+  sight = look_at(tab, theme, "marks {direction} {width}")
+  marks = tab.bounding_boxes(css("#deck :is(.swatch, .fresh svg, .drought, aside :is(rect, path))"))
+  expect marks.size > 20
+  expect marks.filter(mark => not [0.1, 0.35, 0.5].any(it => sight.is_seen(mark, down: it))) == []
+
+  for box in tab.bounding_boxes(css("#deck :is([aria-selected=true], [aria-pressed=true])")) {
+    expect sight.stands_out(sight.color_at(box.x + box.width / 2.0, box.y + 5.0))
+  }
 }
