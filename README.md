@@ -210,6 +210,11 @@ measured on a phone, at 1280 by 640 and at 1440 by 900.
 fit, and their text grows with the font size. Under 20rem wide, the families take two lines and the pass stacks.
 - Tested: at 16, 20 and 24, in eight widths, no part of them is cut, covered or off the screen.
 
+**In high contrast, light or dark, the handle, the droughts' bands, the key's colors and the pass's links are
+plain to see.** The key's colors match the chart's, and the years so far stand out more than those to come.
+- Tested in screenshots, in Chromium's own two themes: all of that in 1890, her line's part of a bar, and that
+  each swatch, bar and icon stands out from the page, as do the selected tab and direction.
+
 **Flipping the switch moves neither the timeline nor the switch, and the droughts' names have clear gaps.**
 The key and the announcement keep room for both settings. The flip is measured in each arrangement, in six windows
 from 320 to 1440 wide. The gaps are at least 8 pixels in four windows from 813 to 1440 wide, whichever name is bold.

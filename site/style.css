@@ -44,3 +44,12 @@ body { padding: clamp(0rem, 2vw - 0.75rem, 0.9rem); background: none; color: var
   background: var(--family, white);
   clip-path: polygon(50% 0, 100% 25%, 100% 75%, 50% 100%, 0 75%, 0 25%);
 }
+
+/* High contrast drops backgrounds. A swatch keeps its color, inside an outline in the theme's ink. */
+@media (forced-colors: active) {
+  /* This red stands out from both black and white. */
+  :root { --red: #f02a36 }
+
+  .swatch { position: relative; forced-color-adjust: none; background: CanvasText }
+  .swatch::before { content: ""; position: absolute; inset: 1px; background: var(--family, white); clip-path: inherit }
+}

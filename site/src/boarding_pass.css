@@ -69,3 +69,10 @@ li button:hover { background: #17233b10 }
   .life { height: 2.6rem }
   .count { grid-area: count }
 }
+
+@media (forced-colors: active) {
+  .segmented button[aria-pressed="true"] { forced-color-adjust: none; background: CanvasText; color: Canvas }
+  .life rect, .portion rect { stroke: CanvasText; vector-effect: non-scaling-stroke }
+  .life path { stroke: CanvasText; filter: drop-shadow(1px 0 Canvas) drop-shadow(-1px 0 Canvas) }
+  .name :global(svg), .note :global(svg) { color: inherit }
+}

@@ -29,7 +29,7 @@ section :global([role="tabpanel"]) { display: block; margin: 0; padding: 0; bord
 .key .unit { flex-grow: 1 }
 .fresh svg { display: inline-block; width: 1rem; height: 1rem; margin: -0.2rem 0.2rem -0.2rem -0.15rem; vertical-align: 0; fill: var(--fresh) }
 .emphasis, .brightness { display: flex; flex-wrap: wrap; gap: inherit }
-.swatch.darker { background: #626a7a }
+.swatch.darker { --family: #626a7a }
 
 /* It keeps its room, so that neither pointing nor the switch moves what's below it. */
 .unseen { visibility: hidden }
@@ -50,4 +50,9 @@ section :global([role="tabpanel"]) { display: block; margin: 0; padding: 0; bord
 
 @media (width < 20rem) {
   .families { display: grid; grid-template-columns: repeat(3, auto) }
+}
+
+@media (forced-colors: active) {
+  section :global([role="tab"][aria-selected="true"]) { forced-color-adjust: none; background: CanvasText; color: Canvas }
+  .fresh path { stroke: CanvasText; stroke-width: 1 }
 }

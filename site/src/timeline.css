@@ -49,3 +49,13 @@ input::-webkit-slider-runnable-track { height: 100%; background: none }
 input::-moz-range-track { background: none }
 input::-webkit-slider-thumb { appearance: none; width: 22px; height: 2.8rem; margin: 0; border: 0; border-radius: 0; box-shadow: none; background: var(--thumb) }
 input::-moz-range-thumb { width: 22px; height: 2.8rem; border: 0; border-radius: 0; box-shadow: none; background: var(--thumb) }
+
+/* High contrast drops backgrounds and leaves fills alone, so these are mixed from the theme's colors. */
+@media (forced-colors: active) {
+  .to-come { fill: color-mix(in srgb, CanvasText 43%, Canvas) }
+  .past, .past:has(+ .hers) { fill: CanvasText }
+  .drought, .drought.current { forced-color-adjust: none; background: color-mix(in srgb, #f5a623 40%, Canvas); outline: 1px solid CanvasText }
+  .drought span { forced-color-adjust: auto }
+  input::-webkit-slider-thumb { forced-color-adjust: none }
+  input::-moz-range-thumb { forced-color-adjust: none }
+}
