@@ -118,7 +118,7 @@ off, nothing is darkened or picked out, and the signs read as they do in "Way ou
 - Tested: that the chart keeps just that salt bright, and where the tags point. That's read back for every
   elephant taught so far, in five years, each with its own arrangement. In screenshots of Ekua's line, each
   uncovered scoop is bright or darker, and in its family's hue, in each arrangement. During a walk, just
-  its brightness is read.
+  its brightness is read. So is that of 2025's eleven fresh cells, inside their sparkles.
 
 **The bright area equals the pass's count for her line.** The pass's rows add up to that count, and so do
 the signs' first numbers and the timeline's picked-out parts. Her line's share is rounded to the nearest

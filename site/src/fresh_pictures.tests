@@ -2,13 +2,10 @@
 import test_tabs { BrowserTab, browser_only, css, wait }
 import ./grid { Point }
 import ./measuring { boxes_on_chart }
-import ./pictures { Color, Picture, Screenshots, circle_on, open_card, take_picture }
+import ./pictures { Picture, Screenshots, circle_on, is_sparkle, open_card, take_picture }
 import ./reading { scoop_centers }
 
 with test_tabs, Screenshots = process("screenshots.mjs")
-
-// No family's salt is as yellow as this, and nor is the sun or the eater's tag.
-fn is_sparkle(color: Color) -> Bool { color.red > 235 and color.green > 225 and color.blue < 60 }
 
 fn go_to(tab: BrowserTab, year: Int) {
   tab.type("Year", "{year}")

@@ -4,8 +4,8 @@ import ./grid { Point }
 import ./herd { Family }
 import ./invention { invented }
 import ./pictures {
-  Color, Screenshots, circle_on, cross_at, is_in_any, is_near_any, markers_on, open_card,
-  points_along, take_picture,
+  Color, Screenshots, circle_on, cross_at, is_in_any, is_near_any, is_sparkle, markers_on,
+  open_card, points_along, take_picture,
 }
 import ./reading { bars_of, scoop_centers }
 
@@ -68,6 +68,24 @@ test "in Onward, her line is seen bright, and other salt darker but in its own h
   }
 
   expect picture.misses(circle_on(tab, [20.0, 22.0], scoop: 421), it => it.is_lit()) == []
+}
+
+// The test above leaves out whatever a sparkle's box takes in, which is every fresh cell.
+test "in Onward, a fresh scoop outside her line is seen darker inside its sparkle" {
+  browser_only()
+  set_time_limit(120s)
+  (title, width) = each(("The cave", 1440), ("Seating plan", 390))
+  tab = open_ekuas_line(width: width)
+  tab.set_reduced_motion(true)
+  tab.click(title)
+  wait(1s)
+  (picture, centers) = (take_picture(tab, "{title} onward fresh"), scoop_centers(tab))
+  expect tab.count(css(".sparkle")) == 11
+  for number in 2553..=2563 {
+    (center, is_bright) = (centers[number - 1], number is not 2555 | 2558 | 2559 | 2561)
+    expect picture.misses(cross_at(center, 4), it => is_salt(it, is_bright)) == []
+    expect picture.colors_at(cross_at(center, 15)).any(is_sparkle)
+  }
 }
 
 test "in Onward, walking salt is as bright or as dark as it was, and the dark never hides the bright" {

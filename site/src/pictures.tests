@@ -75,6 +75,11 @@ pub fn Color.is_dark(self) -> Bool { max(@red, max(@green, @blue)) < 110 }
 // The lights are cream and the ring is white, and the palest salt is neither.
 pub fn Color.is_lit(self) -> Bool { @red > 240 and @green > 240 and @blue > 200 }
 
+// No family's salt is as yellow as this, and nor is the sun or the eater's tag.
+pub fn is_sparkle(color: Color) -> Bool {
+  color.red > 235 and color.green > 225 and color.blue < 60
+}
+
 // How light it looks, from 0 to 1, as WCAG has it.
 pub fn Color.luminance(self) -> F64 {
   [red, green, blue] = [@red, @green, @blue].map(it => ((F64(it) / 255.0 + 0.055) / 1.055).pow(2.4))
