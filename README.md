@@ -5,7 +5,7 @@ airline safety card. Ninety elephants eat 2,563 scoops between 1726 and 2025. No
 
 - **Drag through the years,** or press Play, to watch the cave grow. That year's fresh salt sparkles.
 - **Point anywhere,** and floor lights lead to the exit, naming each elephant who taught the next.
-- **Click or tap a scoop** to follow it. Escape turns the lights off, unless it's closing a menu.
+- **Click or tap a scoop** to follow it. Escape turns the lights off, except in a menu or the search box.
 - **Switch the pass to "Onward"** to see whom she taught, and what came of it.
 - **Regroup** by family, drought or tusk, or into a seating plan. Your scoop wears a ring as it walks.
 - Without a pointer, use the buttons on the boarding pass and the panels, or the passenger list.
@@ -17,14 +17,15 @@ It's written in Stet, whose pages are experimental. It has only been tried in Ch
     stet test --scripts    # runs the tests, which need Node 22.15 or later, and Chromium
     stet release           # writes the site to site/dist
 
-Without `--scripts`, the tests that read screenshots are left out. The four scripts in test/ run just
-those. Stet lists them as "Not tested" either way, so look for the scripts' own line.
+Without `--scripts`, the tests that read screenshots or change the browser's settings are left out. The scripts
+in test/ run just those, and the ones for font sizes and high contrast need Chromium on the PATH.
+Stet lists them as "Not tested" either way, so look for the scripts' own line.
 
 ## The rules that it keeps
 
 "Proved" is about the code that works out places, routes and counts, and holds for any record. It doesn't
 rule out that code stopping with an error (a panic). How the page uses those answers, and what it draws and
-says, are only tested, and only with the card's own record. REVIEWS.md lists the known bugs.
+says, are only tested, and only with the card's own record.
 
 The record is made up at build time. It refuses a lesson unless teacher and calf were both alive, and a scoop
 unless its eater was alive, knew the way and could reach it. It's proved that nothing gets past those checks,
@@ -221,9 +222,19 @@ from 320 to 1440 wide. The gaps are at least 8 pixels in four windows from 813 t
 
 **The card says that its data is invented.** That's tested. So are the figures on its panels.
 
+## Limits
+
+- A tap follows the closest scoop, even on a sparkle. So does a double click or a double tap that zooms.
+- Forks are marked by the finished cave, whatever the year.
+- Escape in the search box leaves the lights on.
+- Choosing a passenger doesn't call off "Watch the cave grow".
+- Holding the slider's handle still doesn't pause Play.
+- On a phone, the ring can cover part of a sign.
+- The card isn't laid out for printing.
+
 ## The code
 
-The page is all in site/src. So is screenshots.mjs, which only reads pictures for the tests.
+The page is all in site/src. So are screenshots.mjs, settings.mjs and chromium.sh, which only serve the tests.
 
 | Part | Files |
 |-|-|

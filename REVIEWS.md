@@ -1,5 +1,7 @@
 # Reviews
 
+Nothing below is still open. Each point has been fixed, or is under "Limits" in README.md.
+
 ## 2027-01-08, second review, at 1bed05e
 
 Three more bugs, all small, and all on screens or settings that the first review didn't try. I found no panic.
