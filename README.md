@@ -165,7 +165,7 @@ A button on the pass takes the lights from a resting mouse. The switch picks no 
 
 **Scrolling the page leaves the year and Play as they were,** even if the swipe starts on the timeline. A finger
 there picks a year when it lifts, or once it has dragged sideways.
-- Tested: taps, drags and swipes in thirteen directions, on an emulated phone. A pen is treated as a finger,
+- Tested: taps, and drags and swipes in eleven directions, on an emulated phone. A pen is treated as a finger,
   and isn't tested.
 
 **A scoop that's picked by a passenger's name or a panel's button ends up on the screen,** with its ring and its
@@ -173,7 +173,7 @@ eater's tag, in windows from 320 high. The page scrolls to the tabs, and then as
 up while the scoop walks or the years play, and lets go if the reader scrolls, zooms in or follows another scoop.
 - Proved: the distance that's worked out to scroll shows anything that fits on the screen.
 - Tested: measuring the ring and the tag, that they fit, and the scrolling itself. All 90 passengers are tried
-  in each arrangement, each in its own short window. A few picks are made during walks, Play and zooming.
+  in each arrangement, with one short window to an arrangement. A few picks are made during walks, Play and zooming.
 
 **The keyboard reaches any scoop by its eater's name and the order of eating.** It can't pick one by its
 place.
