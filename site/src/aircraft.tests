@@ -1,4 +1,5 @@
-import test_tabs { BrowserTab, css, open_tab, wait }
+import test_tabs { BrowserTab, css, wait }
+import ./opening { open_card }
 import ./passengers { passengers_of }
 import ./reading { salt_of }
 
@@ -20,8 +21,7 @@ fn areas_of(tab: BrowserTab, selector: Str) -> List<Area> {
 
 test "all of each elephant's salt is on one cushion, whose row and letter are those of her seat" {
   set_time_limit(120s)
-  tab = open_tab("/")
-  tab.set_reduced_motion(true)
+  tab = open_card(reduced_motion: true)
   tab.click("Seating plan")
   wait(2s)
   cushions = areas_of(tab, ".cushion")

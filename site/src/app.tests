@@ -1,22 +1,20 @@
-import test_tabs { css, open_blank_tab, open_tab, wait }
+import test_tabs { css, wait }
 import ./grid { Point }
+import ./opening { open_card, open_on_touch_screen }
 import ./reading { hollowed_cells, ring_center }
 
 with test_tabs
 
 test "the card says plainly that its data is invented" {
-  expect open_tab("/").is_visible("All data on this card is invented.")
+  expect open_card().is_visible("All data on this card is invented.")
 }
 
 test "the cave that's drawn has the area of the salt that was eaten" {
-  expect hollowed_cells(open_tab("/")) == 2563.0
+  expect hollowed_cells(open_card()) == 2563.0
 }
 
 test "on a phone the card fits, its names can be read, and a tap follows a scoop" {
-  tab = open_blank_tab()
-  tab.add_touch_screen()
-  tab.resize(360, 740)
-  tab.visit("/")
+  tab = open_on_touch_screen(window: (360, 740))
   expect not tab.overflows_horizontally(css("html"))
   tags = tab.bounding_boxes(css(".name-tag"))
   expect tags.size == 15
@@ -32,10 +30,7 @@ test "on a phone the card fits, its names can be read, and a tap follows a scoop
 
 test "on a phone Onward fits too, and taps walk down the tree and back" {
   set_time_limit(120s)
-  tab = open_blank_tab()
-  tab.add_touch_screen()
-  tab.resize(360, 740)
-  tab.visit("/")
+  tab = open_on_touch_screen(window: (360, 740))
   tab.tap("Onward")
   tab.tap("Carol")
   wait(1s)
@@ -54,15 +49,14 @@ test "on a phone Onward fits too, and taps walk down the tree and back" {
 
 test "nothing that's clicked or typed at random breaks the card" {
   set_time_limit(120s)
-  tab = open_tab("/")
-  tab.set_frame_rate(4)
+  tab = open_card(frame_rate: 4)
   if each(false, true) { tab.click("Onward") }
   tab.run_random_steps(40)
 }
 
 test "Escape closes whatever has popped up, and only the next one turns the lights off" {
   set_time_limit(120s)
-  tab = open_tab("/")
+  tab = open_card()
   menus = tab.texts(css("[popovertarget]")).map(label => css("[popovertarget]", text: label))
 
   // Tabbing on from "Lights off" brings up the first teacher's tooltip.

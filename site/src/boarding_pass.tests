@@ -1,6 +1,7 @@
-import test_tabs { BoundingBox, BrowserTab, css, open_tab, wait }
+import test_tabs { BoundingBox, BrowserTab, css, wait }
 import ./grid { Point }
 import ./invention { invented }
+import ./opening { open_card }
 import ./reading { click_on_chart, point_on_chart, salt_of }
 
 with test_tabs
@@ -9,7 +10,7 @@ with test_tabs
 const fayes_scoop = Point(518, 768)
 
 test "the pass and the chart both name everyone from the first elephant to the eater" {
-  tab = open_tab("/")
+  tab = open_card()
   point_on_chart(tab, fayes_scoop)
   expect tab.texts(css(".ticket h2 span")) == ["Scoop 101", "Click to follow"]
   expect tab.texts(css("#eaten-by")) == ["Eaten by Faye in 1784"]
@@ -38,13 +39,13 @@ test "the pass and the chart both name everyone from the first elephant to the e
 }
 
 test "a teacher's name follows her part of the route" {
-  tab = open_tab("/")
+  tab = open_card()
   tab.click(css(".lessons li:nth-child(2) button"))
   expect tab.texts(css(".name-tag")) == ["1 Carol", "2 Chausiku"]
 }
 
 test "the pass says when the followed scoop is still to come" {
-  tab = open_tab("/")
+  tab = open_card()
   expect tab.is_visible("Eaten by Barika in 2001")
   tab.type("Year", "2000")
   expect tab.is_visible("Yours is due in 2001")
@@ -53,7 +54,7 @@ test "the pass says when the followed scoop is still to come" {
 }
 
 test "any scoop can be reached by buttons, and the year keeps up" {
-  tab = open_tab("/")
+  tab = open_card()
   tab.type("Year", "1726")
   expect tab.is_disabled("Earlier scoop")
   tab.click("Later scoop")
@@ -68,7 +69,7 @@ test "any scoop can be reached by buttons, and the year keeps up" {
 }
 
 test "Later steps through the scoops, though the mouse still rests on the one that it clicked" {
-  tab = open_tab("/")
+  tab = open_card()
   click_on_chart(tab, fayes_scoop)
   for _ in 0..2 { tab.press_in("Later scoop", "enter") }
   expect tab.texts(css(".ticket h2 span")) == ["Scoop 103", "Following"]
@@ -82,7 +83,7 @@ fn all_that_is_lit(tab: BrowserTab) -> (List<Text>, Text?) {
 test "a key on any of the pass's buttons does what a click does, until the mouse moves again" {
   set_time_limit(120s)
   row = each(".buttons > :nth-child(N)", ".lessons li:nth-child(N) button")
-  tab = open_tab("/")
+  tab = open_card()
   for nth in 1..=3 {
     button = css(row.replace("N", "{nth}"))
     click_on_chart(tab, fayes_scoop)
@@ -130,7 +131,7 @@ fn year_at(x: F64, scale: BoundingBox) -> Int {
 }
 
 test "the bars of the living run to 2025, and hold their lessons" {
-  tab = open_tab("/")
+  tab = open_card()
   expect tab.texts(css(".lessons .name"))[12..] == ["Brenda", "Beryl", "Barika"]
   expect rows_on(tab)[12..] == [
     Row { born: 1925, until: 1979, lesson: 1932 },
@@ -142,8 +143,7 @@ test "the bars of the living run to 2025, and hold their lessons" {
 test "every bar is its elephant's life, and every lesson is within her teacher's bar and her own" {
   set_time_limit(120s)
   (width, height) = each((1440, 900), (390, 800))
-  tab = open_tab("/")
-  tab.resize(width, height)
+  tab = open_card(window: (width, height))
   members = invented.herd.members
   var seen = Set<Text>()
 
@@ -165,7 +165,7 @@ test "every bar is its elephant's life, and every lesson is within her teacher's
 
 test "in Onward, the rows' bars lie end to end, and each is as long as its share of her line" {
   set_time_limit(120s)
-  tab = open_tab("/")
+  tab = open_card()
   tab.click("Onward")
   tab.click("Chausiku")
   (scale, bars) = (tab.bounding_boxes(css(".portion"))[0], tab.bounding_boxes(css(".portion rect")))

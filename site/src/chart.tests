@@ -1,6 +1,7 @@
 // Compares the drawn cave with the habits that the card gives its elephants, and with the screen.
-import test_tabs { BrowserTab, css, open_tab, wait }
+import test_tabs { BrowserTab, css, wait }
 import ./measuring { appears_at, box_round, box_round_cells }
+import ./opening { open_card }
 import ./reading { all_salt, lines_of, salt_of, scoop_centers }
 
 with test_tabs
@@ -29,7 +30,7 @@ fn stretches_on(tab: BrowserTab) -> Map<Int, Stretch> {
 }
 
 test "the drawn cave goes on where a calf followed, and forks where she tried another wall" {
-  tab = open_tab("/")
+  tab = open_card()
   (stretches, members) = (stretches_on(tab), invented.herd.members)
   var misfits = List<Text>()
   for id, calf in members {
@@ -91,16 +92,14 @@ fn is_side_of(line: [Point], center: Point) -> Bool {
 }
 
 test "Carol's wedge can be told from Carmen's, which is beside it in their family's chamber" {
-  tab = open_tab("/")
-  tab.set_reduced_motion(true)
+  tab = open_card(reduced_motion: true)
   tab.click("By family")
   expect not merged_patches(tab).has(("Carol", "Carmen"))
 }
 
 test "each patch is one elephant, as the key says, in every arrangement" {
   set_time_limit(120s)
-  tab = open_tab("/")
-  tab.set_reduced_motion(true)
+  tab = open_card(reduced_motion: true)
   tab.click(each("The cave", "By family", "By drought", "By tusk", "Seating plan"))
   for year in ["1890", "2025"] {
     tab.type("Year", year)
@@ -109,8 +108,7 @@ test "each patch is one elephant, as the key says, in every arrangement" {
 }
 
 test "a seam is only drawn between the salt of two elephants, once both have eaten it" {
-  tab = open_tab("/")
-  tab.set_reduced_motion(true)
+  tab = open_card(reduced_motion: true)
   tab.click("By tusk")
   tab.type("Year", "1890")
   (drawn, seams) = (scoop_centers(tab), lines_of(tab, ".seams"))
@@ -122,8 +120,7 @@ test "a seam is only drawn between the salt of two elephants, once both have eat
 }
 
 test "on the screen, the salt spans the mountain, and the ring is round a scoop of Barika's" {
-  tab = open_tab("/")
-  tab.resize(1440, 900)
+  tab = open_card(window: (1440, 900))
   expect tab.bounding_box(css("#chart")) == tab.bounding_box(css(".zoomable-frame"))
   expect appears_at(tab, "#chart .salt", [box_round([Point(189, 88), Point(2170, 1172)])])
 
@@ -143,9 +140,7 @@ fn expect_salt_in_place(tab: BrowserTab) {
 test "each elephant's salt appears at its own place and size, in every arrangement and zoomed in" {
   set_time_limit(120s)
   (width, height) = each((1440, 900), (390, 800))
-  tab = open_tab("/")
-  tab.resize(width, height)
-  tab.set_reduced_motion(true)
+  tab = open_card(window: (width, height), reduced_motion: true)
   for control in ["By family", "By drought", "By tusk", "Seating plan", "The cave", "Zoom in"] {
     tab.click(control)
     wait(1s)
@@ -155,8 +150,7 @@ test "each elephant's salt appears at its own place and size, in every arrangeme
 
 test "the salt appears at its own place and size while it walks, and with the lights off" {
   set_time_limit(120s)
-  tab = open_tab("/")
-  tab.set_frame_rate(5)
+  tab = open_card(frame_rate: 5)
   tab.click("Lights off")
   expect_salt_in_place(tab)
   tab.click("By family")

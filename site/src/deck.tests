@@ -1,14 +1,14 @@
-import test_tabs { css, open_tab }
+import test_tabs { css }
 import ./grid { Point }
 import ./invention { invented }
+import ./opening { open_card }
 import ./reading { all_salt, hollowed_cells, lines_of, ring_center, salt_of }
 
 with test_tabs
 
 test "the hollowed area equals the salt eaten, in every arrangement" {
   set_time_limit(120s)
-  tab = open_tab("/")
-  tab.set_reduced_motion(true)
+  tab = open_card(reduced_motion: true)
   tab.click(each("The cave", "By family", "By drought", "By tusk", "Seating plan"))
   for (year, eaten) in [("1726", 1.0), ("1784", 101.0), ("2025", 2563.0)] {
     tab.type("Year", year)
@@ -17,8 +17,7 @@ test "the hollowed area equals the salt eaten, in every arrangement" {
 }
 
 test "the tusk signs count the scoops that are drawn on their side of the aisle" {
-  tab = open_tab("/")
-  tab.set_reduced_motion(true)
+  tab = open_card(reduced_motion: true)
   tab.click("By tusk")
   tab.type("Year", "1950")
 
@@ -34,8 +33,7 @@ test "the tusk signs count the scoops that are drawn on their side of the aisle"
 }
 
 test "in a chamber, the same elephants are named and the lights take the aisles" {
-  tab = open_tab("/")
-  tab.set_reduced_motion(true)
+  tab = open_card(reduced_motion: true)
   names = tab.texts(css(".name-tag"))
   tab.click("By family")
   expect tab.texts(css(".name-tag")) == names and names.size == 15
@@ -47,8 +45,7 @@ test "in a chamber, the same elephants are named and the lights take the aisles"
 }
 
 test "the followed scoop sits in the seat that its boarding pass gives" {
-  tab = open_tab("/")
-  tab.set_reduced_motion(true)
+  tab = open_card(reduced_motion: true)
   tab.click(css(".lessons li:nth-child(2) button"))
   tab.click("Seating plan")
   expect tab.texts(css(".seat")) == ["Seat 2C"]
@@ -60,7 +57,7 @@ test "the followed scoop sits in the seat that its boarding pass gives" {
 
 test "the key's six families share a line, which at 1280 by 640 is its first" {
   set_time_limit(120s)
-  tab = open_tab("/")
+  tab = open_card()
   for (width, height) in [
     (320, 640), (390, 800), (700, 900), (1024, 768), (1440, 900), (1280, 640),
   ] {
@@ -81,9 +78,7 @@ test "the key's six families share a line, which at 1280 by 640 is its first" {
 test "flipping the switch moves neither it nor the timeline, in any window or arrangement" {
   set_time_limit(120s)
   (width, height) = each((320, 640), (390, 800), (600, 900), (820, 1100), (1280, 640), (1440, 900))
-  tab = open_tab("/")
-  tab.resize(width, height)
-  tab.set_reduced_motion(true)
+  tab = open_card(window: (width, height), reduced_motion: true)
   tab.type("Year", "1730")
   for title in ["The cave", "By family", "By drought", "By tusk", "Seating plan"] {
     tab.click(title)

@@ -1,6 +1,7 @@
 // Measures the tabs, the key and the pass at the browser's font size. The scripts
 // test/font_size_*.sh run these.
-import test_tabs { BoundingBox, BrowserTab, browser_only, css, open_blank_tab }
+import test_tabs { BoundingBox, BrowserTab, browser_only, css }
+import ./opening { open_on_touch_screen }
 import ./settings { Settings }
 import ./grid
 
@@ -8,16 +9,9 @@ with test_tabs, Settings = process("settings.mjs")
 
 fn font_size() -> F64 { Settings.get("FONT_SIZE")?.to_float() else 16.0 }
 
-fn open_phone(width: Int, height: Int) -> BrowserTab {
-  tab = open_blank_tab()
-  tab.add_touch_screen()
-  tab.resize(width, height)
-  tab.set_reduced_motion(true)
-  tab.visit("/")
-
-  // The bars are 2.8rem tall.
+// The bars are 2.8rem tall.
+fn expect_font_size_taken_up(tab: BrowserTab) {
   expect (tab.bounding_box(css(".bars")).height / 2.8).round() == font_size()
-  tab
 }
 
 // Each match holds all that's in it, and is between the sides of what's round it.
@@ -38,7 +32,8 @@ test "on a phone, the five tabs, the six families, the weather and Lights off ar
   browser_only()
   set_time_limit(120s)
   (width, height) = each((390, 800), (320, 640))
-  tab = open_phone(width, height)
+  tab = open_on_touch_screen(window: (width, height), reduced_motion: true)
+  expect_font_size_taken_up(tab)
   expect tab.count(css("[role=tab], .families > span, .families .swatch")) == 17
   expect_whole(tab, "[role=tab], .families > span, .families .swatch")
   expect tab.texts(css("dl > :last-child dd, .buttons .ghost")) == ["The Turbulence", "Lights off"]
@@ -100,7 +95,8 @@ test "at any width, whatever the pass says, no part of the tabs, key or pass is 
     ("Barika", "2025", "Lights off"),
   )
 
-  tab = open_phone(320, 640)
+  tab = open_on_touch_screen(window: (320, 640), reduced_motion: true)
+  expect_font_size_taken_up(tab)
   if name != "Barika" { tab.click(name) }
   tab.type("Year", year)
   tab.click(button)

@@ -1,8 +1,8 @@
 // Reads the sparkles in screenshots. test/fresh_pictures.sh runs these.
-import test_tabs { BrowserTab, browser_only, css, wait }
+import test_tabs { BrowserTab, browser_only, wait }
 import ./grid { Point }
 import ./measuring { boxes_on_chart }
-import ./pictures { Picture, Screenshots, circle_on, is_sparkle, open_card, take_picture }
+import ./pictures { Picture, Screenshots, circle_on, is_sparkle, open_for_pictures, take_picture }
 import ./reading { scoop_centers }
 
 with test_tabs, Screenshots = process("screenshots.mjs")
@@ -29,7 +29,7 @@ fn yellow_area(picture: Picture) -> F64 {
 test "on a phone, the six sparkles of 1850 are seen everywhere, and are many times a cell's size" {
   browser_only()
   set_time_limit(120s)
-  tab = open_card(width: 390)
+  tab = open_for_pictures(window: (390, 900), frame_rate: 5)
   go_to(tab, 1850)
   for (title, time, button) in [
     ("The cave", 1s, "Way out"),
@@ -53,7 +53,7 @@ test "on a phone, the six sparkles of 1850 are seen everywhere, and are many tim
 test "a sparkle holds steady, and is gone in the first picture of the next year" {
   browser_only()
   set_time_limit(120s)
-  tab = open_card()
+  tab = open_for_pictures(window: (1440, 900), frame_rate: 5)
   go_to(tab, 1729)
   first = take_picture(tab, "fresh 1729")
   expect sparkling(first, scoop_centers(tab), 4, 4) == [4]
@@ -66,7 +66,7 @@ test "a sparkle holds steady, and is gone in the first picture of the next year"
 test "on a phone in 2001, the white ring is seen whole among the sparkles, with its own inside" {
   browser_only()
   set_time_limit(120s)
-  tab = open_card(width: 390)
+  tab = open_for_pictures(window: (390, 900), frame_rate: 5)
   tab.set_reduced_motion(true)
   title = each("The cave", "By drought")
   tab.click(title)
@@ -80,7 +80,7 @@ test "on a phone in 2001, the white ring is seen whole among the sparkles, with 
 test "on a phone, a sparkle that reaches a sign hides none of its words" {
   browser_only()
   set_time_limit(120s)
-  tab = open_card(width: 390)
+  tab = open_for_pictures(window: (390, 900), frame_rate: 5)
   tab.set_reduced_motion(true)
   tab.click("By drought")
   tab.click("Lights off")

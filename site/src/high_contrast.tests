@@ -1,7 +1,8 @@
 // Reads screenshots in a high-contrast theme. The scripts test/high_contrast_*.sh run these.
 import test_tabs { BoundingBox, BrowserTab, browser_only, css, wait }
 import ./pictures {
-  Color, Picture, Screenshots, expect_salt_seen, is_in_any, open_card, sparkle_paint, take_picture,
+  Color, Picture, Screenshots, expect_salt_seen, is_in_any, open_for_pictures, sparkle_paint,
+  take_picture,
 }
 import ./reading { bars_of, scoop_centers }
 import ./settings { Settings }
@@ -55,7 +56,7 @@ test "in 1890, the handle, five bands, six colors, eight links and the years so 
   browser_only()
   set_time_limit(120s)
   theme = Settings.get("HIGH_CONTRAST") else return
-  tab = open_card()
+  tab = open_for_pictures(window: (1440, 900), frame_rate: 5)
   tab.type("Year", "1890")
   sight = look_at(tab, theme, "way out")
 
@@ -103,7 +104,7 @@ test "in Onward, her line's part of a bar can be told from the rest, and Bright 
   browser_only()
   set_time_limit(120s)
   theme = Settings.get("HIGH_CONTRAST") else return
-  tab = open_card()
+  tab = open_for_pictures(window: (1440, 900), frame_rate: 5)
   tab.click("Onward")
   tab.click("Ekua")
   tab.type("Year", "1890")
@@ -126,7 +127,7 @@ test "every mark in the key, the timeline and the pass stands out, and so does w
   set_time_limit(120s)
   theme = Settings.get("HIGH_CONTRAST") else return
   (direction, width) = each(("Way out", 1440), ("Onward", 1440), ("Onward", 390))
-  tab = open_card(width: width)
+  tab = open_for_pictures(window: (width, 900), frame_rate: 5)
   tab.click("Ekua")
   tab.click(direction)
   tab.resize(width, 1500, pixel_ratio: if width == 390 { 5.0 } else { 3.0 })

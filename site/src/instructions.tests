@@ -1,11 +1,12 @@
-import test_tabs { becomes_true, css, open_tab, wait }
+import test_tabs { becomes_true, css, wait }
 import ./grid { Point }
+import ./opening { open_card }
 import ./reading { point_on_chart, salt_of }
 
 with test_tabs
 
 test "the hungriest elephant is shown with all the salt that her panel says she ate" {
-  tab = open_tab("/")
+  tab = open_card()
   tab.type("Year", "1730")
   tab.click("Show her salt")
   expect tab.is_visible("Adia scraped 42 scoops. Nobody has had more.")
@@ -14,7 +15,7 @@ test "the hungriest elephant is shown with all the salt that her panel says she 
 }
 
 test "the longest line of teachers is as long as its panel says" {
-  tab = open_tab("/")
+  tab = open_card()
   tab.click("Lights off")
   tab.click("Light all their names")
   teachers = tab.count(css(".name-tag")) - 1
@@ -22,14 +23,14 @@ test "the longest line of teachers is as long as its panel says" {
 }
 
 test "the first fork is Flora's" {
-  tab = open_tab("/")
+  tab = open_card()
   tab.click("Show the first fork")
   expect tab.texts(css(".name-tag")) == ["1 Carol", "2 Chausiku", "3 Flora"]
   expect tab.is_visible("Eaten by Flora in {tab.value("Year")}")
 }
 
 test "asking twice to watch the cave grow starts it over, and doesn't pause it" {
-  tab = open_tab("/")
+  tab = open_card()
   for _ in 0..2 {
     tab.click("Watch the cave grow")
     wait(220ms)
@@ -38,7 +39,7 @@ test "asking twice to watch the cave grow starts it over, and doesn't pause it" 
 }
 
 test "the other panels choose their arrangements" {
-  tab = open_tab("/")
+  tab = open_card()
   for (button, title) in [
     ("Sort by drought", "By drought"), ("Sort by tusk", "By tusk"),
     ("Take your seats", "Seating plan"),
@@ -49,7 +50,7 @@ test "the other panels choose their arrangements" {
 }
 
 test "a demonstration isn't lost to the pointer that it scrolls under" {
-  tab = open_tab("/")
+  tab = open_card()
   tab.click("Show her salt")
   wait(1s)
   point_on_chart(tab, Point(100, 648))
@@ -61,8 +62,7 @@ test "a demonstration isn't lost to the pointer that it scrolls under" {
 
 test "from the seating plan, the growth that's watched is the cave's, from its first years" {
   set_time_limit(120s)
-  tab = open_tab("/")
-  tab.set_frame_rate(5)
+  tab = open_card(frame_rate: 5)
   carols_tunnel = salt_of(tab, 0)
   tab.click("Seating plan")
   wait(7s)
@@ -75,8 +75,7 @@ test "wherever the scoops were, every year of the growth that's watched is drawn
   set_time_limit(180s)
   (title, head_start) =
     each(("By family", 0s), ("By drought", 1s), ("By tusk", 5s), ("Seating plan", 7s))
-  tab = open_tab("/")
-  tab.set_frame_rate(4)
+  tab = open_card(frame_rate: 4)
   carols_tunnel = salt_of(tab, 0)
   tab.click(title)
   wait(head_start)
@@ -95,8 +94,7 @@ test "wherever the scoops were, every year of the growth that's watched is drawn
 
 test "the years don't start to play if the reader has moved on before the cave is back" {
   set_time_limit(180s)
-  tab = open_tab("/")
-  tab.set_frame_rate(4)
+  tab = open_card(frame_rate: 4)
   tab.click("By tusk")
   wait(2s)
   tab.click("Watch the cave grow")

@@ -1,7 +1,8 @@
-import test_tabs { BrowserTab, css, open_tab, wait }
+import test_tabs { BrowserTab, css, wait }
 import ./grid { Point }
 import ./invention { invented }
 import ./measuring { appears_at, box_round }
+import ./opening { open_card }
 import ./reading {
   all_salt, click_on_chart, lines_of, point_on_chart, ring_center, scoop_centers, stop_center,
 }
@@ -12,7 +13,7 @@ const door = Point(196, 648)
 const some_scoop = invented.cave.cells[1500].center()
 
 test "lights run through hollow cells, from the scoop under the pointer to the entrance" {
-  tab = open_tab("/")
+  tab = open_card()
   point_on_chart(tab, some_scoop)
   way = lines_of(tab, "#lights")[0]
   hollow = Set.of(all_salt(tab).map(it => it.center))
@@ -22,13 +23,13 @@ test "lights run through hollow cells, from the scoop under the pointer to the e
 }
 
 test "pointing outside the cave lights the closest scoop" {
-  tab = open_tab("/")
+  tab = open_card()
   point_on_chart(tab, Point(20, 648))
   expect lines_of(tab, "#lights")[0].first() == door
 }
 
 test "a clicked scoop gets the lights back when the pointer leaves, until Escape" {
-  tab = open_tab("/")
+  tab = open_card()
   click_on_chart(tab, some_scoop)
   point_on_chart(tab, door)
   tab.hover(css("h1"))
@@ -38,7 +39,7 @@ test "a clicked scoop gets the lights back when the pointer leaves, until Escape
 }
 
 test "a click finds the right scoop when the chart is zoomed in, and panning follows no other" {
-  tab = open_tab("/")
+  tab = open_card()
   middle = invented.cave.cells.map(it => it.center()).min_by(it => it.distance_to(Point(1120, 600)))
     else door
   tab.click("Zoom in")
@@ -54,7 +55,7 @@ test "a click finds the right scoop when the chart is zoomed in, and panning fol
 }
 
 test "before the followed scoop is eaten, the lights stay in the part that has been dug" {
-  tab = open_tab("/")
+  tab = open_card()
   whole_way = lines_of(tab, "#lights")[0]
   tab.type("Year", "1850")
   hollow = Set.of(all_salt(tab).map(it => it.center))
@@ -114,8 +115,7 @@ fn life_of(dates: Str) -> (Int, Int) {
 test "in each arrangement, every elephant's route has the lights and names that the record gives" {
   set_time_limit(300s)
   title = each("The cave", "By family", "By drought", "By tusk", "Seating plan")
-  tab = open_tab("/")
-  tab.set_reduced_motion(true)
+  tab = open_card(reduced_motion: true)
   tab.click(title)
   drawn = scoop_centers(tab)
   for hers in invented.scoops_by_eater() {
@@ -140,8 +140,7 @@ fn expect_line_in_place(tab: BrowserTab, lights: Str, strip: Str) {
 
 test "the lights and the ring show before and after a walk, the ring during it, and neither once off" {
   set_time_limit(120s)
-  tab = open_tab("/")
-  tab.set_frame_rate(5)
+  tab = open_card(frame_rate: 5)
   expect_line_in_place(tab, "#lights", ".strip")
   expect_ring_in_place(tab)
 
@@ -163,9 +162,7 @@ test "the lights and the ring show before and after a walk, the ring during it, 
 test "the lights, the ring and the tags' dots appear in place, in every arrangement and zoomed in" {
   set_time_limit(120s)
   (width, height) = each((1440, 900), (390, 800))
-  tab = open_tab("/")
-  tab.resize(width, height)
-  tab.set_reduced_motion(true)
+  tab = open_card(window: (width, height), reduced_motion: true)
   for control in ["The cave", "By family", "By drought", "By tusk", "Seating plan", "Zoom in"] {
     tab.click(control)
     wait(1s)
@@ -179,8 +176,7 @@ test "the lights, the ring and the tags' dots appear in place, in every arrangem
 
 test "in Onward, the lights from the lit scoop and the ring stay, and her teachers' lights go" {
   set_time_limit(120s)
-  tab = open_tab("/")
-  tab.set_reduced_motion(true)
+  tab = open_card(reduced_motion: true)
   tab.click("By family")
   (lights, ring) = (lines_of(tab, "#lights"), ring_center(tab))
   expect tab.count(css("#side-lights, .side-strip")) == 2

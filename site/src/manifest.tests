@@ -1,11 +1,12 @@
-import test_tabs { BrowserTab, css, open_tab, wait }
+import test_tabs { BrowserTab, css, wait }
 import ./invention { invented }
+import ./opening { open_card }
 import ./reading { salt_of }
 
 with test_tabs
 
 test "a passenger's row has her details, and counts the scoops that the chart draws for her" {
-  tab = open_tab("/")
+  tab = open_card()
   expect tab.texts(css("tbody tr:nth-child(3) > *")) == [
     "Flora",
     "Fig",
@@ -20,7 +21,7 @@ test "a passenger's row has her details, and counts the scoops that the chart dr
 }
 
 test "an elephant can be looked up and followed, even from before she was born" {
-  tab = open_tab("/")
+  tab = open_card()
   tab.type("Year", "1750")
   tab.type(css("input[type=search]"), "brenda")
   wait(1s)
@@ -30,13 +31,13 @@ test "an elephant can be looked up and followed, even from before she was born" 
 }
 
 test "Escape in the search box leaves the floor lights on" {
-  tab = open_tab("/")
+  tab = open_card()
   tab.press_in(css("input[type=search]"), "escape")
   expect tab.count(css("#lights")) == 1
 }
 
 test "Escape closes a filter's menu, and the followed scoop isn't lost" {
-  tab = open_tab("/")
+  tab = open_card()
   tab.click("Filter by Family")
   expect tab.count(css(":popover-open")) == 1
   tab.press("escape")
@@ -65,7 +66,7 @@ fn filter_by(tab: BrowserTab, column: Str, choices: [Text]) {
 
 test "Lived puts the eldest first, whether or not she's still alive" {
   set_time_limit(120s)
-  tab = open_tab("/")
+  tab = open_card()
   tab.click("Lived")
   expect names_on(tab).first() == "Carol"
   turn_pages(tab, 6)
@@ -77,7 +78,7 @@ test "Lived puts the eldest first, whether or not she's still alive" {
 
 test "Lived pressed twice puts the youngest first, but Farida stays ahead of Colette" {
   set_time_limit(120s)
-  tab = open_tab("/")
+  tab = open_card()
   for _ in 0..2 { tab.click("Lived") }
   expect names_on(tab).first() == "Dagmar"
   turn_pages(tab, 2)
@@ -87,7 +88,7 @@ test "Lived pressed twice puts the youngest first, but Farida stays ahead of Col
 
 test "in two families sorted by Lived, the living come between the dead" {
   set_time_limit(120s)
-  tab = open_tab("/")
+  tab = open_card()
   filter_by(tab, "Family", ["Acacia", "Cedar"])
   tab.click("Lived")
   turn_pages(tab, 2)
@@ -96,7 +97,7 @@ test "in two families sorted by Lived, the living come between the dead" {
 }
 
 test "a search finds the dates as they read" {
-  tab = open_tab("/")
+  tab = open_card()
   search_for(tab, "1958")
   expect names_on(tab) == ["Dinah", "Audrey"]
   search_for(tab, "born")
@@ -126,7 +127,7 @@ test "sorted by Lived either way, the list is in order of birth, whatever is sea
     ("tunnel", ["Acacia", "Cedar", "Fig"], ["Right tusk"]),
   )
 
-  tab = open_tab("/")
+  tab = open_card()
   if is_phone { tab.resize(390, 800) }
   tab.type("Rows per page", "100")
   search_for(tab, words)
@@ -143,7 +144,7 @@ test "sorted by Lived either way, the list is in order of birth, whatever is sea
 test "Heirs sorts as a number, and covers the whole record whatever the year or the switch" {
   set_time_limit(120s)
   is_phone = each(false, true)
-  tab = open_tab("/")
+  tab = open_card()
   if is_phone { tab.resize(390, 800) }
   tab.type("Year", "1850")
   tab.type("Rows per page", "100")
@@ -163,7 +164,7 @@ test "Heirs sorts as a number, and covers the whole record whatever the year or 
 
 test "the list fits the card in any window" {
   set_time_limit(120s)
-  tab = open_tab("/")
+  tab = open_card()
   for width in [360, 700, 768, 820, 960, 1024] {
     tab.resize(width, 900)
     wait(1s)

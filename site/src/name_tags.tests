@@ -1,5 +1,6 @@
 import random
-import test_tabs { BoundingBox, BrowserTab, css, open_tab, wait }
+import test_tabs { BoundingBox, BrowserTab, css, wait }
+import ./opening { open_card }
 import ./reading { click_on_chart, point_on_chart }
 
 with test_tabs
@@ -24,9 +25,7 @@ fn expect_tags_in_the_clear(tab: BrowserTab, is_onward: Bool = false) {
 test "on a phone, the 15 tags that the card opens with keep their size, and clear the EXIT sign" {
   set_time_limit(120s)
   (width, height) = each((390, 800), (360, 740))
-  tab = open_tab("/")
-  tab.resize(width, height)
-  tab.set_reduced_motion(true)
+  tab = open_card(window: (width, height), reduced_motion: true)
   for title in titles {
     tab.click(title)
     names = tab.texts(css(".name-tag"))
@@ -38,9 +37,7 @@ test "on a phone, the 15 tags that the card opens with keep their size, and clea
 
 test "on a phone, the name over a scoop that walks from the door clears the EXIT sign" {
   set_time_limit(120s)
-  tab = open_tab("/")
-  tab.resize(390, 800)
-  tab.set_frame_rate(5)
+  tab = open_card(window: (390, 800), frame_rate: 5)
   click_on_chart(tab, Point(196, 648))
   tab.click("Seating plan")
   wait(400ms)
@@ -55,9 +52,7 @@ test "in any window and arrangement, any route's tags clear the EXIT sign and ea
   set_time_limit(120s)
   width = each(360, 480, 640, 1024, 1920)
   var rng = random.new(u64(width))
-  tab = open_tab("/")
-  tab.resize(width, 1080)
-  tab.set_reduced_motion(true)
+  tab = open_card(window: (width, 1080), reduced_motion: true)
   for title in titles {
     tab.click(title)
     for _ in 0..3 {
@@ -68,7 +63,7 @@ test "in any window and arrangement, any route's tags clear the EXIT sign and ea
 }
 
 test "the EXIT sign is drawn inside the room that's kept for it" {
-  tab = open_tab("/")
+  tab = open_card()
   (chart, sign, room) = (tab.bounding_box(css("#chart")), exit_sign(tab), labels.exit_sign)
   scale = 2240.0 / chart.width
   for x in [sign.x, sign.x + sign.width] {
@@ -81,9 +76,7 @@ test "the EXIT sign is drawn inside the room that's kept for it" {
 }
 
 test "on a phone, a tag for the last row of seats isn't cut off" {
-  tab = open_tab("/")
-  tab.resize(390, 800)
-  tab.set_reduced_motion(true)
+  tab = open_card(window: (390, 800), reduced_motion: true)
   tab.click("Seating plan")
   click_on_chart(tab, Point(2093, 588))
   expect tab.texts(css(".name-tag.eater")) == ["12 Carmen"]
@@ -91,9 +84,7 @@ test "on a phone, a tag for the last row of seats isn't cut off" {
 }
 
 test "on a phone, no tag hides the scoop that's being followed" {
-  tab = open_tab("/")
-  tab.resize(390, 800)
-  tab.set_reduced_motion(true)
+  tab = open_card(window: (390, 800), reduced_motion: true)
   tab.click("By family")
   click_on_chart(tab, Point(1113, 876))
   ring = tab.bounding_box(css("#followed"))
@@ -102,9 +93,7 @@ test "on a phone, no tag hides the scoop that's being followed" {
 
 test "on a phone, the name over a scoop at the chart's edge isn't cut off" {
   set_time_limit(120s)
-  tab = open_tab("/")
-  tab.resize(390, 800)
-  tab.set_frame_rate(5)
+  tab = open_card(window: (390, 800), frame_rate: 5)
   click_on_chart(tab, Point(2163, 996))
   tab.click("By family")
   wait(1s)
@@ -114,9 +103,7 @@ test "on a phone, the name over a scoop at the chart's edge isn't cut off" {
 
 test "on a phone, the name over the cave's highest scoop isn't cut off" {
   set_time_limit(120s)
-  tab = open_tab("/")
-  tab.resize(390, 800)
-  tab.set_frame_rate(5)
+  tab = open_card(window: (390, 800), frame_rate: 5)
   highest = invented.cave.cells.min_by(it => it.row) else panic("the cave is empty")
   click_on_chart(tab, highest.center())
   tab.click("By family")
@@ -127,9 +114,7 @@ test "on a phone, the name over the cave's highest scoop isn't cut off" {
 test "in Onward, the tags of Chausiku and her three pupils clear the signs and each other" {
   set_time_limit(120s)
   (width, height) = each((360, 740), (1440, 900))
-  tab = open_tab("/")
-  tab.resize(width, height)
-  tab.set_reduced_motion(true)
+  tab = open_card(window: (width, height), reduced_motion: true)
   tab.click("Onward")
   tab.click("Chausiku")
   for title in titles {
@@ -145,9 +130,7 @@ test "in Onward, the tags of Chausiku and her three pupils clear the signs and e
 test "once the year stops, the tags step off the sparkles, and off the ring round one" {
   set_time_limit(120s)
   (width, height) = each((390, 800), (1440, 900))
-  tab = open_tab("/")
-  tab.resize(width, height)
-  tab.set_reduced_motion(true)
+  tab = open_card(window: (width, height), reduced_motion: true)
   for title in titles {
     tab.click(title)
     for year in ["1890", "2001", "2025"] {
@@ -166,8 +149,7 @@ test "once the year stops, the tags step off the sparkles, and off the ring roun
 
 test "on a phone, the tags keep still while the years play" {
   set_time_limit(120s)
-  tab = open_tab("/")
-  tab.resize(390, 800)
+  tab = open_card(window: (390, 800))
   tab.type("Year", "2002")
   wait(1s)
   tags = tab.bounding_boxes(css(".name-tag"))

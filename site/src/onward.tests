@@ -1,7 +1,8 @@
 // The switch, and what the card shows in "Onward". The ticket's cases are numbered.
-import test_tabs { BrowserTab, css, open_tab, wait }
+import test_tabs { BrowserTab, css, wait }
 import ./grid { Point }
 import ./invention { invented }
+import ./opening { open_card }
 import ./reading {
   bars_of, bright_scoops, click_on_chart, pass_rows, point_on_chart, ring_center, scoop_centers,
   stop_center,
@@ -16,8 +17,7 @@ fn choose_passenger(tab: BrowserTab, name: Str) {
 }
 
 fn open_onward(name: Str) -> BrowserTab {
-  tab = open_tab("/")
-  tab.set_frame_rate(4)
+  tab = open_card(frame_rate: 4)
   tab.click("Onward")
   choose_passenger(tab, name)
   tab
@@ -38,7 +38,7 @@ fn press_pupil(tab: BrowserTab, name: Str) { tab.click(css(".pupils li button", 
 
 test "1: Barika has no heirs yet, and the keyboard goes back three teachers to Bette" {
   set_time_limit(120s)
-  tab = open_tab("/")
+  tab = open_card()
   expect setting(tab) == ["Way out"] and tab.texts(css("aside h2"))[1] == "Who taught whom the way"
   tab.click("Onward")
   expect setting(tab) == ["Onward"] and tab.texts(css("aside h2"))[1..] == ["Whom she taught"]
@@ -159,7 +159,7 @@ test "7: Carol's line ate everything, and lighting all their names returns to th
 
 test "Onward follows the pointer, and goes back to the followed scoop when it leaves" {
   set_time_limit(120s)
-  tab = open_tab("/")
+  tab = open_card()
   point_on_chart(tab, Point(196, 648))
   tab.press_in("Onward", "enter")
   expect lit_scoop(tab) == ["Scoop 1", "Click to follow"]
@@ -170,8 +170,7 @@ test "Onward follows the pointer, and goes back to the followed scoop when it le
 
 test "no other panel's button moves the switch, and nor does Escape" {
   set_time_limit(120s)
-  tab = open_tab("/")
-  tab.set_reduced_motion(true)
+  tab = open_card(reduced_motion: true)
   tab.click("Onward")
   buttons = tab.texts(css(".panel button")).filter(it => it != "Light all their names")
   expect buttons.size == 6
@@ -198,7 +197,7 @@ test "the focus stays in the pass when the button that had it goes" {
 }
 
 test "the invitation and the key explain whichever way the switch is set" {
-  tab = open_tab("/")
+  tab = open_card()
   expect tab.texts(css(".announcement strong")) == ["Point anywhere to light the way out."]
   expect not tab.is_visible("Bright: her line") and tab.count(css(".darkened")) == 0
   tab.click("Onward")
@@ -210,7 +209,7 @@ test "the invitation and the key explain whichever way the switch is set" {
 
 test "flipping the switch changes nothing about a walk, the followed scoop or a year that's playing" {
   set_time_limit(120s)
-  (flipped, untouched) = (open_tab("/"), open_tab("/"))
+  (flipped, untouched) = (open_card(), open_card())
   for tab in [flipped, untouched] {
     tab.set_frame_rate(4)
     tab.type("Year", "1780")

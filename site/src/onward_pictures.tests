@@ -5,7 +5,7 @@ import ./herd { Family }
 import ./invention { invented }
 import ./pictures {
   Color, Screenshots, circle_on, cross_at, is_in_any, is_near_any, is_sparkle, markers_on,
-  open_card, points_along, take_picture,
+  open_for_pictures, points_along, take_picture,
 }
 import ./reading { bars_of, scoop_centers }
 
@@ -22,7 +22,7 @@ fn is_salt(color: Color, is_bright: Bool) -> Bool {
 }
 
 fn open_ekuas_line(width: Int = 1440) -> BrowserTab {
-  tab = open_card(width: width)
+  tab = open_for_pictures(window: (width, 900), frame_rate: 5)
   tab.click("Onward")
   tab.click("Ekua")
   wait(1s)

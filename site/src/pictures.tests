@@ -1,10 +1,11 @@
 // Reads the colors in screenshots, since what measures right may still be faint, clear or covered.
 // test/pictures.sh runs these.
-import test_tabs { BoundingBox, BrowserTab, browser_only, css, open_tab, wait }
+import test_tabs { BoundingBox, BrowserTab, browser_only, css, wait }
 import ./grid { Point }
 import ./herd { Family }
 import ./invention { invented }
 import ./measuring { box_round }
+import ./opening { open_card }
 import ./reading { lines_of, scoop_centers, sparkles_on }
 
 pub data Color { red: Int, green: Int, blue: Int }
@@ -20,11 +21,8 @@ fn pixel_ratio_for(width: F64) -> F64 {
   if width < 640.0 { 5.0 } else { 3.0 }
 }
 
-pub fn open_card(width: Int = 1440) -> BrowserTab {
-  tab = open_tab("/")
-  tab.resize(width, 900, pixel_ratio: pixel_ratio_for(F64(width)))
-  tab.set_frame_rate(5)
-  tab
+pub fn open_for_pictures(window: (Int, Int), frame_rate: Int) -> BrowserTab {
+  open_card(window: window, pixel_ratio: pixel_ratio_for(F64(window.0)), frame_rate: frame_rate)
 }
 
 // `key` has the color that the card's key gives each family.
@@ -205,7 +203,7 @@ fn expect_lights_seen(tab: BrowserTab, picture: Picture) {
 test "the lights and the ring are seen before and after a walk, and are gone once they're off" {
   browser_only()
   set_time_limit(120s)
-  tab = open_card()
+  tab = open_for_pictures(window: (1440, 900), frame_rate: 5)
   cave = take_picture(tab, "lit cave")
   expect_lights_seen(tab, cave)
   expect_ring_seen(tab, cave)
@@ -239,7 +237,7 @@ test "the lights and the ring are seen before and after a walk, and are gone onc
 test "on a phone, the salt, the lights and the ring are seen" {
   browser_only()
   set_time_limit(120s)
-  tab = open_card(width: 390)
+  tab = open_for_pictures(window: (390, 900), frame_rate: 5)
   picture = take_picture(tab, "lit phone")
   expect_lights_seen(tab, picture)
   expect_ring_seen(tab, picture)
@@ -248,7 +246,7 @@ test "on a phone, the salt, the lights and the ring are seen" {
 test "on the pass, each bar is seen in its family's color, and each link across both of its bars" {
   browser_only()
   set_time_limit(120s)
-  tab = open_card()
+  tab = open_for_pictures(window: (1440, 900), frame_rate: 5)
   picture = take_picture(tab, "pass")
   (bars, links) = (tab.bounding_boxes(css(".life rect")), tab.bounding_boxes(css(".life path")))
   names = tab.texts(css(".lessons .name"))

@@ -2,7 +2,8 @@
 import test_tabs { browser_only }
 import ./grid { Point }
 import ./pictures {
-  Screenshots, cross_at, expect_salt_seen, is_in_any, open_card, sparkle_paint, take_picture,
+  Screenshots, cross_at, expect_salt_seen, is_in_any, open_for_pictures, sparkle_paint,
+  take_picture,
 }
 import ./reading { scoop_centers }
 
@@ -14,7 +15,7 @@ test "every scoop fills its cell with its family's color, and the rock beside it
   browser_only()
   set_time_limit(120s)
   title = titles[each(0..titles.size)]
-  tab = open_card()
+  tab = open_for_pictures(window: (1440, 900), frame_rate: 5)
   tab.set_reduced_motion(true)
   tab.click(title)
   tab.click("Lights off")

@@ -1,15 +1,9 @@
 import random
-import test_tabs { BoundingBox, BrowserTab, css, open_blank_tab, open_tab, wait }
+import test_tabs { BoundingBox, BrowserTab, css, wait }
+import ./opening { open_card, open_on_touch_screen }
 import ./reading { all_salt, click_on_chart, lines_of, point_on_chart, ring_center }
 
 with test_tabs
-
-fn open_card(width: Int, height: Int) -> BrowserTab {
-  tab = open_tab("/")
-  tab.resize(width, height)
-  tab.set_reduced_motion(true)
-  tab
-}
 
 fn pass_heading(tab: BrowserTab) -> List<Text> { tab.texts(css(".ticket h2 span")) }
 
@@ -26,7 +20,7 @@ test "a click near the edge of the lit scoop follows it, and not its neighbor" {
     ((1920, 1080), Point(274, 648), "Scoop 7", "Eaten by Carol in 1733", Point(280, 648)),
   )
 
-  tab = open_card(window.0, window.1)
+  tab = open_card(window: window, reduced_motion: true)
   point_on_chart(tab, point)
   expect pass_heading(tab) == [title, "Click to follow"]
   click_without_moving(tab)
@@ -37,7 +31,7 @@ test "a click near the edge of the lit scoop follows it, and not its neighbor" {
 
 test "on the edge between two elephants' salt, the scoop that was named is the one that walks" {
   set_time_limit(120s)
-  tab = open_card(1440, 900)
+  tab = open_card(window: (1440, 900), reduced_motion: true)
   tab.click("By drought")
   point_on_chart(tab, Point(1652, 706))
   named = pass_heading(tab)[0]
@@ -56,7 +50,7 @@ test "in any window, arrangement, year and zoom, a click follows the scoop on of
   set_time_limit(120s)
   (shown, zooms) = (each(0..5), each(0..3))
   var rng = random.new(u64(3 * shown + zooms))
-  tab = open_card(360 + rng.below(1600), 900 + rng.below(200))
+  tab = open_card(window: (360 + rng.below(1600), 900 + rng.below(200)), reduced_motion: true)
   tab.click(["The cave", "By family", "By drought", "By tusk", "Seating plan"][shown])
   tab.type("Year", "{1726 + rng.below(300)}")
   for _ in 0..zooms { tab.click("Zoom in") }
@@ -97,7 +91,7 @@ type Shift = scroll | zoom | pan
 test "when the chart moves under a resting mouse, a click follows the scoop that's still on offer" {
   set_time_limit(120s)
   shift = each(Shift.scroll, Shift.zoom, Shift.pan)
-  tab = open_card(1440, 900)
+  tab = open_card(window: (1440, 900), reduced_motion: true)
   if shift != :scroll { tab.focus(css(".zoomable-frame")) }
   if shift == :pan {
     tab.press("+")
@@ -135,7 +129,7 @@ fn at_same_pixel(point: Point, before: BoundingBox, now: BoundingBox) -> Point {
 }
 
 test "just after a demonstration, when pointing lights nothing, a click follows the closest scoop" {
-  tab = open_card(1440, 900)
+  tab = open_card(window: (1440, 900), reduced_motion: true)
   tab.click("Show her salt")
   wait(500ms)
   click_on_chart(tab, Point(1309, 540))
@@ -143,10 +137,7 @@ test "just after a demonstration, when pointing lights nothing, a click follows 
 }
 
 test "a tap follows the closest scoop, even if a resting mouse has lit another" {
-  tab = open_blank_tab()
-  tab.add_touch_screen()
-  tab.resize(390, 800)
-  tab.visit("/")
+  tab = open_on_touch_screen(window: (390, 800))
   has_mouse = each(false, true)
   if has_mouse {
     point_on_chart(tab, Point(1309, 540))

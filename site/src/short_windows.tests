@@ -1,17 +1,9 @@
 // In a short window, only part of the chart is on the screen.
-import test_tabs { BrowserTab, css, open_blank_tab, wait }
+import test_tabs { BrowserTab, css, wait }
 import ./invention { invented }
+import ./opening { open_on_touch_screen }
 
 with test_tabs
-
-fn open_card(width: Int, height: Int) -> BrowserTab {
-  tab = open_blank_tab()
-  tab.add_touch_screen()
-  tab.resize(width, height)
-  tab.visit("/")
-  tab.set_frame_rate(5)
-  tab
-}
 
 // A box leaves out its outline, which reaches 10 of the chart's units further on a wide ring.
 fn are_ring_and_tag_on_screen(tab: BrowserTab, height: Int) -> Bool {
@@ -21,7 +13,7 @@ fn are_ring_and_tag_on_screen(tab: BrowserTab, height: Int) -> Bool {
 }
 
 test "on a phone held sideways, Ekua's ring and tag are on the screen once she's chosen" {
-  tab = open_card(844, 390)
+  tab = open_on_touch_screen(window: (844, 390), frame_rate: 5)
   tab.tap("Ekua")
   wait(1s)
   expect tab.texts(css(".ticket h2 span, .eater")) == ["4 Ekua", "Scoop 422", "Following"]
@@ -30,7 +22,7 @@ test "on a phone held sideways, Ekua's ring and tag are on the screen once she's
 
 test "on a phone held sideways, so are Emeline's after Light all their names" {
   (width, height) = each((844, 390), (667, 375))
-  tab = open_card(width, height)
+  tab = open_on_touch_screen(window: (width, height), frame_rate: 5)
   tab.tap("Light all their names")
   wait(1s)
   expect tab.texts(css(".ticket h2 span, .eater")) == ["15 Emeline", "Scoop 2,563", "Following"]
@@ -47,7 +39,7 @@ test "every passenger's ring and tag are on the screen once she's chosen, in eac
     ("Seating plan", 1023, 320),
   )
 
-  tab = open_card(width, height)
+  tab = open_on_touch_screen(window: (width, height), frame_rate: 5)
   tab.set_reduced_motion(true)
   tab.click(title)
   tab.type("Rows per page", "100")
@@ -70,7 +62,7 @@ test "whatever was still moving when a scoop was picked, its ring and tag end up
     ("1980", ["Zoom in", "Zoom in", "Play", "Faye"]),
   )
 
-  tab = open_card(900, 320)
+  tab = open_on_touch_screen(window: (900, 320), frame_rate: 5)
   tab.type("Year", year)
   for control in controls {
     wait(1s)
@@ -83,7 +75,7 @@ test "whatever was still moving when a scoop was picked, its ring and tag end up
 
 test "a reader who scrolls away during the walk isn't pulled back" {
   set_time_limit(120s)
-  tab = open_card(844, 390)
+  tab = open_on_touch_screen(window: (844, 390), frame_rate: 5)
   tab.click("By tusk")
   tab.click("Ekua")
   wait(1s)
@@ -95,7 +87,7 @@ test "a reader who scrolls away during the walk isn't pulled back" {
 }
 
 test "where the whole chart fits, choosing a passenger brings the tabs to the top" {
-  tab = open_card(1440, 900)
+  tab = open_on_touch_screen(window: (1440, 900), frame_rate: 5)
   for _ in 0..2 { tab.click("Zoom in") }
   tab.click("Faye")
   wait(1s)

@@ -1,7 +1,8 @@
-import test_tabs { BoundingBox, BrowserTab, css, open_tab, wait }
+import test_tabs { BoundingBox, BrowserTab, css, wait }
 import ./grid { Point }
 import ./invention { invented }
 import ./measuring { box_round_cells, boxes_on_chart }
+import ./opening { open_card }
 import ./reading { chamber_by, lines_of, point_on_chart, scoop_centers, sign_centers }
 import ./mountain
 
@@ -23,8 +24,7 @@ fn is_true_of(title: Str, scoop: Int) -> Bool {
 
 test "every sign describes and counts the salt in the chamber that's drawn beside it" {
   set_time_limit(120s)
-  tab = open_tab("/")
-  tab.set_reduced_motion(true)
+  tab = open_card(reduced_motion: true)
   tab.click(each("By family", "By drought", "By tusk"))
   full = scoop_centers(tab)
   chambers = sign_centers(tab).map(sign => chamber_by(sign, full))
@@ -44,8 +44,7 @@ test "every sign describes and counts the salt in the chamber that's drawn besid
 
 test "the lights leave each chamber by the aisle that's painted for it" {
   set_time_limit(120s)
-  tab = open_tab("/")
-  tab.set_reduced_motion(true)
+  tab = open_card(reduced_motion: true)
   tab.click(each("By family", "By drought", "By tusk"))
   (drawn, aisles) = (scoop_centers(tab), lines_of(tab, ".aisles"))
   for i, sign in sign_centers(tab) {
@@ -58,8 +57,7 @@ test "the lights leave each chamber by the aisle that's painted for it" {
 
 test "scoops that turn back to their families don't gather under the tusks' signs" {
   set_time_limit(120s)
-  tab = open_tab("/")
-  tab.set_frame_rate(5)
+  tab = open_card(frame_rate: 5)
   for (title, time) in [("By family", 7s), ("By tusk", 5s), ("By family", 1s)] {
     tab.click(title)
     wait(time)
@@ -83,9 +81,7 @@ test "however the reader changes their mind, scoops arrive to the scenery and si
     ("By drought", "By tusk", "By family"),
   )
 
-  tab = open_tab("/")
-  tab.set_frame_rate(4)
-  tab.set_reduced_motion(true)
+  tab = open_card(frame_rate: 4, reduced_motion: true)
   tab.click(first)
   tab.set_reduced_motion(false)
   tab.click(second)
@@ -129,9 +125,7 @@ fn expect_signs_in_the_clear(tab: BrowserTab) {
 test "in any window, every sign is inside the mountain's edge, and off the salt" {
   set_time_limit(120s)
   (width, height) = each((390, 800), (1280, 640), (1440, 900))
-  tab = open_tab("/")
-  tab.resize(width, height)
-  tab.set_reduced_motion(true)
+  tab = open_card(window: (width, height), reduced_motion: true)
 
   // Carol's line has the longest numbers.
   tab.click("Carol")

@@ -1,8 +1,9 @@
 // Which scoops the card shows as fresh. The ticket's cases are numbered.
-import test_tabs { BrowserTab, css, open_tab, wait }
+import test_tabs { BrowserTab, css, wait }
 import ./grid { Point }
 import ./invention { invented }
 import ./measuring { appears_at, box_round }
+import ./opening { open_card }
 import ./reading {
   bars_of, chamber_by, click_on_chart, ring_center, scoop_centers, sign_centers, sparkle_centers,
 }
@@ -10,8 +11,7 @@ import ./reading {
 with test_tabs
 
 fn open_in(year: Int) -> BrowserTab {
-  tab = open_tab("/")
-  tab.set_frame_rate(4)
+  tab = open_card(frame_rate: 4)
   tab.type("Year", "{year}")
   tab
 }
@@ -34,7 +34,7 @@ fn fresh_by_chamber(tab: BrowserTab) -> List<Text> {
 
 test "1: the last eleven scoops are fresh, with the lights on or off, and the key explains it" {
   set_time_limit(120s)
-  tab = open_tab("/")
+  tab = open_card()
   expect tab.texts(css("#tally")) == ["2,563 scoops, 90 elephants"]
   expect_fresh(tab, 2553, 2563, "11 fresh, by 11 elephants")
   expect tab.is_visible("Fresh: eaten this year")
@@ -127,7 +127,7 @@ fn model_of(year: Int) -> (List<Int>, Text) {
 
 test "in every year, the line under the totals, the sparkles and the year's bar agree" {
   set_time_limit(300s)
-  tab = open_tab("/")
+  tab = open_card()
   tab.click("Lights off")
   (drawn, bars) = (scoop_centers(tab), bars_of(tab, ".past"))
   for year in 1726..=2025 {
@@ -160,7 +160,7 @@ test "the sparkles keep up while the years play, through a walk to any arrangeme
 
 test "a click on a sparkle's point follows the old scoop that's under it" {
   set_time_limit(120s)
-  tab = open_tab("/")
+  tab = open_card()
   (drawn, fresh) = (scoop_centers(tab), sparkle_centers(tab))
   under = drawn[..2552].first_where(it => fresh.has(Point(it.x + 14, it.y)))
     else panic("no scoop is under a sparkle")

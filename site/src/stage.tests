@@ -1,5 +1,6 @@
-import test_tabs { BrowserTab, css, open_tab, wait }
+import test_tabs { css, wait }
 import ./grid { Point }
+import ./opening { open_card }
 import ./reading {
   all_salt, click_on_chart, hollowed_cells, lines_of, point_on_chart, ring_center, salt_of,
 }
@@ -9,15 +10,9 @@ with test_tabs
 // She ate the scoop that the card opens on.
 const barika = invented.herd.members.find_where(it => it.name == "Barika") else 0
 
-fn open_card() -> BrowserTab {
-  tab = open_tab("/")
-  tab.set_frame_rate(5)
-  tab
-}
-
 test "the ring stays on its scoop all the way along its trail" {
   set_time_limit(120s)
-  tab = open_card()
+  tab = open_card(frame_rate: 5)
   start = ring_center(tab)
   nth = salt_of(tab, barika).find_where(it => it.center == start) else panic("it isn't hers")
   tab.click("By drought")
@@ -38,7 +33,7 @@ test "the ring stays on its scoop all the way along its trail" {
 
 test "no scoop jumps or goes missing on the way, even if the year changes" {
   set_time_limit(120s)
-  tab = open_card()
+  tab = open_card(frame_rate: 5)
   tab.click("Seating plan")
   wait(2s)
   expect all_salt(tab).sum(it => it.area) == 2563 * 168
@@ -51,7 +46,7 @@ test "no scoop jumps or goes missing on the way, even if the year changes" {
 
 test "a change of mind sends the scoops back the way they came" {
   set_time_limit(120s)
-  tab = open_card()
+  tab = open_card(frame_rate: 5)
   before = salt_of(tab, 0)
   tab.click("By tusk")
   wait(4s)
@@ -64,7 +59,7 @@ test "a change of mind sends the scoops back the way they came" {
 
 test "of several hurried choices, the last one wins" {
   set_time_limit(120s)
-  tab = open_card()
+  tab = open_card(frame_rate: 5)
   for title in ["By tusk", "Seating plan", "By drought", "By family", "By family"] {
     tab.click(title)
     wait(700ms)
@@ -77,7 +72,7 @@ test "of several hurried choices, the last one wins" {
 
 test "a passing pointer doesn't lose the followed scoop, but a click catches another" {
   set_time_limit(120s)
-  tab = open_card()
+  tab = open_card(frame_rate: 5)
   tab.click("By family")
   wait(1s)
   point_on_chart(tab, Point(196, 648))
@@ -92,7 +87,7 @@ test "in a small crowd, the ring keeps to its journey's pace both ways, though t
   set_time_limit(120s)
   (cave, cabin) = (Arrangement.cave.lay_out(invented), Arrangement.cabin.lay_out(invented))
   scoop = 300
-  tab = open_card()
+  tab = open_card(frame_rate: 5)
   tab.type("Year", "1850")
   click_on_chart(tab, cave.center_of(scoop))
   for (title, journey, next_year) in [

@@ -1,10 +1,11 @@
-import test_tabs { css, open_tab, wait }
+import test_tabs { css, wait }
+import ./opening { open_card }
 import ./reading { hollowed_cells }
 
 with test_tabs
 
 test "the cave begins as one scoop" {
-  tab = open_tab("/")
+  tab = open_card()
   expect tab.texts(css("#tally")) == ["2,563 scoops, 90 elephants"]
   tab.type("Year", "1726")
   expect tab.texts(css("#year, #tally")) == ["1726", "1 scoop, 1 elephant"]
@@ -12,7 +13,7 @@ test "the cave begins as one scoop" {
 }
 
 test "an elephant is counted from her first visit" {
-  tab = open_tab("/")
+  tab = open_card()
   tab.type("Year", "1751")
   expect tab.texts(css("#tally"))[0].ends_with(", 1 elephant")
   tab.type("Year", "1752")
@@ -20,7 +21,7 @@ test "an elephant is counted from her first visit" {
 }
 
 test "the line under the totals counts that year's scoops, and each of their eaters once" {
-  tab = open_tab("/")
+  tab = open_card()
   expect tab.texts(css(".now span")) == ["2,563 scoops, 90 elephants", "11 fresh, by 11 elephants"]
   tab.type("Year", "1890")
   expect tab.texts(css("#fresh-tally")) == ["17 fresh, by 14 elephants"]
@@ -30,7 +31,7 @@ test "the line under the totals counts that year's scoops, and each of their eat
 
 test "the slider stays still as the words under the year change, and they keep off it" {
   set_time_limit(120s)
-  tab = open_tab("/")
+  tab = open_card()
   for (width, height) in [(320, 640), (390, 800), (820, 1100), (1280, 640), (1440, 900)] {
     tab.resize(width, height)
     tab.type("Year", "2025")
@@ -46,7 +47,7 @@ test "the slider stays still as the words under the year change, and they keep o
 }
 
 test "a drought's band covers just its own years" {
-  tab = open_tab("/")
+  tab = open_card()
   tab.type("Year", "1943")
   (bars, band) = (tab.bounding_box(css(".bars")), tab.bounding_box(css(".drought.current")))
   expect ((band.x - bars.x) / bars.width * 300.0).round() == F64(1943 - 1726)
@@ -54,7 +55,7 @@ test "a drought's band covers just its own years" {
 }
 
 test "in any year, the cave and the dark bars both add up to the salt eaten so far" {
-  tab = open_tab("/")
+  tab = open_card()
   for year in [1779, 1894, 1895] {
     tab.type("Year", "{year}")
     eaten = invented.scoops.count(it => it.year <= year)
@@ -68,7 +69,7 @@ test "in any year, the cave and the dark bars both add up to the salt eaten so f
 }
 
 test "a drought is marked while the slider is in it" {
-  tab = open_tab("/")
+  tab = open_card()
   tab.type("Year", "1894")
   expect tab.texts(css(".drought.current")) == ["The Great Delay"]
   tab.type("Year", "1895")
@@ -77,7 +78,7 @@ test "a drought is marked while the slider is in it" {
 
 test "Play starts over from the end, can be paused, and stops at the last year" {
   set_time_limit(120s)
-  tab = open_tab("/")
+  tab = open_card()
   tab.click("Play")
   wait(1020ms)
   tab.click("Pause")
@@ -91,7 +92,7 @@ test "Play starts over from the end, can be paused, and stops at the last year" 
 }
 
 test "dragging the slider takes over from Play" {
-  tab = open_tab("/")
+  tab = open_card()
   tab.click("Play")
   wait(300ms)
   tab.type("Year", "1900")
@@ -101,7 +102,7 @@ test "dragging the slider takes over from Play" {
 
 test "the droughts' names have clear gaps and stay over their bands, whichever is bold" {
   set_time_limit(120s)
-  tab = open_tab("/")
+  tab = open_card()
 
   // At 813 the track is just wide enough for all five names, and at 952 for none to lean.
   for width in [813, 820, 952, 1440] {

@@ -1,16 +1,9 @@
 // A finger on the timeline either picks a year or scrolls the page.
-import test_tabs { BrowserTab, css, open_blank_tab, wait }
+import test_tabs { BrowserTab, css, wait }
 import ./grid
+import ./opening { open_on_touch_screen }
 
 with test_tabs
-
-fn open_phone() -> BrowserTab {
-  tab = open_blank_tab()
-  tab.add_touch_screen()
-  tab.resize(390, 800)
-  tab.visit("/")
-  tab
-}
 
 // `x` is from the screen's left, and `rise` is from the middle of the slider.
 fn put_finger(tab: BrowserTab, x: F64) {
@@ -32,7 +25,7 @@ fn year_on(tab: BrowserTab) -> Int {
 }
 
 test "a swipe up from the timeline scrolls the page, and leaves the year and the pass" {
-  tab = open_phone()
+  tab = open_on_touch_screen(window: (390, 800))
   put_finger(tab, 120.0)
   move_finger(tab, 120.0, rise: 290.0)
   tab.finger_up()
@@ -42,7 +35,7 @@ test "a swipe up from the timeline scrolls the page, and leaves the year and the
 
 test "the years play on through a swipe up from the timeline" {
   set_time_limit(120s)
-  tab = open_phone()
+  tab = open_on_touch_screen(window: (390, 800))
   tab.tap("Play")
   wait(1020ms)
   put_finger(tab, 120.0)
@@ -56,7 +49,7 @@ test "the years play on through a swipe up from the timeline" {
 }
 
 test "a tap on the timeline picks a year, and so does each move of a sideways drag" {
-  tab = open_phone()
+  tab = open_on_touch_screen(window: (390, 800))
   put_finger(tab, 120.0)
   tab.finger_up()
   expect year_on(tab) == 1814
@@ -80,7 +73,7 @@ test "whichever way a finger goes, it either scrolls the page or picks the year 
 
   // A thumb may roll a little to one side before it sets off.
   (start, roll) = each((120.0, 0.0), (260.0, 9.0))
-  tab = open_phone()
+  tab = open_on_touch_screen(window: (390, 800))
   tab.type("Year", "1750")
   tab.scroll_by(css("h1"), 0.0, 300.0)
   wait(1s)
@@ -116,7 +109,7 @@ test "whichever way a finger goes, it either scrolls the page or picks the year 
 }
 
 test "a touch that's interrupted picks no year, and the mouse and the keys still do" {
-  tab = open_phone()
+  tab = open_on_touch_screen(window: (390, 800))
   put_finger(tab, 120.0)
   tab.cancel_touch()
   expect year_on(tab) == 2025

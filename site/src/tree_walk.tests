@@ -1,7 +1,8 @@
 // Walks the whole family tree in "Onward", and compares the card with a slow reading of the record.
-import test_tabs { BrowserTab, css, open_tab }
+import test_tabs { BrowserTab, css }
 import ./grid { Point }
 import ./invention { invented }
+import ./opening { open_card }
 import ./reading { bars_of, pass_rows, ring_center, salt_of, scoop_centers, stop_center }
 
 with test_tabs
@@ -131,8 +132,7 @@ test "keys walk the whole tree, and a scoop is bright just if its way out passes
     ("Seating plan", 1777),
   )
 
-  tab = open_tab("/")
-  tab.set_reduced_motion(true)
+  tab = open_card(reduced_motion: true)
   tab.click(title)
   tab.click("Onward")
   tab.click("Carol")

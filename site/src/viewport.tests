@@ -1,15 +1,9 @@
-import test_tabs { BrowserTab, css, open_tab, wait }
+import test_tabs { BrowserTab, css, wait }
 import ./grid { Point }
+import ./opening { open_card }
 import ./reading { click_on_chart }
 
 with test_tabs
-
-fn open_card() -> BrowserTab {
-  tab = open_tab("/")
-  tab.resize(1440, 900)
-  tab.set_frame_rate(5)
-  tab
-}
 
 // This leaves the middle sixteenth of the chart in the frame.
 fn zoom_in_on_a_scoop(tab: BrowserTab) {
@@ -28,7 +22,7 @@ fn is_in_frame(tab: BrowserTab, selector: Str) -> Bool {
 
 test "a scoop that was picked on a zoomed chart stays in sight for the whole of its walk" {
   set_time_limit(120s)
-  tab = open_card()
+  tab = open_card(window: (1440, 900), frame_rate: 5)
   zoom_in_on_a_scoop(tab)
   tab.click("By drought")
   for _ in 0..7 {
@@ -46,7 +40,7 @@ test "whichever control is pressed on a zoomed chart, the scoop that it lights i
     ["Sort by drought", "Sort by tusk", "Take your seats"],
   )
 
-  tab = open_card()
+  tab = open_card(window: (1440, 900), frame_rate: 5)
   tab.set_reduced_motion(true)
   var lost = List<Text>()
   for control in controls {
@@ -61,7 +55,7 @@ test "whichever control is pressed on a zoomed chart, the scoop that it lights i
 
 test "the pass pans a zoomed chart without zooming out, and never shifts a whole one" {
   set_time_limit(120s)
-  tab = open_card()
+  tab = open_card(window: (1440, 900), frame_rate: 5)
   whole = tab.bounding_box(css("#chart"))
   tab.click("Earlier scoop")
   wait(1s)
@@ -92,7 +86,7 @@ fn expect_ring_in_frame_until_rest(tab: BrowserTab) {
 test "Later keeps its scoop in the frame during a walk, with or without a change of mind" {
   set_time_limit(120s)
   change_of_mind: Duration? = each(2s, 4800ms, none)
-  tab = open_card()
+  tab = open_card(window: (1440, 900), frame_rate: 5)
   tab.click("By family")
   if change_of_mind is some(time) {
     wait(time)
@@ -116,7 +110,7 @@ test "whichever button on the pass picks a scoop, at any stage of a walk, it sta
     ("Onward", css(".pupils li:nth-child(2) button"), ["Seating plan", "The cave"], 2500ms, 3),
   )
 
-  tab = open_card()
+  tab = open_card(window: (1440, 900), frame_rate: 5)
   if button.contains("pupils") { tab.click("Ekua") }
   tab.click(first)
   tab.click(titles[0])
@@ -134,7 +128,7 @@ test "whichever button on the pass picks a scoop, at any stage of a walk, it sta
 
 test "a reader who zooms in again during the walk keeps that view" {
   set_time_limit(120s)
-  tab = open_card()
+  tab = open_card(window: (1440, 900), frame_rate: 5)
   tab.click("By family")
   tab.click("Later scoop")
   tab.click("Zoom in")
