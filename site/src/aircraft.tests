@@ -1,22 +1,17 @@
-import test_tabs { BrowserTab, css, wait }
+import test_tabs { BoundingBox, css, wait }
+import ./measuring { boxes_on_chart }
 import ./opening { open_card }
 import ./passengers { passengers_of }
 import ./reading { salt_of }
 
 with test_tabs
 
-// Where the elements are drawn, in the chart's units.
-fn areas_of(tab: BrowserTab, selector: Str) -> List<Area> {
-  chart = tab.bounding_box(css("#chart"))
-  scale = 2240.0 / chart.width
-  tab.bounding_boxes(css(selector)).map(box => Area {
-    center: Point(
-      grid.rounded((box.x + box.width / 2.0 - chart.x) * scale),
-      grid.rounded((box.y + box.height / 2.0 - chart.y) * scale),
-    ),
-    width: grid.rounded(box.width * scale),
-    height: grid.rounded(box.height * scale),
-  })
+fn area_of(box: BoundingBox) -> Area {
+  Area {
+    center: Point(grid.rounded(box.x + box.width / 2.0), grid.rounded(box.y + box.height / 2.0)),
+    width: grid.rounded(box.width),
+    height: grid.rounded(box.height),
+  }
 }
 
 test "all of each elephant's salt is on one cushion, whose row and letter are those of her seat" {
@@ -24,9 +19,10 @@ test "all of each elephant's salt is on one cushion, whose row and letter are th
   tab = open_card(reduced_motion: true)
   tab.click("Seating plan")
   wait(2s)
-  cushions = areas_of(tab, ".cushion")
+  cushions = boxes_on_chart(tab, ".cushion").map(area_of)
   (numbers, letters) = (".backdrop text:not(.letter)", ".backdrop .letter")
-  (number_spots, letter_spots) = (areas_of(tab, numbers), areas_of(tab, letters))
+  (number_spots, letter_spots) =
+    (boxes_on_chart(tab, numbers).map(area_of), boxes_on_chart(tab, letters).map(area_of))
   (number_texts, letter_texts) = (tab.texts(css(numbers)), tab.texts(css(letters)))
 
   for passenger in passengers_of(invented) {

@@ -2,7 +2,7 @@ import test_tabs { BoundingBox, BrowserTab, css, wait }
 import ./grid { Point }
 import ./invention { invented }
 import ./opening { open_card }
-import ./reading { click_on_chart, point_on_chart, salt_of }
+import ./reading { click_on_chart, pass_heading, point_on_chart, salt_of }
 
 with test_tabs
 
@@ -12,7 +12,7 @@ const fayes_scoop = Point(518, 768)
 test "the pass and the chart both name everyone from the first elephant to the eater" {
   tab = open_card()
   point_on_chart(tab, fayes_scoop)
-  expect tab.texts(css(".ticket h2 span")) == ["Scoop 101", "Click to follow"]
+  expect pass_heading(tab) == ["Scoop 101", "Click to follow"]
   expect tab.texts(css("#eaten-by")) == ["Eaten by Faye in 1784"]
   expect tab.texts(css(".ticket dd")) == ["Fig", "Left tusk", "The Long Thirst"]
   expect tab.texts(css(".name-tag")) == ["1 Carol", "2 Chausiku", "3 Flora", "4 Faye"]
@@ -72,7 +72,7 @@ test "Later steps through the scoops, though the mouse still rests on the one th
   tab = open_card()
   click_on_chart(tab, fayes_scoop)
   for _ in 0..2 { tab.press_in("Later scoop", "enter") }
-  expect tab.texts(css(".ticket h2 span")) == ["Scoop 103", "Following"]
+  expect pass_heading(tab) == ["Scoop 103", "Following"]
 }
 
 fn all_that_is_lit(tab: BrowserTab) -> (List<Text>, Text?) {
@@ -97,7 +97,7 @@ test "a key on any of the pass's buttons does what a click does, until the mouse
 
     wait(1s)
     point_on_chart(tab, Point(196, 648))
-    expect tab.texts(css(".ticket h2 span")) == ["Scoop 1", "Click to follow"]
+    expect pass_heading(tab) == ["Scoop 1", "Click to follow"]
   }
 }
 

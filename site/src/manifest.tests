@@ -1,7 +1,7 @@
 import test_tabs { BrowserTab, css, wait }
 import ./invention { invented }
 import ./opening { open_card }
-import ./reading { salt_of }
+import ./reading { pass_heading, salt_of }
 
 with test_tabs
 
@@ -42,7 +42,7 @@ test "Escape closes a filter's menu, and the followed scoop isn't lost" {
   expect tab.count(css(":popover-open")) == 1
   tab.press("escape")
   expect tab.count(css(":popover-open")) == 0
-  expect tab.texts(css(".ticket h2 span")) == ["Scoop 2,175", "Following"]
+  expect pass_heading(tab) == ["Scoop 2,175", "Following"]
 }
 
 fn names_on(tab: BrowserTab) -> List<Text> { tab.texts(css("tbody tr > :nth-child(1)")) }

@@ -1,5 +1,6 @@
 import random
 import test_tabs { BoundingBox, BrowserTab, css, wait }
+import ./measuring { boxes_on_chart }
 import ./opening { open_card }
 import ./reading { click_on_chart, point_on_chart }
 
@@ -64,14 +65,14 @@ test "in any window and arrangement, any route's tags clear the EXIT sign and ea
 
 test "the EXIT sign is drawn inside the room that's kept for it" {
   tab = open_card()
-  (chart, sign, room) = (tab.bounding_box(css("#chart")), exit_sign(tab), labels.exit_sign)
-  scale = 2240.0 / chart.width
+  [sign] = boxes_on_chart(tab, "#chart .exit-sign") else panic("there's one EXIT sign")
+  room = labels.exit_sign
   for x in [sign.x, sign.x + sign.width] {
-    expect 2.0 * ((x - chart.x) * scale - F64(room.center.x)).abs() <= F64(room.width)
+    expect 2.0 * (x - F64(room.center.x)).abs() <= F64(room.width)
   }
 
   for y in [sign.y, sign.y + sign.height] {
-    expect 2.0 * ((y - chart.y) * scale - F64(room.center.y)).abs() <= F64(room.height)
+    expect 2.0 * (y - F64(room.center.y)).abs() <= F64(room.height)
   }
 }
 

@@ -4,8 +4,8 @@ import ./grid { Point }
 import ./invention { invented }
 import ./opening { open_card }
 import ./reading {
-  bars_of, bright_scoops, click_on_chart, pass_rows, point_on_chart, ring_center, scoop_centers,
-  stop_center,
+  bars_of, bright_scoops, click_on_chart, pass_heading, pass_rows, point_on_chart, ring_center,
+  scoop_centers, stop_center,
 }
 
 with test_tabs
@@ -24,8 +24,6 @@ fn open_onward(name: Str) -> BrowserTab {
 }
 
 fn setting(tab: BrowserTab) -> List<Text> { tab.texts(css("aside [aria-pressed=true]")) }
-
-fn lit_scoop(tab: BrowserTab) -> List<Text> { tab.texts(css(".ticket h2 span")) }
 
 fn summary(tab: BrowserTab) -> List<Text> { tab.texts(css("#heirs, #share")) }
 
@@ -52,7 +50,7 @@ test "1: Barika has no heirs yet, and the keyboard goes back three teachers to B
     tab.press("enter")
   }
 
-  expect lit_scoop(tab) == ["Scoop 1,699", "Following"]
+  expect pass_heading(tab) == ["Scoop 1,699", "Following"]
   expect summary(tab) == ["5 heirs, 3 living", "Her line ate 175 of 2,563 scoops (7%)"]
   expect pass_rows(tab) == ["Her own 30", "Brenda forked 1932 84", "Bruna 1957 61"]
 }
@@ -60,7 +58,7 @@ test "1: Barika has no heirs yet, and the keyboard goes back three teachers to B
 test "2: nearly half the salt came of Ekua's lesson" {
   set_time_limit(120s)
   tab = open_onward("Ekua")
-  expect lit_scoop(tab) == ["Scoop 422", "Following"] and tab.is_visible("Back to Constance")
+  expect pass_heading(tab) == ["Scoop 422", "Following"] and tab.is_visible("Back to Constance")
   expect summary(tab) == ["44 heirs, 15 living", "Her line ate 1,252 of 2,563 scoops (49%)"]
   expect pass_rows(tab) == ["Her own 29", "Bridget forked 1800 820", "Ethel 1814 403"]
 
@@ -110,7 +108,7 @@ test "4: in 1850, Bridget's row follows the last scoop that she had eaten by the
     == ["Left tusk: 36 of 177 scoops", "No preference: none yet", "Right tusk: 91 of 270 scoops"]
 
   press_pupil(tab, "Bridget")
-  expect lit_scoop(tab) == ["Scoop 430", "Following"] and tab.value("Year") == "1850"
+  expect pass_heading(tab) == ["Scoop 430", "Following"] and tab.value("Year") == "1850"
   expect summary(tab)[1] == "Her line ate 62 of 447 scoops (14%)"
 }
 
@@ -118,7 +116,7 @@ test "5: Ethel is a pupil from the year of her lesson" {
   set_time_limit(120s)
   tab = open_onward("Ekua")
   tab.type("Year", "1813")
-  expect lit_scoop(tab)[0] == "Scoop 180" and tab.texts(css("#eaten-by strong")) == ["Ekua"]
+  expect pass_heading(tab)[0] == "Scoop 180" and tab.texts(css("#eaten-by strong")) == ["Ekua"]
   expect summary(tab) == ["1 heir, 1 living", "Her line ate 24 of 214 scoops (11%)"]
   expect tab.texts(css(".pupils .name")) == ["Her own", "Bridget"]
   expect tab.texts(css(".name-tag")) == ["Ekua", "Bridget"]
@@ -162,10 +160,10 @@ test "Onward follows the pointer, and goes back to the followed scoop when it le
   tab = open_card()
   point_on_chart(tab, Point(196, 648))
   tab.press_in("Onward", "enter")
-  expect lit_scoop(tab) == ["Scoop 1", "Click to follow"]
+  expect pass_heading(tab) == ["Scoop 1", "Click to follow"]
     and summary(tab)[0] == "89 heirs, 28 living"
   tab.hover(css("h1"))
-  expect lit_scoop(tab) == ["Scoop 2,175", "Following"] and summary(tab)[0] == "No heirs yet"
+  expect pass_heading(tab) == ["Scoop 2,175", "Following"] and summary(tab)[0] == "No heirs yet"
 }
 
 test "no other panel's button moves the switch, and nor does Escape" {
@@ -224,7 +222,7 @@ test "flipping the switch changes nothing about a walk, the followed scoop or a 
     wait(500ms)
     expect flipped.count(css("#trail")) == 1 and flipped.is_visible("Pause")
     expect flipped.value("Year") == untouched.value("Year")
-    expect lit_scoop(flipped) == lit_scoop(untouched)
+    expect pass_heading(flipped) == pass_heading(untouched)
     expect ring_center(flipped) == ring_center(untouched)
     expect scoop_centers(flipped) == scoop_centers(untouched)
   }

@@ -4,7 +4,7 @@ import test_tabs { BoundingBox, BrowserTab, browser_only, css, wait }
 import ./grid { Point }
 import ./herd { Family }
 import ./invention { invented }
-import ./measuring { box_round }
+import ./measuring { box_round, boxes_on_chart }
 import ./opening { open_card }
 import ./reading { lines_of, scoop_centers, sparkles_on }
 
@@ -136,14 +136,12 @@ pub fn points_along(tab: BrowserTab, selector: Str, gap: F64, from: F64 = 0.0) -
 
 // What's meant to be drawn over the lights and the salt, in the chart's units and with its outline.
 pub fn markers_on(tab: BrowserTab) -> List<BoundingBox> {
-  chart = tab.bounding_box(css("#chart"))
-  scale = 2240.0 / chart.width
-  boxes = tab.bounding_boxes(css("#chart :is(.name-tag, .edge, [id^=stop-], .halo, #traveler)"))
+  boxes = boxes_on_chart(tab, "#chart :is(.name-tag, .edge, [id^=stop-], .halo, #traveler)")
   sparkle_paint(tab) + boxes.map(it => BoundingBox {
-    x: (it.x - chart.x) * scale - 10.0,
-    y: (it.y - chart.y) * scale - 10.0,
-    width: it.width * scale + 20.0,
-    height: it.height * scale + 20.0,
+    x: it.x - 10.0,
+    y: it.y - 10.0,
+    width: it.width + 20.0,
+    height: it.height + 20.0,
   })
 }
 

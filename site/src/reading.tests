@@ -90,6 +90,9 @@ pub fn click_on_chart(tab: BrowserTab, point: Point) {
   tab.pointer_up()
 }
 
+// As in "Scoop 2,175" and "Following".
+pub fn pass_heading(tab: BrowserTab) -> List<Text> { tab.texts(css(".ticket h2 span")) }
+
 // The rows of "Whom she taught", as in "Brenda forked 1932 84".
 pub fn pass_rows(tab: BrowserTab) -> List<Text> {
   List.filled_by(tab.count(css(".pupils li")), i => {
@@ -115,10 +118,14 @@ pub fn bright_scoops(tab: BrowserTab) -> List<Int> {
 // The heights of one of the timeline's sets of bars, by year.
 pub fn bars_of(tab: BrowserTab, selector: Str) -> Map<Int, Int> {
   path = tab.attribute(css(".bars {selector}"), "d") else panic("there are no such bars")
-  Map.of(path.split('M').list()[1..], bar => {
+  var heights = Map<Int, Int>()
+  for bar in path.split('M').list()[1..] {
     Point { x, y } = point_of(bar.replace(" 0v-", " ").replace("h1V0z", ""))
-    (x, y)
-  })
+    if heights.has(x) { panic("a year has two bars") }
+    heights[x] = y
+  }
+
+  heights
 }
 
 // The drawn cells that are joined to the one that's closest to the sign.

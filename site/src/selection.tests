@@ -1,11 +1,9 @@
 import random
 import test_tabs { BoundingBox, BrowserTab, css, wait }
 import ./opening { open_card, open_on_touch_screen }
-import ./reading { all_salt, click_on_chart, lines_of, point_on_chart, ring_center }
+import ./reading { all_salt, click_on_chart, lines_of, pass_heading, point_on_chart, ring_center }
 
 with test_tabs
-
-fn pass_heading(tab: BrowserTab) -> List<Text> { tab.texts(css(".ticket h2 span")) }
 
 fn click_without_moving(tab: BrowserTab) {
   tab.pointer_down()

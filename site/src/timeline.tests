@@ -1,6 +1,6 @@
 import test_tabs { css, wait }
 import ./opening { open_card }
-import ./reading { hollowed_cells }
+import ./reading { bars_of, hollowed_cells }
 
 with test_tabs
 
@@ -61,10 +61,8 @@ test "in any year, the cave and the dark bars both add up to the salt eaten so f
     eaten = invented.scoops.count(it => it.year <= year)
     expect hollowed_cells(tab) == F64(eaten)
 
-    bars = (tab.attribute(css(".past"), "d") else "").split('-')
-      .list()[1..]
-      .map(it => it.cut('h').0.to_int() else -1)
-    expect bars.size == year - 1725 and bars.sum() == eaten
+    bars = bars_of(tab, ".past")
+    expect bars.size == year - 1725 and bars.values().sum() == eaten
   }
 }
 

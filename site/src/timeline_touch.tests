@@ -2,6 +2,7 @@
 import test_tabs { BrowserTab, css, wait }
 import ./grid
 import ./opening { open_on_touch_screen }
+import ./reading { pass_heading }
 
 with test_tabs
 
@@ -30,7 +31,7 @@ test "a swipe up from the timeline scrolls the page, and leaves the year and the
   move_finger(tab, 120.0, rise: 290.0)
   tab.finger_up()
   expect scrolled(tab) > 200.0 and year_on(tab) == 2025
-  expect tab.texts(css(".ticket h2 span")) == ["Scoop 2,175", "Following"]
+  expect pass_heading(tab) == ["Scoop 2,175", "Following"]
 }
 
 test "the years play on through a swipe up from the timeline" {

@@ -1,7 +1,7 @@
 import test_tabs { BrowserTab, css, wait }
 import ./grid { Point }
 import ./opening { open_card }
-import ./reading { click_on_chart }
+import ./reading { click_on_chart, pass_heading }
 
 with test_tabs
 
@@ -95,7 +95,7 @@ test "Later keeps its scoop in the frame during a walk, with or without a change
 
   tab.click("Zoom in")
   tab.click("Later scoop")
-  expect tab.texts(css(".ticket h2 span")) == ["Scoop 2,176", "Following"]
+  expect pass_heading(tab) == ["Scoop 2,176", "Following"]
   expect_ring_in_frame_until_rest(tab)
 }
 
