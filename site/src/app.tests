@@ -1,5 +1,5 @@
 import test_tabs { css, wait }
-import ./grid { Point }
+import ./landmarks { door }
 import ./opening { open_card, open_on_touch_screen }
 import ./reading { hollowed_cells, ring_center }
 
@@ -25,7 +25,7 @@ test "on a phone the card fits, its names can be read, and a tap follows a scoop
   tab.finger_down(css("#chart"), 100.0, 648.0)
   tab.finger_up()
   wait(1s)
-  expect ring_center(tab) == Point(196, 648)
+  expect ring_center(tab) == door
 }
 
 test "on a phone Onward fits too, and taps walk down the tree and back" {

@@ -1,6 +1,7 @@
 import test_tabs { BoundingBox, BrowserTab, css, wait }
 import ./grid { Point }
 import ./invention { invented }
+import ./landmarks { door }
 import ./opening { open_card }
 import ./reading { click_on_chart, pass_heading, point_on_chart, salt_of }
 
@@ -96,7 +97,7 @@ test "a key on any of the pass's buttons does what a click does, until the mouse
     expect all_that_is_lit(tab) == clicked
 
     wait(1s)
-    point_on_chart(tab, Point(196, 648))
+    point_on_chart(tab, door)
     expect pass_heading(tab) == ["Scoop 1", "Click to follow"]
   }
 }

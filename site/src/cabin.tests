@@ -1,4 +1,5 @@
 import ./invention { invented }
+import ./landmarks { door }
 import ./samples { small_record }
 
 test "the letter is her family, and the row is her turn in it" {
@@ -18,6 +19,6 @@ test "every scoop leaves by the front of its seat, and then takes the main aisle
   for id, scoop in invented.scoops {
     start = cabin.center_of(id)
     front = 364 + 98 * seat_of(invented.herd, scoop.eater).row
-    expect cabin.way_out(id) == [start, Point(front, start.y), Point(front, 648), Point(196, 648)]
+    expect cabin.way_out(id) == [start, Point(front, start.y), Point(front, 648), door]
   }
 }

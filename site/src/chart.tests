@@ -1,5 +1,6 @@
 // Compares the drawn cave with the habits that the card gives its elephants, and with the screen.
 import test_tabs { BrowserTab, css, wait }
+import ./landmarks { door, each_tab_title, tab_titles }
 import ./measuring { appears_at, box_round, box_round_cells }
 import ./opening { open_card }
 import ./reading { all_salt, lines_of, salt_of, scoop_centers }
@@ -13,7 +14,7 @@ data Stretch { from: Int, to: Int }
 fn stretches_on(tab: BrowserTab) -> Map<Int, Stretch> {
   var dry = Set.of(all_salt(tab).map(it => it.center)), depths = Map<Point, Int>()
   var edge = Deque<(Point, Int)>()
-  edge.push_back((Point(196, 648), 0))
+  edge.push_back((door, 0))
   while edge.pop_front() is some((here, depth)) {
     if not dry.swap_remove(here) { continue }
     depths[here] = depth
@@ -100,7 +101,7 @@ test "Carol's wedge can be told from Carmen's, which is beside it in their famil
 test "each patch is one elephant, as the key says, in every arrangement" {
   set_time_limit(120s)
   tab = open_card(reduced_motion: true)
-  tab.click(each("The cave", "By family", "By drought", "By tusk", "Seating plan"))
+  tab.click(each_tab_title())
   for year in ["1890", "2025"] {
     tab.type("Year", year)
     expect merged_patches(tab).size == 0
@@ -141,7 +142,7 @@ test "each elephant's salt appears at its own place and size, in every arrangeme
   set_time_limit(120s)
   (width, height) = each((1440, 900), (390, 800))
   tab = open_card(window: (width, height), reduced_motion: true)
-  for control in ["By family", "By drought", "By tusk", "Seating plan", "The cave", "Zoom in"] {
+  for control in tab_titles[1..] + ["The cave", "Zoom in"] {
     tab.click(control)
     wait(1s)
     expect_salt_in_place(tab)

@@ -1,6 +1,7 @@
 import test_tabs { css }
 import ./grid { Point }
 import ./invention { invented }
+import ./landmarks { door, each_tab_title, tab_titles }
 import ./opening { open_card }
 import ./reading { all_salt, hollowed_cells, lines_of, ring_center, salt_of }
 
@@ -9,7 +10,7 @@ with test_tabs
 test "the hollowed area equals the salt eaten, in every arrangement" {
   set_time_limit(120s)
   tab = open_card(reduced_motion: true)
-  tab.click(each("The cave", "By family", "By drought", "By tusk", "Seating plan"))
+  tab.click(each_tab_title())
   for (year, eaten) in [("1726", 1.0), ("1784", 101.0), ("2025", 2563.0)] {
     tab.type("Year", year)
     expect hollowed_cells(tab) == eaten
@@ -37,8 +38,7 @@ test "in a chamber, the same elephants are named and the lights take the aisles"
   names = tab.texts(css(".name-tag"))
   tab.click("By family")
   expect tab.texts(css(".name-tag")) == names and names.size == 15
-  expect lines_of(tab, "#lights")
-    == [[ring_center(tab), Point(1295, 420), Point(1067, 648), Point(196, 648)]]
+  expect lines_of(tab, "#lights") == [[ring_center(tab), Point(1295, 420), Point(1067, 648), door]]
 
   side_lights = lines_of(tab, "#side-lights")
   expect side_lights.size == 14 and salt_of(tab, 0).any(it => side_lights[13].last() == it.center)
@@ -80,7 +80,7 @@ test "flipping the switch moves neither it nor the timeline, in any window or ar
   (width, height) = each((320, 640), (390, 800), (600, 900), (820, 1100), (1280, 640), (1440, 900))
   tab = open_card(window: (width, height), reduced_motion: true)
   tab.type("Year", "1730")
-  for title in ["The cave", "By family", "By drought", "By tusk", "Seating plan"] {
+  for title in tab_titles {
     tab.click(title)
 
     // This scrolls to the switch, as a reader would have to.

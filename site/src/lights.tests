@@ -1,6 +1,7 @@
 import test_tabs { BrowserTab, css, wait }
 import ./grid { Point }
 import ./invention { invented }
+import ./landmarks { door, each_tab_title, opening_scoop, tab_titles }
 import ./measuring { appears_at, box_round }
 import ./opening { open_card }
 import ./reading {
@@ -9,7 +10,6 @@ import ./reading {
 
 with test_tabs
 
-const door = Point(196, 648)
 const some_scoop = invented.cave.cells[1500].center()
 
 test "lights run through hollow cells, from the scoop under the pointer to the entrance" {
@@ -114,7 +114,7 @@ fn life_of(dates: Str) -> (Int, Int) {
 
 test "in each arrangement, every elephant's route has the lights and names that the record gives" {
   set_time_limit(300s)
-  title = each("The cave", "By family", "By drought", "By tusk", "Seating plan")
+  title = each_tab_title()
   tab = open_card(reduced_motion: true)
   tab.click(title)
   drawn = scoop_centers(tab)
@@ -127,9 +127,8 @@ test "in each arrangement, every elephant's route has the lights and names that 
   }
 }
 
-// The card opens on scoop 2,175.
 fn expect_ring_in_place(tab: BrowserTab) {
-  circle = box_round([scoop_centers(tab)[2174]], across: 21, down: 21)
+  circle = box_round([scoop_centers(tab)[opening_scoop]], across: 21, down: 21)
   expect appears_at(tab, ".ring", [circle]) and appears_at(tab, ".halo", [circle])
 }
 
@@ -163,7 +162,7 @@ test "the lights, the ring and the tags' dots appear in place, in every arrangem
   set_time_limit(120s)
   (width, height) = each((1440, 900), (390, 800))
   tab = open_card(window: (width, height), reduced_motion: true)
-  for control in ["The cave", "By family", "By drought", "By tusk", "Seating plan", "Zoom in"] {
+  for control in tab_titles + ["Zoom in"] {
     tab.click(control)
     wait(1s)
     expect_line_in_place(tab, "#lights", ".strip")

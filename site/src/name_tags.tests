@@ -1,12 +1,11 @@
 import random
 import test_tabs { BoundingBox, BrowserTab, css, wait }
+import ./landmarks { door, tab_titles }
 import ./measuring { boxes_on_chart }
 import ./opening { open_card }
 import ./reading { click_on_chart, point_on_chart }
 
 with test_tabs
-
-const titles = ["The cave", "By family", "By drought", "By tusk", "Seating plan"]
 
 fn exit_sign(tab: BrowserTab) -> BoundingBox { tab.bounding_box(css("#chart .exit-sign")) }
 
@@ -27,7 +26,7 @@ test "on a phone, the 15 tags that the card opens with keep their size, and clea
   set_time_limit(120s)
   (width, height) = each((390, 800), (360, 740))
   tab = open_card(window: (width, height), reduced_motion: true)
-  for title in titles {
+  for title in tab_titles {
     tab.click(title)
     names = tab.texts(css(".name-tag"))
     expect names.size == 15 and names[0] == "1 Carol" and names[14] == "15 Barika"
@@ -39,7 +38,7 @@ test "on a phone, the 15 tags that the card opens with keep their size, and clea
 test "on a phone, the name over a scoop that walks from the door clears the EXIT sign" {
   set_time_limit(120s)
   tab = open_card(window: (390, 800), frame_rate: 5)
-  click_on_chart(tab, Point(196, 648))
+  click_on_chart(tab, door)
   tab.click("Seating plan")
   wait(400ms)
   for _ in 0..6 {
@@ -54,7 +53,7 @@ test "in any window and arrangement, any route's tags clear the EXIT sign and ea
   width = each(360, 480, 640, 1024, 1920)
   var rng = random.new(u64(width))
   tab = open_card(window: (width, 1080), reduced_motion: true)
-  for title in titles {
+  for title in tab_titles {
     tab.click(title)
     for _ in 0..3 {
       point_on_chart(tab, Point(10 + rng.below(2220), 200 + rng.below(990)))
@@ -118,7 +117,7 @@ test "in Onward, the tags of Chausiku and her three pupils clear the signs and e
   tab = open_card(window: (width, height), reduced_motion: true)
   tab.click("Onward")
   tab.click("Chausiku")
-  for title in titles {
+  for title in tab_titles {
     tab.click(title)
     expect tab.texts(css(".name-tag")) == ["Chausiku", "Flora", "Adia", "Constance"]
     expect_tags_in_the_clear(tab, is_onward: true)
@@ -132,7 +131,7 @@ test "once the year stops, the tags step off the sparkles, and off the ring roun
   set_time_limit(120s)
   (width, height) = each((390, 800), (1440, 900))
   tab = open_card(window: (width, height), reduced_motion: true)
-  for title in titles {
+  for title in tab_titles {
     tab.click(title)
     for year in ["1890", "2001", "2025"] {
       tab.type("Year", year)

@@ -2,6 +2,7 @@
 import test_tabs { BrowserTab, css, wait }
 import ./grid { Point }
 import ./invention { invented }
+import ./landmarks { door }
 import ./opening { open_card }
 import ./reading {
   bars_of, bright_scoops, click_on_chart, pass_heading, pass_rows, point_on_chart, ring_center,
@@ -158,7 +159,7 @@ test "7: Carol's line ate everything, and lighting all their names returns to th
 test "Onward follows the pointer, and goes back to the followed scoop when it leaves" {
   set_time_limit(120s)
   tab = open_card()
-  point_on_chart(tab, Point(196, 648))
+  point_on_chart(tab, door)
   tab.press_in("Onward", "enter")
   expect pass_heading(tab) == ["Scoop 1", "Click to follow"]
     and summary(tab)[0] == "89 heirs, 28 living"

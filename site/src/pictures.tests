@@ -4,6 +4,7 @@ import test_tabs { BoundingBox, BrowserTab, browser_only, css, wait }
 import ./grid { Point }
 import ./herd { Family }
 import ./invention { invented }
+import ./landmarks { opening_scoop }
 import ./measuring { box_round, boxes_on_chart }
 import ./opening { open_card }
 import ./reading { lines_of, scoop_centers, sparkles_on }
@@ -164,8 +165,8 @@ pub fn is_near_any(point: Point, dots: [Point]) -> Bool {
   dots.any(it => it.distance_to(point) < 14.0)
 }
 
-// The card opens on scoop 2,175.
-pub fn circle_on(tab: BrowserTab, radii: [F64], scoop: Int = 2174) -> List<Point> {
+// Twelve points at each radius round a scoop.
+pub fn circle_on(tab: BrowserTab, radii: [F64], scoop: Int = opening_scoop) -> List<Point> {
   center = scoop_centers(tab)[scoop]
   radii.flat_map(radius => List.filled_by(12, hour => center.moved(F64(hour) * 0.5236, radius)))
 }

@@ -1,6 +1,7 @@
 // Reads every scoop's cell in screenshots. test/salt_pictures.sh runs this.
 import test_tabs { browser_only }
 import ./grid { Point }
+import ./landmarks { each_tab_title, first_scoop_of_2025 }
 import ./pictures {
   Screenshots, cross_at, expect_salt_seen, is_in_any, open_for_pictures, sparkle_paint,
   take_picture,
@@ -9,12 +10,10 @@ import ./reading { scoop_centers }
 
 with test_tabs, Screenshots = process("screenshots.mjs")
 
-const titles = ["The cave", "By family", "By drought", "By tusk", "Seating plan"]
-
 test "every scoop fills its cell with its family's color, and the rock beside it is untouched" {
   browser_only()
   set_time_limit(120s)
-  title = titles[each(0..titles.size)]
+  title = each_tab_title()
   tab = open_for_pictures(window: (1440, 900), frame_rate: 5)
   tab.set_reduced_motion(true)
   tab.click(title)
@@ -23,7 +22,7 @@ test "every scoop fills its cell with its family's color, and the rock beside it
 
   // A cell reaches 7 from its center, but its outline or a seam takes up to 1.25 of that.
   // Sparkles are painted over the cells beside the fresh ones, but never over those.
-  (paint, fresh) = (sparkle_paint(tab), centers[2552..])
+  (paint, fresh) = (sparkle_paint(tab), centers[first_scoop_of_2025..])
   expect_salt_seen(dug, centers, center => {
     cross_at(center, 5).filter(it => fresh.has(center) or not is_in_any(it, paint))
   })

@@ -1,5 +1,6 @@
 import random
 import test_tabs { BoundingBox, BrowserTab, css, wait }
+import ./landmarks { door, tab_titles }
 import ./opening { open_card, open_on_touch_screen }
 import ./reading { all_salt, click_on_chart, lines_of, pass_heading, point_on_chart, ring_center }
 
@@ -46,10 +47,10 @@ test "on the edge between two elephants' salt, the scoop that was named is the o
 
 test "in any window, arrangement, year and zoom, a click follows the scoop on offer" {
   set_time_limit(120s)
-  (shown, zooms) = (each(0..5), each(0..3))
+  (shown, zooms) = (each(0..tab_titles.size), each(0..3))
   var rng = random.new(u64(3 * shown + zooms))
   tab = open_card(window: (360 + rng.below(1600), 900 + rng.below(200)), reduced_motion: true)
-  tab.click(["The cave", "By family", "By drought", "By tusk", "Seating plan"][shown])
+  tab.click(tab_titles[shown])
   tab.type("Year", "{1726 + rng.below(300)}")
   for _ in 0..zooms { tab.click("Zoom in") }
   wait(1s)
@@ -145,5 +146,5 @@ test "a tap follows the closest scoop, even if a resting mouse has lit another" 
   tab.finger_down(css("#chart"), 100.0, 648.0)
   tab.finger_up()
   wait(1s)
-  expect pass_heading(tab) == ["Scoop 1", "Following"] and ring_center(tab) == Point(196, 648)
+  expect pass_heading(tab) == ["Scoop 1", "Following"] and ring_center(tab) == door
 }

@@ -2,6 +2,7 @@
 import test_tabs { BrowserTab, css, wait }
 import ./grid { Point }
 import ./invention { invented }
+import ./landmarks { first_scoop_of_2025, opening_scoop }
 import ./measuring { appears_at, box_round }
 import ./opening { open_card }
 import ./reading {
@@ -95,13 +96,13 @@ test "6: on a phone in 2001, a ring goes round one of 36 sparkles, which walk to
   expect_fresh(tab, 2150, 2185, "36 fresh, by 30 elephants")
   drawn = scoop_centers(tab)
   expect appears_at(tab, ".sparkle", drawn[2149..].map(it => box_round([it], across: 38, down: 38)))
-  expect appears_at(tab, ".ring", [box_round([drawn[2174]], across: 44, down: 44)])
+  expect appears_at(tab, ".ring", [box_round([drawn[opening_scoop]], across: 44, down: 44)])
 
   tab.click("By drought")
   wait(7s)
   expect_fresh(tab, 2150, 2185, "36 fresh, by 30 elephants")
   expect fresh_by_chamber(tab).filter(it => not it.ends_with(" 0")) == ["The Turbulence 36"]
-  expect ring_center(tab) == scoop_centers(tab)[2174]
+  expect ring_center(tab) == scoop_centers(tab)[opening_scoop]
 
   tab.type("Year", "2002")
   expect appears_at(tab, ".ring", [box_round([ring_center(tab)], across: 21, down: 21)])
@@ -162,7 +163,7 @@ test "a click on a sparkle's point follows the old scoop that's under it" {
   set_time_limit(120s)
   tab = open_card()
   (drawn, fresh) = (scoop_centers(tab), sparkle_centers(tab))
-  under = drawn[..2552].first_where(it => fresh.has(Point(it.x + 14, it.y)))
+  under = drawn[..first_scoop_of_2025].first_where(it => fresh.has(Point(it.x + 14, it.y)))
     else panic("no scoop is under a sparkle")
   click_on_chart(tab, under)
   expect ring_center(tab) == under

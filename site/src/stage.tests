@@ -1,5 +1,6 @@
 import test_tabs { css, wait }
 import ./grid { Point }
+import ./landmarks { door }
 import ./opening { open_card }
 import ./reading {
   all_salt, click_on_chart, hollowed_cells, lines_of, point_on_chart, ring_center, salt_of,
@@ -75,11 +76,10 @@ test "a passing pointer doesn't lose the followed scoop, but a click catches ano
   tab = open_card(frame_rate: 5)
   tab.click("By family")
   wait(1s)
-  point_on_chart(tab, Point(196, 648))
+  point_on_chart(tab, door)
   expect tab.texts(css("#traveler")) == ["Barika"]
-  click_on_chart(tab, Point(196, 648))
-  expect ring_center(tab)
-    == all_salt(tab).map(it => it.center).min_by(it => it.distance_to(Point(196, 648)))
+  click_on_chart(tab, door)
+  expect ring_center(tab) == all_salt(tab).map(it => it.center).min_by(it => it.distance_to(door))
 }
 
 // A journey's pace is tested in journey.tests. This shows that the page plays it as it is.

@@ -1,5 +1,6 @@
 import test_tabs { BrowserTab, css, wait }
 import ./grid { Point }
+import ./landmarks { tab_titles }
 import ./opening { open_card }
 import ./reading { click_on_chart, pass_heading }
 
@@ -34,7 +35,7 @@ test "a scoop that was picked on a zoomed chart stays in sight for the whole of 
 test "whichever control is pressed on a zoomed chart, the scoop that it lights is in the frame" {
   set_time_limit(240s)
   controls: List<Text> = each(
-    ["By family", "By drought", "By tusk", "Seating plan", "The cave"],
+    tab_titles[1..] + ["The cave"],
     ["Earlier scoop", "Later scoop", css(".lessons li:first-child button"), "Flora"],
     ["Show her salt", "Watch the cave grow", "Show the first fork", "Light all their names"],
     ["Sort by drought", "Sort by tusk", "Take your seats"],
