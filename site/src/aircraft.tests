@@ -2,7 +2,7 @@ import test_tabs { BoundingBox, css, wait }
 import ./measuring { boxes_on_chart }
 import ./opening { open_card }
 import ./passengers { passengers_of }
-import ./reading { salt_of }
+import ./reading { ring_center, salt_of }
 
 with test_tabs
 
@@ -36,4 +36,15 @@ test "all of each elephant's salt is on one cushion, whose row and letter are th
       else panic("her seat has no letter")
     expect "{number_texts[row]}{letter_texts[letter]}" == passenger.seat
   }
+}
+
+test "the followed scoop sits in the seat that its boarding pass gives" {
+  tab = open_card(reduced_motion: true)
+  tab.click(css(".lessons li:nth-child(2) button"))
+  tab.click("Seating plan")
+  expect tab.texts(css(".seat")) == ["Seat 2C"]
+
+  row_x = tab.attribute(css("#chart text", text: "2"), "x")?.to_int() else 0
+  letter_y = tab.attribute(css("#chart text", text: "C"), "y")?.to_int() else 0
+  expect (ring_center(tab).x - row_x).abs() <= 42 and (ring_center(tab).y - letter_y).abs() <= 50
 }

@@ -1,16 +1,12 @@
 import test_tabs { css, wait }
 import ./landmarks { door }
 import ./opening { open_card, open_on_touch_screen }
-import ./reading { hollowed_cells, ring_center }
+import ./reading { ring_center }
 
 with test_tabs
 
 test "the card says plainly that its data is invented" {
   expect open_card().is_visible("All data on this card is invented.")
-}
-
-test "the cave that's drawn has the area of the salt that was eaten" {
-  expect hollowed_cells(open_card()) == 2563.0
 }
 
 test "on a phone the card fits, its names can be read, and a tap follows a scoop" {

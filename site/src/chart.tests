@@ -1,11 +1,25 @@
-// Compares the drawn cave with the habits that the card gives its elephants, and with the screen.
+// Compares the drawn salt with the amount eaten, with the elephants' habits, and with the screen.
 import test_tabs { BrowserTab, css, wait }
 import ./landmarks { door, each_tab_title, tab_titles }
 import ./measuring { appears_at, box_round, box_round_cells }
 import ./opening { open_card }
-import ./reading { all_salt, lines_of, salt_of, scoop_centers }
+import ./reading { all_salt, hollowed_cells, lines_of, salt_of, scoop_centers }
 
 with test_tabs
+
+test "the cave that's drawn has the area of the salt that was eaten" {
+  expect hollowed_cells(open_card()) == 2563.0
+}
+
+test "the hollowed area equals the salt eaten, in every arrangement" {
+  set_time_limit(120s)
+  tab = open_card(reduced_motion: true)
+  tab.click(each_tab_title())
+  for (year, eaten) in [("1726", 1.0), ("1784", 101.0), ("2025", 2563.0)] {
+    tab.type("Year", year)
+    expect hollowed_cells(tab) == eaten
+  }
+}
 
 // How many cells from the door an elephant's first scoop is, and her deepest.
 data Stretch { from: Int, to: Int }

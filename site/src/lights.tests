@@ -5,7 +5,8 @@ import ./landmarks { door, each_tab_title, opening_scoop, tab_titles }
 import ./measuring { appears_at, box_round }
 import ./opening { open_card }
 import ./reading {
-  all_salt, click_on_chart, lines_of, point_on_chart, ring_center, scoop_centers, stop_center,
+  all_salt, click_on_chart, lines_of, point_on_chart, ring_center, salt_of, scoop_centers,
+  stop_center,
 }
 
 with test_tabs
@@ -61,6 +62,17 @@ test "before the followed scoop is eaten, the lights stay in the part that has b
   hollow = Set.of(all_salt(tab).map(it => it.center))
   expect lines_of(tab, "#lights") == [whole_way.filter(point => hollow.has(point))]
   expect tab.count(css("#followed")) == 0
+}
+
+test "in a chamber, the same elephants are named and the lights take the aisles" {
+  tab = open_card(reduced_motion: true)
+  names = tab.texts(css(".name-tag"))
+  tab.click("By family")
+  expect tab.texts(css(".name-tag")) == names and names.size == 15
+  expect lines_of(tab, "#lights") == [[ring_center(tab), Point(1295, 420), Point(1067, 648), door]]
+
+  side_lights = lines_of(tab, "#side-lights")
+  expect side_lights.size == 14 and salt_of(tab, 0).any(it => side_lights[13].last() == it.center)
 }
 
 // The scoops from the entrance to this one. It's worked out without the code that finds routes.

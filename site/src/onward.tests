@@ -1,4 +1,4 @@
-// The switch, and what the card shows in "Onward". The ticket's cases are numbered.
+// The switch, and what the card shows in "Onward".
 import test_tabs { BrowserTab, css, wait }
 import ./grid { Point }
 import ./invention { invented }
@@ -35,7 +35,7 @@ fn signs(tab: BrowserTab) -> List<Text> {
 
 fn press_pupil(tab: BrowserTab, name: Str) { tab.click(css(".pupils li button", showing: name)) }
 
-test "1: Barika has no heirs yet, and the keyboard goes back three teachers to Bette" {
+test "Barika has no heirs yet, and the keyboard goes back three teachers to Bette" {
   set_time_limit(120s)
   tab = open_card()
   expect setting(tab) == ["Way out"] and tab.texts(css("aside h2"))[1] == "Who taught whom the way"
@@ -56,7 +56,7 @@ test "1: Barika has no heirs yet, and the keyboard goes back three teachers to B
   expect pass_rows(tab) == ["Her own 30", "Brenda forked 1932 84", "Bruna 1957 61"]
 }
 
-test "2: nearly half the salt came of Ekua's lesson" {
+test "nearly half the salt came of Ekua's lesson" {
   set_time_limit(120s)
   tab = open_onward("Ekua")
   expect pass_heading(tab) == ["Scoop 422", "Following"] and tab.is_visible("Back to Constance")
@@ -70,7 +70,7 @@ test "2: nearly half the salt came of Ekua's lesson" {
   expect bars_of(tab, ".past")[1890] == 17 and bars_of(tab, ".hers")[1890] == 7
 }
 
-test "3: Ekua's line is followed into the droughts' chambers, until the lights go off" {
+test "Ekua's line is followed into the droughts' chambers, until the lights go off" {
   set_time_limit(120s)
   tab = open_onward("Ekua")
   bright = bright_scoops(tab)
@@ -97,7 +97,7 @@ test "3: Ekua's line is followed into the droughts' chambers, until the lights g
   expect setting(tab) == ["Onward"] and tab.is_visible("Whom she taught")
 }
 
-test "4: in 1850, Bridget's row follows the last scoop that she had eaten by then" {
+test "in 1850, Bridget's row follows the last scoop that she had eaten by then" {
   set_time_limit(120s)
   tab = open_onward("Ekua")
   tab.set_reduced_motion(true)
@@ -113,7 +113,7 @@ test "4: in 1850, Bridget's row follows the last scoop that she had eaten by the
   expect summary(tab)[1] == "Her line ate 62 of 447 scoops (14%)"
 }
 
-test "5: Ethel is a pupil from the year of her lesson" {
+test "Ethel is a pupil from the year of her lesson" {
   set_time_limit(120s)
   tab = open_onward("Ekua")
   tab.type("Year", "1813")
@@ -128,7 +128,7 @@ test "5: Ethel is a pupil from the year of her lesson" {
   expect tab.texts(css(".name-tag")) == ["Ekua", "Bridget", "Ethel"]
 }
 
-test "6: Eshe's line ended in 1993, and Dagmar's has eaten under 1%" {
+test "Eshe's line ended in 1993, and Dagmar's has eaten under 1%" {
   set_time_limit(120s)
   tab = open_onward("Eshe")
   expect summary(tab) == ["Her line ended in 1993", "Her line ate 30 of 2,563 scoops (1%)"]
@@ -141,7 +141,7 @@ test "6: Eshe's line ended in 1993, and Dagmar's has eaten under 1%" {
   expect summary(tab)[1] == "Her line ate 11 of 2,563 scoops (under 1%)"
 }
 
-test "7: Carol's line ate everything, and lighting all their names returns to the way out" {
+test "Carol's line ate everything, and lighting all their names returns to the way out" {
   set_time_limit(120s)
   tab = open_onward("Carol")
   expect summary(tab) == ["89 heirs, 28 living", "Her line ate 2,563 of 2,563 scoops (100%)"]

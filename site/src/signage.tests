@@ -3,7 +3,7 @@ import ./grid { Point }
 import ./invention { invented }
 import ./measuring { box_round_cells, boxes_on_chart }
 import ./opening { open_card }
-import ./reading { chamber_by, lines_of, point_on_chart, scoop_centers, sign_centers }
+import ./reading { all_salt, chamber_by, lines_of, point_on_chart, scoop_centers, sign_centers }
 import ./mountain
 
 with test_tabs
@@ -20,6 +20,22 @@ table weather_in(year: Int) -> Str {
 fn is_true_of(title: Str, scoop: Int) -> Bool {
   eater = invented.eater_of(scoop)
   [eater.family.label, eater.tusk.label, weather_in(invented.scoops[scoop].year)].has(title)
+}
+
+test "the tusk signs count the scoops that are drawn on their side of the aisle" {
+  tab = open_card(reduced_motion: true)
+  tab.click("By tusk")
+  tab.type("Year", "1950")
+
+  eaten =
+    invented.scoops.filter(it => it.year <= 1950).map(it => invented.herd.members[it.eater].tusk)
+  (left, right) = (eaten.count(it => it == :left), eaten.count(it => it == :right))
+  expect tab.texts(css(".sign .title")) == ["Left tusk", "No preference", "Right tusk"]
+  expect tab.texts(css(".sign .detail"))
+    == [left, eaten.size - left - right, right].map(n => "{n} scoops")
+
+  drawn = all_salt(tab).map(it => it.center).filter(it => it.x < 1700)
+  expect drawn.count(it => it.y < 648) == left and drawn.count(it => it.y > 648) == right
 }
 
 test "every sign describes and counts the salt in the chamber that's drawn beside it" {

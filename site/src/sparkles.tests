@@ -1,4 +1,4 @@
-// Which scoops the card shows as fresh. The ticket's cases are numbered.
+// Which scoops the card shows as fresh.
 import test_tabs { BrowserTab, css, wait }
 import ./grid { Point }
 import ./invention { invented }
@@ -33,7 +33,7 @@ fn fresh_by_chamber(tab: BrowserTab) -> List<Text> {
   })
 }
 
-test "1: the last eleven scoops are fresh, with the lights on or off, and the key explains it" {
+test "the last eleven scoops are fresh, with the lights on or off, and the key explains it" {
   set_time_limit(120s)
   tab = open_card()
   expect tab.texts(css("#tally")) == ["2,563 scoops, 90 elephants"]
@@ -44,7 +44,7 @@ test "1: the last eleven scoops are fresh, with the lights on or off, and the ke
   expect tab.is_visible("Fresh: eaten this year")
 }
 
-test "2: the salt of 1890 stops being fresh as soon as it's 1891" {
+test "the salt of 1890 stops being fresh as soon as it's 1891" {
   set_time_limit(120s)
   tab = open_in(1890)
   expect_fresh(tab, 797, 813, "17 fresh, by 14 elephants")
@@ -52,7 +52,7 @@ test "2: the salt of 1890 stops being fresh as soon as it's 1891" {
   expect_fresh(tab, 814, 829, "16 fresh, by 14 elephants")
 }
 
-test "3: the fresh scoops of 1890 stay fresh as they walk to their families" {
+test "the fresh scoops of 1890 stay fresh as they walk to their families" {
   set_time_limit(120s)
   tab = open_in(1890)
   tab.click("By family")
@@ -65,7 +65,7 @@ test "3: the fresh scoops of 1890 stay fresh as they walk to their families" {
   expect fresh_by_chamber(tab) == ["Acacia 3", "Baobab 2", "Cedar 3", "Doum 1", "Ebony 4", "Fig 4"]
 }
 
-test "4: in 1850, six seats have one fresh scoop each" {
+test "in 1850, six seats have one fresh scoop each" {
   set_time_limit(120s)
   tab = open_in(1850)
   tab.click("Seating plan")
@@ -79,7 +79,7 @@ test "4: in 1850, six seats have one fresh scoop each" {
   }
 }
 
-test "5: only scoop 4 is fresh in 1729, and nothing is in 1730" {
+test "only scoop 4 is fresh in 1729, and nothing is in 1730" {
   set_time_limit(120s)
   tab = open_in(1729)
   expect_fresh(tab, 4, 4, "1 fresh, by 1 elephant")
@@ -88,7 +88,7 @@ test "5: only scoop 4 is fresh in 1729, and nothing is in 1730" {
   expect tab.texts(css(".now span")) == ["4 scoops, 1 elephant", "Nobody came this year"]
 }
 
-test "6: on a phone in 2001, a ring goes round one of 36 sparkles, which walk to The Turbulence" {
+test "on a phone in 2001, a ring goes round one of 36 sparkles, which walk to The Turbulence" {
   set_time_limit(120s)
   tab = open_in(2001)
   tab.resize(390, 800)
@@ -108,7 +108,8 @@ test "6: on a phone in 2001, a ring goes round one of 36 sparkles, which walk to
   expect appears_at(tab, ".ring", [box_round([ring_center(tab)], across: 21, down: 21)])
 }
 
-// A slow model, from the ticket's words. It gives the year's scoops, and the line under the totals.
+// A slow model, which shares nothing with fresh.stet. It gives the year's scoops, and the line
+// under the totals.
 fn model_of(year: Int) -> (List<Int>, Text) {
   var scoops = List<Int>(), names = Set<Text>()
   for id, scoop in invented.scoops {
