@@ -1,3 +1,3 @@
 #!/bin/sh
-# Like pictures.sh, for "Onward". They're separate scripts so that each takes under a minute.
+# Checks in screenshots that "Onward" shows her line bright, and all other salt darker.
 exec stet test site/src/onward_pictures.tests --browser --scripts --thorough

@@ -2,10 +2,12 @@
 import test_tabs { BrowserTab, browser_only, wait }
 import ./grid { Point }
 import ./measuring { boxes_on_chart }
-import ./pictures { Picture, Screenshots, circle_on, is_sparkle, open_for_pictures, take_picture }
 import ./reading { scoop_centers }
+import ./screenshots {
+  Picture, Screenshots, circle_on, is_sparkle, open_for_pictures, take_picture,
+}
 
-with test_tabs, Screenshots = process("screenshots.mjs")
+with test_tabs, Screenshots = process("../../test/helpers/screenshots.mjs")
 
 fn go_to(tab: BrowserTab, year: Int) {
   tab.type("Year", "{year}")

@@ -1,14 +1,21 @@
 // Reads screenshots in a high-contrast theme. The scripts test/high_contrast_*.sh run these.
 import test_tabs { BoundingBox, BrowserTab, browser_only, css, wait }
-import ./pictures {
+import ./reading { bars_of, scoop_centers }
+import ./screenshots {
   Color, Picture, Screenshots, expect_salt_seen, is_in_any, open_for_pictures, sparkle_paint,
   take_picture,
 }
-import ./reading { bars_of, scoop_centers }
 import ./settings { Settings }
 import ./grid
 
-with test_tabs, Screenshots = process("screenshots.mjs"), Settings = process("settings.mjs")
+with test_tabs,
+  Screenshots = process("../../test/helpers/screenshots.mjs"),
+  Settings = process("../../test/helpers/settings.mjs")
+
+// "light" or "dark". A test can't turn a theme on, so only those scripts have one. Under any other
+// `stet test --browser` the card is in its usual colors, and each test returns with nothing to
+// check.
+fn theme_in_use() -> Text? { Settings.get("HIGH_CONTRAST") }
 
 // From 1 to 21, as WCAG has it. It asks for 3 between a drawing and what's round it.
 fn contrast(a: Color, b: Color) -> F64 {
@@ -55,7 +62,7 @@ fn Sight.bar_at(self, tab: BrowserTab, year: Int, scoops: F64) -> Color {
 test "in 1890, the handle, five bands, six colors, eight links and the years so far are seen" {
   browser_only()
   set_time_limit(120s)
-  theme = Settings.get("HIGH_CONTRAST") else return
+  theme = theme_in_use() else return
   tab = open_for_pictures(window: (1440, 900), frame_rate: 5)
   tab.type("Year", "1890")
   sight = look_at(tab, theme, "way out")
@@ -103,7 +110,7 @@ test "in 1890, the handle, five bands, six colors, eight links and the years so 
 test "in Onward, her line's part of a bar can be told from the rest, and Bright from Darker" {
   browser_only()
   set_time_limit(120s)
-  theme = Settings.get("HIGH_CONTRAST") else return
+  theme = theme_in_use() else return
   tab = open_for_pictures(window: (1440, 900), frame_rate: 5)
   tab.click("Onward")
   tab.click("Ekua")
@@ -125,7 +132,7 @@ test "in Onward, her line's part of a bar can be told from the rest, and Bright 
 test "every mark in the key, the timeline and the pass stands out, and so does what's selected" {
   browser_only()
   set_time_limit(120s)
-  theme = Settings.get("HIGH_CONTRAST") else return
+  theme = theme_in_use() else return
   (direction, width) = each(("Way out", 1440), ("Onward", 1440), ("Onward", 390))
   tab = open_for_pictures(window: (width, 900), frame_rate: 5)
   tab.click("Ekua")

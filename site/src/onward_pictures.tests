@@ -3,13 +3,13 @@ import test_tabs { BrowserTab, browser_only, css, wait }
 import ./grid { Point }
 import ./herd { Family }
 import ./invention { invented }
-import ./pictures {
+import ./reading { bars_of, scoop_centers }
+import ./screenshots {
   Color, Screenshots, circle_on, cross_at, is_in_any, is_near_any, is_sparkle, markers_on,
   open_for_pictures, points_along, take_picture,
 }
-import ./reading { bars_of, scoop_centers }
 
-with test_tabs, Screenshots = process("screenshots.mjs")
+with test_tabs, Screenshots = process("../../test/helpers/screenshots.mjs")
 
 fn is_of_ekuas_line(elephant: Int) -> Bool {
   calf = invented.herd.members[elephant]

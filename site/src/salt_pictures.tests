@@ -2,13 +2,13 @@
 import test_tabs { browser_only }
 import ./grid { Point }
 import ./landmarks { each_tab_title, first_scoop_of_2025 }
-import ./pictures {
+import ./reading { scoop_centers }
+import ./screenshots {
   Screenshots, cross_at, expect_salt_seen, is_in_any, open_for_pictures, sparkle_paint,
   take_picture,
 }
-import ./reading { scoop_centers }
 
-with test_tabs, Screenshots = process("screenshots.mjs")
+with test_tabs, Screenshots = process("../../test/helpers/screenshots.mjs")
 
 test "every scoop fills its cell with its family's color, and the rock beside it is untouched" {
   browser_only()

@@ -1,4 +1,5 @@
-// What chromium.sh was asked for, so that a test can check that the page really has that setting.
+// What test/helpers/chromium.sh was asked for, so that a test can check that the page really has
+// that setting.
 pub port Settings {
   get(name: Str) -> Text?
 }

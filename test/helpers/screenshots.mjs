@@ -1,5 +1,5 @@
 #!/usr/bin/env node
-// Answers the port Screenshots of pictures.tests, since a test can't read a real file.
+// Answers the port Screenshots of screenshots.tests, since a test can't read a real file.
 import { readFileSync } from "node:fs";
 import { createInterface } from "node:readline";
 import { inflateSync } from "node:zlib";
