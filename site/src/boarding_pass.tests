@@ -3,7 +3,9 @@ import ./grid { Point }
 import ./invention { invented }
 import ./landmarks { door }
 import ./opening { open_card }
-import ./reading { click_on_chart, pass_heading, point_on_chart, salt_of }
+import ./reading {
+  click_on_chart, pass_heading, point_on_chart, ring_center, salt_of, scoop_centers,
+}
 
 with test_tabs
 
@@ -39,6 +41,13 @@ test "the pass and the chart both name everyone from the first elephant to the e
   expect tab.is_visible("Following")
 }
 
+test "the tooltips say who found the salt, and who carried her tunnel on" {
+  tab = open_card(window: (1440, 900))
+  tips = [1, 2].map(row => tab.attribute(css(".lessons li:nth-child({row}) button"), "data-tip"))
+  expect tips[0] == "Carol found the salt in 1726."
+  expect tips[1] == "Carol taught Chausiku in 1752, and she carried the tunnel on."
+}
+
 test "a teacher's name follows her part of the route" {
   tab = open_card()
   tab.click(css(".lessons li:nth-child(2) button"))
@@ -67,6 +76,27 @@ test "any scoop can be reached by buttons, and the year keeps up" {
   tab.type("Year", "2025")
   tab.click("Follow the latest scoop")
   expect tab.is_visible("Scoop 2,563") and tab.is_disabled("Later scoop")
+}
+
+test "in a year when nobody came, the latest scoop is an earlier year's, and the year stays" {
+  tab = open_card(window: (1440, 900))
+  tab.type("Year", "1730")
+  tab.click("Lights off")
+  tab.click("Follow the latest scoop")
+  expect pass_heading(tab) == ["Scoop 4", "Following"]
+  expect tab.texts(css("#eaten-by")) == ["Eaten by Carol in 1729"]
+  expect tab.texts(css(".ticket dd")).last() == "Rain" and tab.value("Year") == "1730"
+}
+
+test "while the followed scoop is still to come, Later goes on from the one that stands in for it" {
+  tab = open_card(window: (1440, 900))
+  tab.type("Year", "1890")
+  expect pass_heading(tab) == ["Scoop 746", "Yours is due in 2001"]
+  expect tab.count(css("#followed")) == 0
+  tab.click("Later scoop")
+  expect pass_heading(tab) == ["Scoop 747", "Following"]
+  expect tab.texts(css("#eaten-by")) == ["Eaten by Elsa in 1886"]
+  expect ring_center(tab) == scoop_centers(tab)[746] and tab.value("Year") == "1890"
 }
 
 test "Later steps through the scoops, though the mouse still rests on the one that it clicked" {

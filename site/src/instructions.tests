@@ -1,7 +1,7 @@
 import test_tabs { becomes_true, css, wait }
 import ./grid { Point }
 import ./opening { open_card }
-import ./reading { point_on_chart, salt_of }
+import ./reading { pass_heading, point_on_chart, salt_of }
 
 with test_tabs
 
@@ -27,6 +27,18 @@ test "the first fork is Flora's" {
   tab.click("Show the first fork")
   expect tab.texts(css(".name-tag")) == ["1 Carol", "2 Chausiku", "3 Flora"]
   expect tab.is_visible("Eaten by Flora in {tab.value("Year")}")
+}
+
+test "the first fork is shown in the year of Flora's last scoop" {
+  tab = open_card(window: (1440, 900))
+  tab.click("Show the first fork")
+  expect tab.value("Year") == "1817" and pass_heading(tab) == ["Scoop 230", "Following"]
+}
+
+test "the panels give the droughts' shares, and how many favored each tusk" {
+  tab = open_card(window: (1440, 900))
+  expect tab.is_visible("Droughts took up 14% of the years, and 28% of the salt.")
+  expect tab.is_visible("50 chose the right, 34 chose the left, and 6 declined to say.")
 }
 
 test "asking twice to watch the cave grow starts it over, and doesn't pause it" {

@@ -20,6 +20,12 @@ test "a passenger's row has her details, and counts the scoops that the chart dr
   ]
 }
 
+test "the first passenger was taught by nobody, and everyone else is her heir" {
+  tab = open_card(window: (1440, 900))
+  expect tab.texts(css("tbody tr:first-child > *"))
+    == ["Carol", "Cedar", "1724–1786", "Nobody", "found the salt", "Right tusk", "1C", "35", "89"]
+}
+
 test "an elephant can be looked up and followed, even from before she was born" {
   tab = open_card()
   tab.type("Year", "1750")

@@ -30,6 +30,9 @@ pub fn boxes_on_chart(tab: BrowserTab, selector: Str) -> List<BoundingBox> {
   })
 }
 
+// How far down the page has been scrolled, in pixels.
+pub fn scrolled(tab: BrowserTab) -> F64 { -tab.bounding_box(css("html")).y }
+
 // The smallest box that has the points in it, with this much to spare on each side.
 pub fn box_round(points: [Point], across: Int = 0, down: Int = 0) -> BoundingBox {
   (xs, ys) = (points.map(it => it.x).sorted(), points.map(it => it.y).sorted())

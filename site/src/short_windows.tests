@@ -1,7 +1,9 @@
 // In a short window, only part of the chart is on the screen.
 import test_tabs { BrowserTab, css, wait }
 import ./invention { invented }
+import ./measuring { scrolled }
 import ./opening { open_on_touch_screen }
+import ./reading { pass_heading }
 
 with test_tabs
 
@@ -73,17 +75,45 @@ test "whatever was still moving when a scoop was picked, its ring and tag end up
   expect are_ring_and_tag_on_screen(tab, 320)
 }
 
-test "a reader who scrolls away during the walk isn't pulled back" {
-  set_time_limit(120s)
+// This returns a second after she's chosen, when her scoop is still walking.
+fn choose_ekua_during_a_walk() -> BrowserTab {
   tab = open_on_touch_screen(window: (844, 390), frame_rate: 5)
   tab.click("By tusk")
   tab.click("Ekua")
   wait(1s)
+  tab
+}
+
+test "a reader who scrolls away during the walk isn't pulled back" {
+  set_time_limit(120s)
+  tab = choose_ekua_during_a_walk()
   tab.scroll_by(css("#chart"), 0.0, 900.0)
   wait(400ms)
   deck = tab.bounding_box(css("#deck"))
   wait(6s)
   expect deck.y < -800.0 and tab.bounding_box(css("#deck")).y == deck.y
+}
+
+test "left alone, the page scrolls further down as the chosen scoop walks" {
+  set_time_limit(120s)
+  tab = choose_ekua_during_a_walk()
+  before = scrolled(tab)
+  wait(6s)
+  expect pass_heading(tab) == ["Scoop 422", "Following"]
+  expect scrolled(tab) > before and are_ring_and_tag_on_screen(tab, 390)
+}
+
+test "the page lets go of a walking scoop if the reader zooms in or follows another" {
+  set_time_limit(120s)
+  tab = choose_ekua_during_a_walk()
+
+  // A real click may scroll to its button, which is itself enough to make the page let go. A bare
+  // event doesn't.
+  (button, is_real) = (each("Zoom in", "Later scoop"), each(true, false))
+  if is_real { tab.click(button) } else { tab.fire_event(button, "click") }
+  before = scrolled(tab)
+  wait(6s)
+  expect scrolled(tab) == before
 }
 
 test "where the whole chart fits, choosing a passenger brings the tabs to the top" {

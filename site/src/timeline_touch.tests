@@ -1,6 +1,7 @@
 // A finger on the timeline either picks a year or scrolls the page.
 import test_tabs { BrowserTab, css, wait }
 import ./grid
+import ./measuring { scrolled }
 import ./opening { open_on_touch_screen }
 import ./reading { pass_heading }
 
@@ -16,8 +17,6 @@ fn move_finger(tab: BrowserTab, x: F64, rise: F64 = 0.0) {
   slider = tab.bounding_box("Year")
   tab.finger_move("Year", x - slider.x, slider.height / 2.0 - rise)
 }
-
-fn scrolled(tab: BrowserTab) -> F64 { -tab.bounding_box(css("html")).y }
 
 // The handle has to agree with the rest of the card.
 fn year_on(tab: BrowserTab) -> Int {
@@ -62,6 +61,18 @@ test "a tap on the timeline picks a year, and so does each move of a sideways dr
   expect year_on(tab) == 1920
   tab.finger_up()
   expect year_on(tab) == 1920 and scrolled(tab) == 0.0
+}
+
+test "a tap on the timeline takes over from Play" {
+  tab = open_on_touch_screen(window: (390, 800))
+  tab.tap("Play")
+  wait(1s)
+  expect tab.is_visible("Pause")
+  put_finger(tab, 120.0)
+  tab.finger_up()
+  expect year_on(tab) == 1814
+  wait(1s)
+  expect year_on(tab) == 1814 and tab.is_visible("Play")
 }
 
 fn year_under(tab: BrowserTab, x: F64) -> Int {
