@@ -5,13 +5,15 @@ import ./grid { Point, rounded }
 import ./invention { invented }
 import ./labels { exit_sign }
 import ./lights { Lights }
+import ./markers { Markers }
 import ./onward
 import ./paths
 import ./pictogram { ExitSign }
 import ./scenery { Mountain }
 import ./selection
 import ./shades { seams_in, shades_of }
-import ./signage { Aisles }
+import ./signage { Aisles, Signs }
+import ./sparkles { Sparkles }
 import ./stage
 import ./viewport { Viewport }
 
@@ -39,6 +41,12 @@ pub view Chart() {
       <Salt/>
       if not stage.is_moving { <Seams/> }
       <Lights/>
+
+      // No light or tag can hide a sparkle, and no sparkle can hide a sign, a walker's name or the
+      // ring.
+      <Sparkles/>
+      <Signs/>
+      <Markers/>
     </svg>
   </Viewport>
 }

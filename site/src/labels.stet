@@ -2,6 +2,7 @@
 import math { pi }
 import ./grid { Point }
 import ./hollow { Hollow }
+import ./ring
 
 pub data Area { center: Point, width: Int, height: Int }
 
@@ -9,7 +10,9 @@ pub data Area { center: Point, width: Int, height: Int }
 pub const exit_sign = Area { center: Point(96, 545), width: 146, height: 54 }
 
 // The room that a scoop takes up, with the ring that it wears when it's followed.
-fn ring_round(center: Point) -> Area { Area { center, width: 56, height: 56 } }
+fn ring_round(center: Point) -> Area {
+  Area { center, width: ring.usual.span(), height: ring.usual.span() }
+}
 
 // This is written from the edges, so that it shares no mistake with `overlaps`.
 spec fn are_apart(a: Area, b: Area) -> Bool {

@@ -1,15 +1,10 @@
-path, circle { fill: none; stroke-linecap: round; stroke-linejoin: round }
+path { fill: none; stroke-linecap: round; stroke-linejoin: round }
 
 .strip { stroke: #0b1222; stroke-width: 11 }
 #lights { stroke: #fffbd6; stroke-width: 8; stroke-dasharray: 0 18; animation: toward-exit 0.6s linear 20 }
 .side-strip { stroke: #0b1222; stroke-width: 5 }
 #side-lights, #trail { stroke: #fffbd6; stroke-width: 4.5; stroke-dasharray: 0 12 }
 .traveler { fill: white }
-#traveler { fill: var(--yellow); stroke: #0b1222; stroke-width: 10; stroke-linejoin: round; paint-order: stroke; font-weight: 700; text-anchor: middle }
-.halo { stroke: #0b1222; stroke-width: 13 }
-.ring { stroke: white; stroke-width: 6 }
-.wide .halo { stroke-width: 20 }
-.wide .ring { stroke-width: 9 }
 
 @keyframes toward-exit {
   to { stroke-dashoffset: -18 }

@@ -1,20 +1,11 @@
-// What's painted over the salt: the lights, sparkles and signs, and the followed scoop's ring.
-import ./calendar
-import ./grid { Point }
-import ./invention { invented }
-import ./labels
+// The floor lights that lead from the lit scoop to the exit, or along its walk.
 import ./lettering
 import ./name_tags { NameTags }
 import ./onward
 import ./paths
 import ./route { Route }
 import ./selection
-import ./signage { Signs }
-import ./sparkles { Sparkles }
 import ./stage
-
-live is_ring_wide = selection.followed is some(scoop) and calendar.fresh.scoops.has(scoop)
-live ring_radius = if @is_ring_wide { sparkles.ring_radius } else { 21 }
 
 pub view Lights() {
   if selection.lit_route is some(route) {
@@ -23,20 +14,6 @@ pub view Lights() {
     } else {
       <FloorLights key={route.steps[0]} route={route}/>
     }
-  }
-
-  // No light or tag can hide a sparkle, and no sparkle can hide a sign, a walker's name or the
-  // ring.
-  <Sparkles/>
-  <Signs/>
-  if stage.is_moving and selection.lit is some(scoop) and stage.positions.get(scoop) is some(at) {
-    <TravelerName name={invented.eater_of(scoop).name} over={at}/>
-  }
-  if selection.followed is some(scoop) and stage.positions.get(scoop) is some(at) {
-    <g id="followed" class.wide={@is_ring_wide} transform="translate({at.x} {at.y})">
-      <circle class="halo" r={@ring_radius}/>
-      <circle class="ring" r={@ring_radius}/>
-    </g>
   }
 }
 
@@ -48,16 +25,6 @@ view Trail(scoop: Int) {
   <path class="side-strip" d={paths.line(journey.corners)}/>
   <path id="trail" d={paths.line(journey.corners)}/>
   <path class="traveler" d={paths.hexagons([at])}/>
-}
-
-view TravelerName(name: Str, over: Point) {
-  font_size = lettering.size * 4 / 3
-  middle = Point(over.x, over.y - @ring_radius - 19 - font_size / 3)
-  room = labels.area_for(name, middle, font_size).in_the_clear()
-
-  <text id="traveler" x={room.center.x} y={room.center.y} dy="0.35em" font-size={font_size}>
-    {name}
-  </text>
 }
 
 view FloorLights(route: Route) {

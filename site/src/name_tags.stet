@@ -48,7 +48,7 @@ pub view NameTags(route: Route, lit_points: List<Point>, font_size: Int) {
   }
 
   live placed =
-    labels.place(@wanted, @taken, stage.layout.hollow, lit_points, marks: sparkles.at_rest)
+    labels.place(@wanted, @taken, stage.layout.hollow, lit_points, marks: sparkles.areas_to_avoid)
 
   <g font-size={font_size}>
     for i, tag in @placed key i {

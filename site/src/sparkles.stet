@@ -4,25 +4,23 @@ import ./fresh { fresh_in }
 import ./grid
 import ./invention { invented }
 import ./labels { Area }
-import ./selection
 import ./lettering
 import ./paths
+import ./ring
+import ./selection
 import ./stage
 
 // How far a sparkle's points are from its scoop. It grows with the lettering, since on a phone a
 // cell is under three pixels wide.
 pub live reach = 20 + lettering.size / 3
 
-// The followed scoop's ring widens to go round its sparkle, where it would otherwise be lost.
-pub live ring_radius = @reach + 6
-
 // The room that name tags leave for the sparkles. It waits for the year to stop, or the tags would
 // jump about while the years play.
-pub live at_rest: List<Area> = fresh_in(invented, calendar.resting_year).scoops.map(scoop => {
-  // The wide ring's halo is 20 thick.
-  size = if selection.followed == scoop { 2 * @ring_radius + 20 } else { 2 * @reach }
-  Area { center: stage.layout.center_of(scoop), width: size, height: size }
-})
+pub live areas_to_avoid: List<Area> = fresh_in(invented, calendar.resting_year).scoops
+  .map(scoop => {
+    size = if selection.followed == scoop { ring.wide(@reach).span() } else { 2 * @reach }
+    Area { center: stage.layout.center_of(scoop), width: size, height: size }
+  })
 
 pub view Sparkles() {
   live centers = calendar.fresh.scoops.map(scoop => stage.positions[scoop])
