@@ -1,4 +1,5 @@
 // The chart of the cave.
+import page
 import ./aircraft { Aircraft }
 import ./calendar
 import ./grid { Point, rounded }
@@ -50,6 +51,9 @@ pub view Chart() {
     </svg>
   </Viewport>
 }
+
+// When it's zoomed in, this is larger than its frame.
+pub fn on_screen() -> page.Rect { page.rect("#chart") else panic("it's always drawn") }
 
 fn on_chart(event: PointerEvent) -> Point {
   scale = F64(grid.width) / max(event.width, 1.0)

@@ -1,19 +1,16 @@
 // The chart with its controls.
-import page
 import widgets/tabs
 import ./arrangement { Arrangement }
 import ./boarding_pass { BoardingPass }
-import ./calendar
 import ./chart { Chart }
-import ./grid { Point, rounded }
+import ./grid { Point }
 import ./herd { Family }
 import ./onward { Direction }
 import ./paths
-import ./scrolling
-import ./selection
 import ./stage
 import ./timeline { Timeline }
-import ./viewport
+
+pub const id = "deck"
 
 table title_of(shown: Arrangement) -> Str {
   :cave               => "The cave"
@@ -37,7 +34,7 @@ table invitation_for(direction: Direction) -> Str {
 }
 
 pub view Deck() {
-  <div id="deck" tabindex="-1">
+  <div id={id} tabindex="-1">
     <section aria-label="The chart">
       <tabs.Tabs
         id="arrangements"
@@ -94,51 +91,4 @@ view Key() {
       </span>
     </li>
   </ul>
-}
-
-// The focus comes too, so that the keyboard isn't left far down the page.
-pub fn bring_into_view() {
-  viewport.show_all()
-  selection.ignore_pointer()
-  Window.focus("deck")
-  Window.scroll_to("deck")
-}
-
-// A short window can't show the whole chart, so this goes on to the followed scoop. It keeps up
-// until the ring and the tag have stopped moving, unless the reader scrolls, zooms or picks
-// another.
-pub action bring_scoop_into_view() {
-  restart if running
-
-  bring_into_view()
-  scoop = selection.followed
-  while selection.followed == scoop and viewport.magnification == 1.0 {
-    // This is read before the draw, so that the last measurement is of the scoop at rest.
-    is_at_rest = stage.is_settled and calendar.is_at_rest
-    await next_draw()
-    if selection.lit == scoop { scroll_to_ring_and_tag() }
-    if is_at_rest { return }
-
-    await next_draw()
-    left_at = scroll_position()
-    _ = await Window.next_frame()
-    if scroll_position() != left_at { return }
-  }
-}
-
-fn scroll_position() -> Int { -rounded(box_of("html").y) }
-
-fn box_of(selector: Str) -> page.Rect { page.rect(selector) else panic("it's always drawn") }
-
-// The chart may still be zooming out, so this goes by where they'll be once it fills its frame.
-fn scroll_to_ring_and_tag() {
-  (frame, chart) = (box_of(".zoomable-frame"), box_of("#chart"))
-  edges = ["#followed", "#traveler", ".eater"]
-    .filter_map(it => page.rect(it))
-    .flat_map(it => [it.y, it.y + it.height])
-    .map(y => rounded(frame.y + (y - chart.y) * frame.height / chart.height))
-
-  (top, bottom) = (edges.min() else return, edges.max() else return)
-  distance = scrolling.distance_to_show(top, bottom, Window.size().1)
-  if distance != 0 { Window.scroll("html", 0, scroll_position() + distance) }
 }

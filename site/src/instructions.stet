@@ -2,10 +2,10 @@
 import ./advice { Advice }
 import ./arrangement { Arrangement }
 import ./calendar
-import ./deck
 import ./invention { invented }
 import ./onward
 import ./scenes
+import ./scrolling
 import ./selection
 import ./stage
 import ./years
@@ -67,20 +67,24 @@ fn demonstrate(topic: Advice) {
   calendar.go_to(years.last)
   stage.choose(arrangement_for(topic))
   match topic {
-    :own_salt => selection.follow_elephant(advice.hungriest(invented))
-    :follow => play_once_in_cave()
-    :fork => show_first_fork()
+    :own_salt => {
+      selection.follow_elephant(advice.hungriest(invented))
+      scrolling.bring_scoop_into_view()
+    }
+    :follow => {
+      play_once_in_cave()
+      scrolling.bring_deck_into_view()
+    }
+    :fork => {
+      show_first_fork()
+      scrolling.bring_scoop_into_view()
+    }
     :exit => {
       onward.choose(:way_out)
       selection.follow(advice.deepest_scoop(invented))
+      scrolling.bring_scoop_into_view()
     }
-    else => {}
-  }
-
-  if topic is :own_salt | :fork | :exit {
-    deck.bring_scoop_into_view()
-  } else {
-    deck.bring_into_view()
+    else => scrolling.bring_deck_into_view()
   }
 }
 

@@ -1,8 +1,8 @@
 // A table of every elephant, which is also a way into the chart without a pointer.
 import extra/data_table { Query, column }
-import ./deck
 import ./invention { invented }
 import ./passengers { Passenger, passengers_of }
+import ./scrolling
 import ./selection
 
 const everyone = passengers_of(invented)
@@ -42,7 +42,7 @@ view Name(passenger: Passenger) {
     class="link family-{invented.herd.members[passenger.id].family.name}"
     on.click={
       selection.follow_elephant(passenger.id)
-      deck.bring_scoop_into_view()
+      scrolling.bring_scoop_into_view()
     }
   >
     <span class="swatch"></span>

@@ -1,4 +1,5 @@
 // What singles out a scoop: the ring round the followed one, and the name over one that's walking.
+import page
 import ./calendar
 import ./grid { Point }
 import ./invention { invented }
@@ -35,3 +36,6 @@ view TravelerName(name: Str, over: Point) {
     {name}
   </text>
 }
+
+// The ring and the name, or whichever of them is drawn.
+pub fn on_screen() -> List<page.Rect> { ["#followed", "#traveler"].filter_map(it => page.rect(it)) }

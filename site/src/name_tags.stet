@@ -1,5 +1,6 @@
 // The names along a lit route, numbered from the first elephant, or in "Onward" those of the eater
 // and her pupils.
+import page
 import ./aircraft
 import ./grid { Point }
 import ./invention { invented }
@@ -69,3 +70,6 @@ pub view NameTags(route: Route, lit_points: List<Point>, font_size: Int) {
     }
   </g>
 }
+
+// There are no tags during a walk, or with the lights off.
+pub fn eater_on_screen() -> page.Rect? { page.rect(".eater") }

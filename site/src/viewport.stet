@@ -1,4 +1,5 @@
 // The part of the chart that's in its frame.
+import page
 import extra/zoomable { Zoom, Zoomable }
 import ./grid { Point }
 
@@ -8,6 +9,10 @@ pub live magnification = @zoom.scale
 
 pub view Viewport(children: view()) {
   <Zoomable label="Chart of the salt eaten" zoom={edit @zoom} most={5.0}>children()</Zoomable>
+}
+
+pub fn frame_on_screen() -> page.Rect {
+  page.rect(".zoomable-frame") else panic("it's always drawn")
 }
 
 pub fn show_all() { @zoom = Zoom() }
