@@ -1,5 +1,5 @@
 // The words of the safety instructions, whose figures come from the whole record.
-import ./legacy { percent }
+import ./percents { percent }
 import ./record { Record }
 import ./years
 

@@ -4,7 +4,7 @@ import ./cabin { seat_of }
 import ./calendar
 import ./herd { Elephant }
 import ./invention { invented }
-import ./legacy
+import ./line_summary
 import ./lineage { Line }
 import ./onward { Direction }
 import ./route { Route }
@@ -149,12 +149,12 @@ fn lesson_of(calf: Elephant) -> Text {
 // keeps the focus in the pass.
 view Pupils(line: Line) {
   live head = invented.herd.members[line.head]
-  live rows = legacy.rows_of(invented, line)
+  live rows = line_summary.rows_of(invented, line)
 
   <div class="pupils" role="group" aria-labelledby="whom" tabindex="-1">
     <h2 id="whom">"Whom she taught"</h2>
-    <p id="heirs">{legacy.heirs_text(invented, line)}</p>
-    <p id="share">{legacy.share_text(line.scoops.size, calendar.eaten)}</p>
+    <p id="heirs">{line_summary.heirs_text(invented, line)}</p>
+    <p id="share">{line_summary.share_text(line.scoops.size, calendar.eaten)}</p>
     <ol>
       <li class="own family-{@head.family.name}">
         <span class="name">"Her own"</span>

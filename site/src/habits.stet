@@ -62,10 +62,10 @@ fn habits_in(record: Record) -> List<Habit> {
   claim fit_the_cave(result, record.herd.members, record.scoops)
 
   (members, survey) = (record.herd.members, Survey(record))
-  heirs = List.filled_by(members.size, teacher => survey.heir_of(members, teacher))
+  successors = List.filled_by(members.size, teacher => survey.successor_of(members, teacher))
   List.filled_by(members.size, calf => match members[calf].teacher {
     none => Habit.found
-    some(teacher) => if heirs[teacher] == calf { Habit.followed } else { Habit.forked }
+    some(teacher) => if successors[teacher] == calf { Habit.followed } else { Habit.forked }
   })
 }
 
@@ -89,24 +89,24 @@ fn Survey.new(record: Record) -> Survey {
 }
 
 // The pupil who carried her tunnel on. If several dug from its end, it's the one who meant to.
-fn Survey.heir_of(self, members: [Elephant], teacher: Int) -> Int? {
-  claim if result is some(heir) {
-    0 <= heir < members.size
-      and members[heir].teacher == teacher
-      and lengthens(@scoops, heir, teacher)
+fn Survey.successor_of(self, members: [Elephant], teacher: Int) -> Int? {
+  claim if result is some(successor) {
+    0 <= successor < members.size
+      and members[successor].teacher == teacher
+      and lengthens(@scoops, successor, teacher)
   } else {
     every calf in 0..members.size {
       members[calf].teacher != teacher or not lengthens(@scoops, calf, teacher)
     }
   }
 
-  var heir: Int? = none
+  var successor: Int? = none
   for id, calf in members {
     if calf.teacher != teacher or not @digs_on(id, teacher) { continue }
-    if heir is none or calf.habit == :followed { heir = id }
+    if successor is none or calf.habit == :followed { successor = id }
   }
 
-  heir
+  successor
 }
 
 fn Survey.digs_on(self, calf: Int, teacher: Int) -> Bool {

@@ -1,5 +1,6 @@
 // What the pass says of a line.
 import ./lineage { Line, line_of, stems_from }
+import ./percents { percent }
 import ./record { Record }
 
 spec fn ate_of_line(record: Record, scoop: Int, head: Int) -> Bool {
@@ -111,12 +112,4 @@ pub fn share_text(hers: Int, all: Int) -> Text {
   share = percent(hers, all)
   rounded = if share == 0 { "under 1" } else { "{share}" }
   "Her line ate {hers.with_commas()} of {all.with_noun("scoop", "scoops")} ({rounded}%)"
-}
-
-// To the nearest whole number, with halves going up.
-pub fn percent(part: Int, whole: Int) -> Int {
-  require part >= 0 and whole > 0
-  claim (2 * result - 1) * whole <= 200 * part < (2 * result + 1) * whole
-
-  (200 * part + whole) / (2 * whole)
 }
