@@ -44,13 +44,13 @@ pub proof fn a_sign_gives_its_chambers_area(
 ) {
   require 0 <= number < grouping.chambers().size
   require Arrangement.chambers(grouping).lay_out(record) returns _
-  require grouping.signs(record, year) returns _
+  require grouping.way_out_signs(record, year) returns _
 
   spec homes = grouping.homes(record)
   spec room = rooms_of(grouping.chambers(), homes)[number]
   spec cells = Arrangement.chambers(grouping).lay_out(record).hollow.cells
   spec area = cells[..record.eaten_by(year)].count(cell => room.has(cell))
-  claim gives_count(grouping.signs(record, year)[number].detail, area)
+  claim gives_count(grouping.way_out_signs(record, year)[number].detail, area)
 
   prove area == homes[..record.eaten_by(year)].count(it => it == number)
 }

@@ -96,7 +96,8 @@ pub spec fn gives_count(detail: Str, count: Int) -> Bool {
   }
 }
 
-pub fn Grouping.signs(self, record: Record, year: Int) -> List<Sign> {
+// The signs in "Way out", and with the lights off, which give each chamber's scoops.
+pub fn Grouping.way_out_signs(self, record: Record, year: Int) -> List<Sign> {
   spec all = @chambers()
   spec on_show = @homes(record)[..record.eaten_by(year)]
   claim result.size == all.size
@@ -106,23 +107,18 @@ pub fn Grouping.signs(self, record: Record, year: Int) -> List<Sign> {
       and gives_count(result[i].detail, on_show.count(it => it == i))
   }
 
-  homes = @homes(record)
-  var signs = List<Sign>()
-  for number, chamber in @chambers() {
-    eaten = homes[..record.eaten_by(year)].count(home => home == number)
-    var detail = if eaten == 0 { "none yet" } else { eaten.with_noun("scoop", "scoops") }
-    if self == :drought and eaten > 0 {
+  signs_of(@chambers(), @homes(record)[..record.eaten_by(year)], (number, eaten) => {
+    var detail = eaten.with_noun("scoop", "scoops")
+    if self == :drought {
       detail.add(" in {years_of_weather(number, year).with_noun("year", "years")}")
     }
 
-    signs.push(Sign { title: chamber.title, detail, at: chamber.sign })
-  }
-
-  signs
+    detail
+  })
 }
 
 // The signs in "Onward", which give her line's scoops and then the whole chamber's.
-pub fn Grouping.signs_for(self, record: Record, line: Line) -> List<Sign> {
+pub fn Grouping.onward_signs(self, record: Record, line: Line) -> List<Sign> {
   spec all = @chambers()
   spec on_show = @homes(record)[..record.eaten_by(line.year)]
   spec parts = line.tally(@homes(record), all.size)
@@ -135,14 +131,17 @@ pub fn Grouping.signs_for(self, record: Record, line: Line) -> List<Sign> {
 
   (homes, chambers) = (@homes(record), @chambers())
   hers = line.tally(homes, chambers.size)
-  List.filled_by(chambers.size, number => {
-    eaten = homes[..record.eaten_by(line.year)].count(home => home == number)
-    detail: Text = if eaten == 0 {
-      "none yet"
-    } else {
-      "{hers[number].with_commas()} of {eaten.with_noun("scoop", "scoops")}"
-    }
+  signs_of(chambers, homes[..record.eaten_by(line.year)], (number, eaten) => {
+    "{hers[number].with_commas()} of {eaten.with_noun("scoop", "scoops")}"
+  })
+}
 
+// `homes` has the chamber of each scoop on show. `detail_for` is given a chamber's number and how
+// many of those are in it, unless it's empty.
+fn signs_of(chambers: [Chamber], homes: [Int], detail_for: fn(Int, Int) -> Text) -> List<Sign> {
+  List.filled_by(chambers.size, number => {
+    eaten = homes.count(home => home == number)
+    detail: Text = if eaten == 0 { "none yet" } else { detail_for(number, eaten) }
     Sign { title: chambers[number].title, detail, at: chambers[number].sign }
   })
 }

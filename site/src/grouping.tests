@@ -4,7 +4,7 @@ import ./mountain
 import ./samples { small_record }
 
 fn details(grouping: Grouping, year: Int) -> List<Text> {
-  signs = grouping.signs(small_record(), year).filter(sign => sign.detail != "none yet")
+  signs = grouping.way_out_signs(small_record(), year).filter(sign => sign.detail != "none yet")
   signs.map(sign => "{sign.title}: {sign.detail}")
 }
 
@@ -23,9 +23,9 @@ test "a drought's sign counts only the years that have passed" {
 
 test "in Onward, a sign gives her line's share of the chamber, and no years" {
   record = small_record()
-  expect Grouping.drought.signs_for(record, line_of(record, 1, 1786)).map(it => it.detail)
+  expect Grouping.drought.onward_signs(record, line_of(record, 1, 1786)).map(it => it.detail)
     == ["0 of 1 scoop", "none yet", "none yet", "none yet", "none yet", "1 of 4 scoops"]
-  expect Grouping.tusk.signs_for(record, line_of(record, 1, 2025)).map(it => it.detail)
+  expect Grouping.tusk.onward_signs(record, line_of(record, 1, 2025)).map(it => it.detail)
     == ["2 of 6 scoops", "none yet", "1 of 1 scoop"]
 }
 

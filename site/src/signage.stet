@@ -14,8 +14,8 @@ live scale = min(lettering.scale, 1.5)
 
 pub live on_show: List<Sign> = match (stage.signposted, onward.line) {
   (none, _) => []
-  (some(grouping), none) => grouping.signs(invented, calendar.year)
-  (some(grouping), some(line)) => grouping.signs_for(invented, line)
+  (some(grouping), none) => grouping.way_out_signs(invented, calendar.year)
+  (some(grouping), some(line)) => grouping.onward_signs(invented, line)
 }
 
 pub view Aisles(grouping: Grouping) {
