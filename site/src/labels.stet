@@ -90,40 +90,56 @@ pub fn place(
     every spot in result { are_apart(spot, ring_round(lit)) }
   }
 
-  var reserved = taken.map(with_margin) + [with_margin(exit_sign)]
-  if lights.first() is some(lit) { reserved.push(ring_round(lit)) }
-  var placed = List<Area>(), crowded = copy reserved
-  for tag in tags {
-    invariant every done in placed { done.is_on_chart() and crowded.has(with_margin(done)) }
-    invariant every i in 0..placed.size {
-      every earlier in 0..i { are_apart(placed[i], placed[earlier]) }
-    }
-
-    // A few bearings nearly always do, but they can miss a narrow gap.
-    var found = best_spot(tag, crowded, hollow, lights, 16)
-    if found is none { found = best_spot(tag, crowded, hollow, lights, 64) }
-    spot = found else panic("the chart has no room for a name tag")
-    crowded.push(with_margin(spot))
-    placed.push(spot)
-  }
+  var off_limits = taken.map(with_margin) + [with_margin(exit_sign)]
+  if lights.first() is some(lit) { off_limits.push(ring_round(lit)) }
 
   // The marks come last, once every tag has a spot, so that they can't crowd one off the chart.
-  for i, tag in tags {
-    if not marks.any(it => it.overlaps(placed[i])) { continue }
-    var in_the_way = (placed[..i] + placed[i + 1..]).map(with_margin)
-    in_the_way.extend(reserved)
-    in_the_way.extend(marks)
-    placed[i] = best_spot(tag, in_the_way, hollow, lights, 32) else continue
+  var spots = find_spots(tags, off_limits, hollow, lights)
+  step_off_marks(edit spots, tags, marks, off_limits, hollow, lights)
+  spots
+}
+
+// Each tag in turn takes the best spot that's left.
+fn find_spots(tags: [Area], off_limits: [Area], hollow: Hollow, lights: [Point]) -> List<Area> {
+  var spots = List<Area>()
+  for tag in tags {
+    // A few bearings nearly always do, but they can miss a narrow gap.
+    obstacles = off_limits + spots.map(with_margin)
+    var found = best_spot(tag, obstacles, hollow, lights, 16)
+    if found is none { found = best_spot(tag, obstacles, hollow, lights, 64) }
+    spots.push(found else panic("the chart has no room for a name tag"))
   }
 
-  placed
+  spots
+}
+
+// A tag whose spot is on a mark looks for another, and stays if there's none.
+fn step_off_marks(
+  edit spots: List<Area>,
+  tags: [Area],
+  marks: [Area],
+  off_limits: [Area],
+  hollow: Hollow,
+  lights: [Point],
+) {
+  for i, tag in tags {
+    if not marks.any(it => it.overlaps(spots[i])) { continue }
+    obstacles = (spots[..i] + spots[i + 1..]).map(with_margin) + off_limits + marks
+    spots[i] = best_spot(tag, obstacles, hollow, lights, 32) else continue
+  }
 }
 
 // This tries wider and wider circles, until distance alone would make a spot worse than the best.
-fn best_spot(tag: Area, taken: [Area], hollow: Hollow, lights: [Point], bearings: Int) -> Area? {
+fn best_spot(
+  tag: Area,
+  obstacles: [Area],
+  hollow: Hollow,
+  lights: [Point],
+  bearings: Int,
+) -> Area? {
   claim if result is some(spot) { spot.width == tag.width and spot.height == tag.height }
   claim if result is some(spot) {
-    spot.is_on_chart() and every other in taken { are_apart(spot, other) }
+    spot.is_on_chart() and every other in obstacles { are_apart(spot, other) }
   }
 
   var best: Area? = none, lowest = F64(grid.height), distance = F64(24 + tag.height)
@@ -131,7 +147,7 @@ fn best_spot(tag: Area, taken: [Area], hollow: Hollow, lights: [Point], bearings
     for turn in -bearings / 4..3 * bearings / 4 {
       bearing = 2.0 * pi * F64(turn) / F64(bearings)
       spot = Area { ..tag, center: tag.center.moved(bearing, distance) }
-      if not spot.is_on_chart() or taken.any(it => it.overlaps(spot)) { continue }
+      if not spot.is_on_chart() or obstacles.any(it => it.overlaps(spot)) { continue }
       cost = awkwardness(spot, tag.center, hollow, lights)
       if cost < lowest { (best, lowest) = (spot, cost) }
     }
