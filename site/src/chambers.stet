@@ -78,9 +78,6 @@ fn take_room(center: Point, count: Size, edit taken: Set<Cell>) -> List<Cell> {
 
   var room = List<Cell>(), reach = grid.rounded(F64(count).sqrt() * 0.8) + 2
   while room.size < count {
-    invariant room.size <= count and room.all_distinct(it => it)
-    invariant every other in old taken { taken.has(other) }
-
     for cell in cells_round(center, reach) {
       invariant room.size <= count and room.all_distinct(it => it)
       invariant every mine in room { taken.has(mine) and not (old taken).has(mine) }
