@@ -217,7 +217,7 @@ The page is all in site/src. If a file has styles or tests of its own, they're b
 | The views | app, deck, chart, timeline, lights, sparkles, markers, name_tags, signage, boarding_pass, instructions, manifest |
 | The drawings | pictogram, scenes, scenery, aircraft |
 | Tests that cut across those files | tree_walk, timeline_touch |
-| Tests that the scripts in test/ run, with the programs in test/helpers | way_out_pictures, onward_pictures, salt_pictures, fresh_pictures, high_contrast, font_sizes |
+| Tests that the scripts in test/ run, with the programs in test_helpers | way_out_pictures, onward_pictures, salt_pictures, fresh_pictures, high_contrast, font_sizes |
 | The tests' helpers | opening, landmarks, reading, measuring, screenshots, settings, samples |
 
 Spec functions, the tests' slow models and the helpers that read the page back are kept apart from the code

@@ -5,7 +5,7 @@ import ./opening { open_on_touch_screen }
 import ./settings { Settings }
 import ./grid
 
-with test_tabs, Settings = process("../../test/helpers/settings.mjs")
+with test_tabs, Settings = process("../../test_helpers/settings.mjs")
 
 fn font_size() -> F64 { Settings.get("FONT_SIZE")?.to_float() else 16.0 }
 

@@ -7,7 +7,7 @@ import ./screenshots {
   Picture, Screenshots, circle_on, is_sparkle, open_for_pictures, take_picture,
 }
 
-with test_tabs, Screenshots = process("../../test/helpers/screenshots.mjs")
+with test_tabs, Screenshots = process("../../test_helpers/screenshots.mjs")
 
 fn go_to(tab: BrowserTab, year: Int) {
   tab.type("Year", "{year}")

@@ -9,8 +9,8 @@ import ./settings { Settings }
 import ./grid
 
 with test_tabs,
-  Screenshots = process("../../test/helpers/screenshots.mjs"),
-  Settings = process("../../test/helpers/settings.mjs")
+  Screenshots = process("../../test_helpers/screenshots.mjs"),
+  Settings = process("../../test_helpers/settings.mjs")
 
 // "light" or "dark". A test can't turn a theme on, so only those scripts have one. Under any other
 // `stet test --browser` the card is in its usual colors, and each test returns with nothing to

@@ -9,7 +9,7 @@ import ./screenshots {
   open_for_pictures, points_along, take_picture,
 }
 
-with test_tabs, Screenshots = process("../../test/helpers/screenshots.mjs")
+with test_tabs, Screenshots = process("../../test_helpers/screenshots.mjs")
 
 fn is_of_ekuas_line(elephant: Int) -> Bool {
   calf = invented.herd.members[elephant]

@@ -8,7 +8,7 @@ import ./screenshots {
   take_picture,
 }
 
-with test_tabs, Screenshots = process("../../test/helpers/screenshots.mjs")
+with test_tabs, Screenshots = process("../../test_helpers/screenshots.mjs")
 
 test "every scoop fills its cell with its family's color, and the rock beside it is untouched" {
   browser_only()

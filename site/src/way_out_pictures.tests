@@ -8,7 +8,7 @@ import ./screenshots {
   open_for_pictures, points_along, take_picture,
 }
 
-with test_tabs, Screenshots = process("../../test/helpers/screenshots.mjs")
+with test_tabs, Screenshots = process("../../test_helpers/screenshots.mjs")
 
 // The ring is white from 18 to 24, on a dark halo, and its scoop shows through the middle.
 fn expect_ring_seen(tab: BrowserTab, picture: Picture) {
